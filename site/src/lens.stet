@@ -1,0 +1,86 @@
+// A lens is the geometry of a camera: where it shows each place on the page, and the way back.
+import ./plane { Point, distance_squared, is_on_page, is_within, point }
+
+pub const least_scale = 0.1
+pub const most_scale = 0.95
+
+pub type Scale = F64 where least_scale <= it <= most_scale
+
+// In degrees, clockwise.
+pub type Tilt = F64 where -180.0 <= it <= 180.0
+
+// The page's middle is shown at `center`, and a step of one unit to the right is shown as `axis`.
+// So the length of the axis is how much the lens scales by, and no lens can have one as long as 1.
+pub type Lens {
+  pub readonly center: Point,
+  pub readonly axis: Point,
+  pub readonly is_mirrored: Bool,
+}
+  claim is_on_page(@center) and is_within(@axis, 1.0)
+  claim 0.009 <= @axis.x * @axis.x + @axis.y * @axis.y <= 0.903
+
+pub fn Lens.new(center: Point, scale: Scale, tilt: Tilt = 0.0, is_mirrored: Bool = false) -> Lens {
+  require is_on_page(center)
+
+  angle = tilt.to_radians()
+  Lens { center, axis: axis_along(angle.cos(), angle.sin(), scale), is_mirrored }
+}
+
+// The prover can't tell that a cosine and a sine make a step of length 1. Dividing by their length
+// changes nothing but the last digit, and lets it prove that every lens shrinks.
+fn axis_along(x: F64, y: F64, scale: Scale) -> Point {
+  claim is_within(result, 1.0)
+  claim 0.009 <= result.x * result.x + result.y * result.y <= 0.903
+
+  if not (x.abs() <= 2.0 and y.abs() <= 2.0) { return point(scale, 0.0) }
+  length = (x * x + y * y).sqrt()
+  if length < 0.5 { return point(scale, 0.0) }
+  point(x / length * scale, y / length * scale)
+}
+
+pub fn Lens.scale(self) -> F64 { @axis.length() }
+
+// Where the echo of a place appears.
+pub fn Lens.show(self, place: Point) -> Point {
+  x = if @is_mirrored { -place.x } else { place.x }
+  point(@center.x + @axis.x * x - @axis.y * place.y, @center.y + @axis.y * x + @axis.x * place.y)
+}
+
+// The place whose echo appears at `echo`.
+pub fn Lens.source_of(self, echo: Point) -> Point {
+  claim if is_on_page(echo) { is_within(@show(result) - echo, 1e-8) }
+
+  (dx, dy) = (echo.x - @center.x, echo.y - @center.y)
+  area = @axis.x * @axis.x + @axis.y * @axis.y
+  x = (@axis.x * dx + @axis.y * dy) / area
+  point(if @is_mirrored { -x } else { x }, (@axis.x * dy - @axis.y * dx) / area)
+}
+
+// Whether a place is in the rectangle where this lens shows the page.
+pub fn Lens.covers(self, place: Point) -> Bool { is_on_page(@source_of(place)) }
+
+// The end of the tunnel, which is the one place that is its own echo. It may be off the page.
+pub fn Lens.pin(self) -> Point {
+  claim is_within(@show(result) - result, 1e-6)
+
+  (a, b) = (@axis.x, @axis.y)
+  (x, y) = (@center.x, @center.y)
+  if @is_mirrored {
+    divisor = 1.0 - (a * a + b * b)
+    point(((1.0 - a) * x - b * y) / divisor, ((1.0 + a) * y - b * x) / divisor)
+  } else {
+    divisor = (1.0 - a) * (1.0 - a) + b * b
+    point(((1.0 - a) * x - b * y) / divisor, ((1.0 - a) * y + b * x) / divisor)
+  }
+}
+
+// Any two places are closer together in an echo than they are in its source.
+pub proof fn always_shrinks(lens: Lens, a: Point, b: Point) {
+  require is_within(a, 600.0), is_within(b, 600.0)
+  claim distance_squared(lens.show(a), lens.show(b)) <= 0.91 * distance_squared(a, b) + 1e-6
+
+  spec area = lens.axis.x * lens.axis.x + lens.axis.y * lens.axis.y
+  prove (distance_squared(lens.show(a), lens.show(b)) - area * distance_squared(a, b)).abs() <= 1e-7
+  prove 0.0 <= distance_squared(a, b) <= 3e6
+  prove area * distance_squared(a, b) <= 0.91 * distance_squared(a, b) + 1e-7
+}
