@@ -48,7 +48,7 @@ pub fn Lens.show(self, place: Point) -> Point {
 
 // The place whose echo appears at `echo`.
 pub fn Lens.source_of(self, echo: Point) -> Point {
-  claim if is_on_page(echo) { is_within(@show(result) - echo, 1e-8) }
+  claim if is_on_page(echo) { is_within(@show(result) - echo, 1e-10) }
 
   (dx, dy) = (echo.x - @center.x, echo.y - @center.y)
   area = @axis.x * @axis.x + @axis.y * @axis.y

@@ -1,0 +1,61 @@
+// The rig is the stack of cameras that are aimed at the page.
+import ./camera { Camera }
+import ./lens { Lens }
+
+pub const most_cameras = 4
+
+// A camera keeps its number when others are removed, or the stack is reordered.
+pub type CameraNumber = Int where 1 <= it <= most_cameras
+
+pub data Mount { key number: CameraNumber, camera: Camera }
+
+// The last mount is on top.
+pub type Rig { pub readonly mounts: List<Mount> }
+  claim @mounts.size <= 4
+  claim every upper in 0..@mounts.size {
+    every lower in 0..upper { @mounts[lower].number != @mounts[upper].number }
+  }
+
+// Any cameras after the fourth are left out.
+pub fn Rig.of(cameras: [Camera]) -> Rig {
+  var rig = Rig { mounts: [] }
+  for camera in cameras { _ = rig.add(camera) }
+  rig
+}
+
+pub fn Rig.is_full(self) -> Bool { @mounts.size >= most_cameras }
+
+pub fn Rig.lenses(self) -> List<Lens> { @mounts.map(mount => mount.camera.lens()) }
+
+pub fn Rig.mount(self, number: CameraNumber) -> Mount? { @mounts[try @position(number)] }
+
+// Puts a camera on top, under the lowest number that's free. Returns none if there's no room.
+pub fn Rig.add(edit self, camera: Camera) -> CameraNumber? {
+  if @is_full() { return none }
+  for number in 1..=most_cameras {
+    if @position(number) is none {
+      @mounts.push(Mount { number, camera })
+      return number
+    }
+  }
+
+  none
+}
+
+pub fn Rig.set(edit self, number: CameraNumber, camera: Camera) {
+  if @position(number) is some(at) { @mounts[at].camera = camera }
+}
+
+pub fn Rig.remove(edit self, number: CameraNumber) {
+  if @position(number) is some(at) { _ = @mounts.remove(at) }
+}
+
+pub fn Rig.bring_to_top(edit self, number: CameraNumber) {
+  at = @position(number) else return
+  mount = @mounts.remove(at)
+  @mounts.push(mount)
+}
+
+fn Rig.position(self, number: CameraNumber) -> Size? {
+  @mounts.find_where(mount => mount.number == number)
+}

@@ -1,0 +1,105 @@
+// Tracing follows the pointer back through the echoes that it's in, to the original page.
+import ./lens { Lens, always_shrinks }
+import ./plane { Point, distance_squared, is_on_page, is_within }
+
+// A tunnel has no end, so tracing stops before an echo that's under a twentieth of the page across.
+// In one that small, a twitch of the hand would be a line across the whole original.
+pub const smallest_echo = 0.05
+
+// A mark at `original` has an echo under the pointer. `route` has the indexes of the lenses that
+// it passes through on its way there, one for each generation, and `scale` is how much it shrinks.
+pub data Trace { original: Point, route: List<Size> = [], scale: F64 = 1.0 }
+
+// Lenses are listed from the bottom of the stack to the top.
+pub fn topmost(lenses: [Lens], place: Point) -> Size? {
+  claim (result is none) == every lens in lenses { not lens.covers(place) }
+  claim if result is some(found) {
+    found < lenses.size
+      and lenses[found].covers(place)
+      and every above in found + 1..lenses.size { not lenses[above].covers(place) }
+  }
+
+  lenses.find_last_where(lens => lens.covers(place))
+}
+
+pub fn trace(lenses: [Lens], pointer: Point) -> Trace {
+  require is_on_page(pointer)
+
+  // The mark lands under the pointer, to a hundredth of a unit.
+  claim distance_squared(echo_of(lenses, result.route, result.original), pointer) <= 1e-4
+
+  // It's never put off the page, where no camera would see it.
+  claim is_on_page(result.original)
+
+  // It arrives through the topmost camera, or directly if there's no camera under the pointer.
+  claim result.route.last() == topmost(lenses, pointer)
+  claim keeps_to_the_top(lenses, result.route, pointer)
+
+  index = topmost(lenses, pointer) else return Trace { original: pointer }
+  trace_through(lenses, index, pointer, lenses[index].scale())
+}
+
+// Steps back through one lens, and on through the topmost one at each place that it comes to.
+fn trace_through(lenses: [Lens], index: Size, place: Point, scale: F64) -> Trace {
+  proved require is_on_page(place) and topmost(lenses, place) == index
+  claim is_on_page(result.original) and result.route.last() == index
+  claim is_near(echo_of(lenses, result.route, result.original), place)
+  claim keeps_to_the_top(lenses, result.route, place)
+
+  source = lenses[index].source_of(place)
+  var found = Trace { original: source, scale }
+  if topmost(lenses, source) is some(next) and scale * lenses[next].scale() >= smallest_echo {
+    found = trace_through(lenses, next, source, scale * lenses[next].scale())
+  }
+
+  proof stays_near(lenses[index], echo_of(lenses, found.route, found.original), source, place)
+  found.route.push(index)
+  found
+}
+
+// Where a place appears once it has been through each lens of a route in turn.
+spec fn echo_of(lenses: [Lens], route: [Size], place: Point) -> Point {
+  last = route.last() else return place
+  lens = lenses.get(last) else return place
+  lens.show(echo_of(lenses, route[..route.size - 1], place))
+}
+
+// Whether each step back along a route goes through the topmost lens at that step's place.
+spec fn keeps_to_the_top(lenses: [Lens], route: [Size], place: Point) -> Bool {
+  last = route.last() else return true
+  lens = lenses.get(last) else return false
+  topmost(lenses, place) == last
+    and keeps_to_the_top(lenses, route[..route.size - 1], lens.source_of(place))
+}
+
+spec fn is_near(a: Point, b: Point) -> Bool {
+  is_within(a, 600.0) and distance_squared(a, b) <= 1e-4
+}
+
+// Rounding errors don't build up along a route, since each lens shrinks the error so far.
+proof fn stays_near(lens: Lens, rounded: Point, source: Point, place: Point) {
+  require is_on_page(source), is_on_page(place), is_near(rounded, source)
+  require is_within(lens.show(source) - place, 1e-10)
+  claim is_near(lens.show(rounded), place)
+
+  always_shrinks(lens, rounded, source)
+  prove distance_squared(lens.show(rounded), lens.show(source)) <= 0.96e-4
+  prove is_within(lens.show(rounded), 2000.0) and is_within(lens.show(source), 2000.0)
+  nudge_stays_near(lens.show(rounded), lens.show(source), place)
+}
+
+proof fn nudge_stays_near(a: Point, b: Point, nudged: Point) {
+  require is_within(a, 2000.0), is_within(b, 2000.0), is_on_page(nudged)
+  require distance_squared(a, b) <= 0.96e-4, is_within(b - nudged, 1e-10)
+  claim is_near(a, nudged)
+
+  nudge_along_axis(a.x, b.x, nudged.x)
+  nudge_along_axis(a.y, b.y, nudged.y)
+}
+
+proof fn nudge_along_axis(a: F64, b: F64, nudged: F64) {
+  require a.abs() <= 2000.0, b.abs() <= 2000.0, nudged.abs() <= 500.0, (b - nudged).abs() <= 1e-10
+  claim (a - nudged) * (a - nudged) <= (a - b) * (a - b) + 1e-6
+
+  prove ((b - nudged) * (a + a - b - nudged)).abs() <= 7e-7
+}
