@@ -1,0 +1,41 @@
+// The player decides what each frame has to do, and counts the generations as they pass.
+
+// What a frame has to do to the picture, in this order.
+pub data Work {
+  wipes_echoes: Bool = false,
+  repaints_marks: Bool = false,
+  advances: Bool = false,
+  shows: Bool = false,
+}
+
+pub type Player {
+  // How many generations have passed since the marks or the cameras last changed.
+  pub readonly generation: Int = 0,
+  waited_ms: F64 = 0.0,
+  work: Work = Work { repaints_marks: true, shows: true },
+}
+
+pub fn Player.new() -> Player { Player {} }
+
+// `goal` is the generation at which the echoes have settled, and `pace` is in generations a second.
+pub fn Player.frame(edit self, elapsed_ms: F64, pace: Int, goal: Int) -> Work {
+  claim @generation == old @generation + (if result.advances { 1 } else { 0 })
+  claim if old @generation >= goal { not result.advances }
+
+  var work = replace(edit @work, Work {})
+  work.advances = @generation < goal and @is_due(elapsed_ms, 1000.0 / F64(pace))
+  if work.advances {
+    @generation += 1
+    work.shows = true
+  }
+
+  work
+}
+
+// Time that's lost to a slow frame or a hidden tab isn't made up, so every generation is seen.
+fn Player.is_due(edit self, elapsed_ms: F64, interval_ms: F64) -> Bool {
+  @waited_ms += elapsed_ms
+  if @waited_ms < interval_ms { return false }
+  @waited_ms = @waited_ms.floor_mod(interval_ms)
+  true
+}

@@ -1,0 +1,18 @@
+fn play(edit player: Player, frames: Int, elapsed_ms: F64 = 20.0) {
+  for _ in 0..frames { _ = player.frame(elapsed_ms, 10, 30) }
+}
+
+test "generations pass at the pace until the echoes settle, and then there's nothing to do" {
+  var player = Player()
+  play(edit player, 50)
+  expect player.generation == 10
+  play(edit player, 500)
+  expect player.generation == 30 and player.frame(1000.0, 10, 30) == Work {}
+}
+
+test "a long gap between frames is only one generation" {
+  var player = Player()
+  play(edit player, 1, elapsed_ms: 60_000.0)
+  play(edit player, 4)
+  expect player.generation == 1
+}
