@@ -3,8 +3,6 @@
 import ./lens { Scale, least_scale }
 import ./rig { Rig }
 
-must terminate
-
 const page_diagonal = 1415.0
 
 // How many generations it takes until an echo of the whole page is under one unit across, even by
@@ -17,6 +15,7 @@ pub fn generations_to_settle(rig: Rig) -> Int {
 
 fn generations_to_vanish(scale: Scale) -> Int {
   claim diagonal_after(result, scale) < 1.0
+  claim terminates
 
   var diagonal = page_diagonal, generations = 0
   while diagonal >= 1.0 {

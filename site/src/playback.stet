@@ -1,0 +1,41 @@
+// Runs the feedback loop on the page's canvas.
+import browser
+
+import ./feedback { Feedback }
+import ./plane { page_size }
+import ./player { Player }
+import ./settling { generations_to_settle }
+import ./studio
+
+var player = Player()
+
+// In generations a second.
+pub var pace = 12
+
+pub live generation = @player.generation
+pub live goal = generations_to_settle(studio.scene.rig)
+pub live is_settled = @generation >= @goal
+
+pub fn run(canvas: HTMLCanvasElement) {
+  feedback = Feedback(canvas, density_for(canvas))
+  var last_frame = await Window.next_frame()
+  loop {
+    now = await Window.next_frame()
+    play_frame(feedback, now - last_frame)
+    last_frame = now
+  }
+}
+
+fn play_frame(feedback: Feedback, elapsed_ms: F64) {
+  work = @player.frame(elapsed_ms, @pace, @goal)
+  if work.wipes_echoes { feedback.wipe_echoes() }
+  if work.repaints_marks { feedback.repaint_marks(studio.scene) }
+  if work.advances { feedback.advance(studio.scene.rig) }
+  if work.shows { feedback.show() }
+}
+
+// At a multiple of a quarter, the sheets' pixels line up, so laying one on another doesn't blur it.
+fn density_for(canvas: HTMLCanvasElement) -> F64 {
+  wanted = F64(canvas.client_width) * window.device_pixel_ratio / page_size
+  ((wanted * 4.0).round() / 4.0).clamp(1.0, 2.0)
+}

@@ -1,0 +1,8 @@
+.stage {
+  position: relative;
+  aspect-ratio: 1;
+  background: #0b0a14;
+  box-shadow: 0 0 0 1px #2b2842, 0 0 90px #9a6bff22;
+}
+
+canvas { display: block; width: 100%; height: 100% }

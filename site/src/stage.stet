@@ -1,0 +1,18 @@
+// The page that's drawn on.
+import browser
+
+import ./playback
+import ./studio
+
+pub view Stage() {
+  live cameras = studio.scene.rig.mounts.size.with_noun("camera", "cameras")
+
+  <div class="stage">
+    <canvas
+      id="page"
+      role="img"
+      aria-label="The page, echoed by {@cameras}"
+      on.mount={await playback.run(element)}
+    ></canvas>
+  </div>
+}

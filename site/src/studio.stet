@@ -1,0 +1,4 @@
+// The scene that's being worked on.
+import ./presets
+
+pub var scene = presets.spiral()
