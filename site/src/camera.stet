@@ -1,4 +1,6 @@
 // A camera is a rectangle on the page, in which the whole page is shown again.
+import json { Json }
+
 import ./colors { Shift, Strength }
 import ./lens { Lens, Scale, Tilt, least_scale, most_scale }
 import ./plane { Point, half_page, point }
@@ -6,7 +8,7 @@ import ./plane { Point, half_page, point }
 pub type Coordinate = F64 where -half_page <= it <= half_page
 
 // A camera's middle stays on the page, so that it can't be lost.
-pub data Camera {
+pub data Camera is Json {
   x: Coordinate = 0.0,
   y: Coordinate = 0.0,
   scale: Scale = 0.5,

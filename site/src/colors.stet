@@ -1,4 +1,6 @@
 // The colors that marks are drawn in, and the ways that a camera can shift them.
+import json { Json }
+
 pub const paper_color = "#0b0a14"
 
 pub table Ink | label: Str | color: Literal {
@@ -11,8 +13,11 @@ pub table Ink | label: Str | color: Literal {
   green       | "Green"    | "#4cf09a"
 }
 
+pub Ink is Json
+
 // A rainbow turns each echo's hue further round the color wheel, and a tint mixes an ink into it.
 pub type Shift = unchanged | rainbow | tint(Ink)
+pub Shift is Json
 
 // For a tint, the percentage of ink that's mixed in. For a rainbow, the degrees that the hue turns.
 pub type Strength = Int where 1 <= it <= 100

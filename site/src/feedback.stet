@@ -5,7 +5,7 @@ import browser
 import ./camera { Camera }
 import ./colors { paper_color }
 import ./rig { Rig }
-import ./scene { Scene }
+import ./scene { Mark, Scene }
 import ./sheet { Sheet }
 
 pub type Feedback { screen: Sheet, marks: Sheet, echoes: Sheet, shot: Sheet, tinted: Sheet }
@@ -25,7 +25,11 @@ pub fn Feedback.wipe_echoes(self) { @echoes.clear() }
 pub fn Feedback.repaint_marks(self, scene: Scene) {
   @marks.clear()
   if scene.has_border { @marks.paint_border() }
-  for mark in scene.marks { @marks.paint(mark) }
+  @add_marks(scene.marks)
+}
+
+pub fn Feedback.add_marks(self, marks: [Mark]) {
+  for mark in marks { @marks.paint(mark) }
 }
 
 // One generation passes. All the cameras show the same shot, which is taken before any of them
@@ -38,9 +42,10 @@ pub fn Feedback.advance(self, rig: Rig) {
   for mount in rig.mounts { @project(mount.camera) }
 }
 
-pub fn Feedback.show(self) {
+pub fn Feedback.show(self, wet_ink: [Mark] = []) {
   @screen.fill(paper_color)
   @lay_page_on(@screen)
+  for mark in wet_ink { @screen.paint(mark) }
 }
 
 fn Feedback.lay_page_on(self, sheet: Sheet) {

@@ -1,8 +1,29 @@
 // Steps and questions for the page tests. Places are in the page's units, from its middle.
-import test_tabs { BrowserTab, css }
+import json
+import test_tabs { BrowserTab, css, open_blank_tab, wait }
+
+import ./camera { Camera }
+import ./plane { point }
+import ./rig { Rig }
+import ./scene { Mark, Scene }
 
 pub const paper = "#0b0a14"
 pub const gold = "#ffd23f"
+pub const pink = "#ff4fa7"
+
+pub fn open_with(cameras: [Camera], marks: [Mark] = []) -> BrowserTab {
+  tab = open_blank_tab()
+  tab.store(:local, "scene", json.encode(Scene { rig: Rig.of(cameras), marks }))
+  tab.visit("/")
+  tab
+}
+
+pub fn saved_scene(tab: BrowserTab) -> Scene {
+  json.try_decode<Scene>(tab.stored(:local, "scene") else "") else panic("no scene is saved")
+}
+
+// It's large, so that its third echo still has a solid middle.
+pub fn gold_dot(x: F64, y: F64) -> Mark { Mark { ink: :gold, width: 80.0, points: [point(x, y)] } }
 
 pub fn in_pixels(tab: BrowserTab, coordinate: F64) -> F64 {
   (coordinate + 500.0) * tab.bounding_box(css("#page")).width / 1000.0
@@ -11,4 +32,23 @@ pub fn in_pixels(tab: BrowserTab, coordinate: F64) -> F64 {
 pub fn color_at(tab: BrowserTab, x: F64, y: F64) -> Text {
   color = tab.color_at(css("#page"), in_pixels(tab, x), in_pixels(tab, y))
   "#{color.r.hex(2)}{color.g.hex(2)}{color.b.hex(2)}"
+}
+
+pub fn point_at(tab: BrowserTab, x: F64, y: F64) {
+  tab.point_at(css(".stage"), in_pixels(tab, x), in_pixels(tab, y))
+}
+
+// Presses at the first place and moves through the others, without letting go.
+pub fn hold_along(tab: BrowserTab, path: [(F64, F64)]) {
+  for i, (x, y) in path {
+    point_at(tab, x, y)
+    if i == 0 { tab.pointer_down() }
+  }
+
+  wait(40ms)
+}
+
+pub fn drag_along(tab: BrowserTab, path: [(F64, F64)]) {
+  hold_along(tab, path)
+  tab.pointer_up()
 }

@@ -5,6 +5,7 @@ import ./feedback { Feedback }
 import ./plane { page_size }
 import ./player { Player }
 import ./settling { generations_to_settle }
+import ./stroke { Dash }
 import ./studio
 
 var player = Player()
@@ -15,6 +16,11 @@ pub var pace = 12
 pub live generation = @player.generation
 pub live goal = generations_to_settle(studio.scene.rig)
 pub live is_settled = @generation >= @goal
+
+pub fn draw(dashes: [Dash]) { @player.draw(dashes) }
+
+// For when marks have been taken away, since their echoes would otherwise linger.
+pub fn rebuild() { @player.start_over(true) }
 
 pub fn run(canvas: HTMLCanvasElement) {
   feedback = Feedback(canvas, density_for(canvas))
@@ -30,8 +36,11 @@ fn play_frame(feedback: Feedback, elapsed_ms: F64) {
   work = @player.frame(elapsed_ms, @pace, @goal)
   if work.wipes_echoes { feedback.wipe_echoes() }
   if work.repaints_marks { feedback.repaint_marks(studio.scene) }
+  feedback.add_marks(work.new_marks)
   if work.advances { feedback.advance(studio.scene.rig) }
-  if work.shows { feedback.show() }
+  if work.shows {
+    feedback.show(wet_ink: @player.wet_ink.map(dash => dash.echo))
+  }
 }
 
 // At a multiple of a quarter, the sheets' pixels line up, so laying one on another doesn't blur it.

@@ -1,9 +1,12 @@
 // The player decides what each frame has to do, and counts the generations as they pass.
+import ./scene { Mark }
+import ./stroke { Dash }
 
 // What a frame has to do to the picture, in this order.
 pub data Work {
   wipes_echoes: Bool = false,
   repaints_marks: Bool = false,
+  new_marks: List<Mark> = [],
   advances: Bool = false,
   shows: Bool = false,
 }
@@ -11,11 +14,28 @@ pub data Work {
 pub type Player {
   // How many generations have passed since the marks or the cameras last changed.
   pub readonly generation: Int = 0,
+  // A mark that's drawn inside an echo takes some generations to get back to the pointer. Until
+  // then, wet ink stands in for it there. The cameras don't see wet ink.
+  pub readonly wet_ink: List<Dash> = [],
+  is_hurried: Bool = false,
   waited_ms: F64 = 0.0,
-  work: Work = Work { repaints_marks: true, shows: true },
+  work: Work = Work { wipes_echoes: true, repaints_marks: true, shows: true },
 }
 
 pub fn Player.new() -> Player { Player {} }
+
+pub fn Player.draw(edit self, dashes: [Dash]) {
+  for dash in dashes {
+    @generation = 0
+    @is_hurried = false
+    @work.shows = true
+    @work.new_marks.push(dash.original)
+    if dash.generations > 0 { @wet_ink.push(dash) }
+  }
+}
+
+// Wipes the echoes, so that they grow again from the marks. In a hurry, each frame is a generation.
+pub fn Player.start_over(edit self, is_hurried: Bool) { self = Player { is_hurried } }
 
 // `goal` is the generation at which the echoes have settled, and `pace` is in generations a second.
 pub fn Player.frame(edit self, elapsed_ms: F64, pace: Int, goal: Int) -> Work {
@@ -26,6 +46,8 @@ pub fn Player.frame(edit self, elapsed_ms: F64, pace: Int, goal: Int) -> Work {
   work.advances = @generation < goal and @is_due(elapsed_ms, 1000.0 / F64(pace))
   if work.advances {
     @generation += 1
+    for edit dash in @wet_ink { dash.generations -= 1 }
+    @wet_ink.retain(dash => dash.generations > 0)
     work.shows = true
   }
 
@@ -34,6 +56,7 @@ pub fn Player.frame(edit self, elapsed_ms: F64, pace: Int, goal: Int) -> Work {
 
 // Time that's lost to a slow frame or a hidden tab isn't made up, so every generation is seen.
 fn Player.is_due(edit self, elapsed_ms: F64, interval_ms: F64) -> Bool {
+  if @is_hurried { return true }
   @waited_ms += elapsed_ms
   if @waited_ms < interval_ms { return false }
   @waited_ms = @waited_ms.floor_mod(interval_ms)

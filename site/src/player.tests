@@ -1,3 +1,5 @@
+import ./plane { point }
+
 fn play(edit player: Player, frames: Int, elapsed_ms: F64 = 20.0) {
   for _ in 0..frames { _ = player.frame(elapsed_ms, 10, 30) }
 }
@@ -15,4 +17,12 @@ test "a long gap between frames is only one generation" {
   play(edit player, 1, elapsed_ms: 60_000.0)
   play(edit player, 4)
   expect player.generation == 1
+}
+
+test "wet ink lasts just until its echo arrives" {
+  dot = Mark { ink: :gold, width: 8.0, points: [point(0.0, 0.0)] }
+  var player = Player()
+  player.draw([0, 2].map(generations => Dash { original: dot, echo: dot, generations }))
+  expect player.frame(100.0, 10, 30).new_marks == [dot, dot] and player.wet_ink.size == 1
+  expect player.frame(100.0, 10, 30).new_marks == [] and player.wet_ink == []
 }

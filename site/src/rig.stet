@@ -1,4 +1,6 @@
 // The rig is the stack of cameras that are aimed at the page.
+import json { Json }
+
 import ./camera { Camera }
 import ./lens { Lens }
 
@@ -7,7 +9,7 @@ pub const most_cameras = 4
 // A camera keeps its number when others are removed, or the stack is reordered.
 pub type CameraNumber = Int where 1 <= it <= most_cameras
 
-pub data Mount { key number: CameraNumber, camera: Camera }
+pub data Mount is Json { key number: CameraNumber, camera: Camera }
 
 // The last mount is on top.
 pub type Rig { pub readonly mounts: List<Mount> }
@@ -15,6 +17,8 @@ pub type Rig { pub readonly mounts: List<Mount> }
   claim every upper in 0..@mounts.size {
     every lower in 0..upper { @mounts[lower].number != @mounts[upper].number }
   }
+
+pub Rig is Json
 
 // Any cameras after the fourth are left out.
 pub fn Rig.of(cameras: [Camera]) -> Rig {

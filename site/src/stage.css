@@ -1,6 +1,10 @@
 .stage {
   position: relative;
   aspect-ratio: 1;
+  cursor: crosshair;
+  touch-action: none;
+  -webkit-user-select: none;
+  user-select: none;
   background: #0b0a14;
   box-shadow: 0 0 0 1px #2b2842, 0 0 90px #9a6bff22;
 }

@@ -1,13 +1,20 @@
 // The page that's drawn on.
 import browser
 
+import ./hand
 import ./playback
 import ./studio
 
 pub view Stage() {
   live cameras = studio.scene.rig.mounts.size.with_noun("camera", "cameras")
 
-  <div class="stage">
+  <div
+    class="stage"
+    on.pointerdown={hand.press(event)}
+    on.pointermove={hand.move(event)}
+    on.pointerup={hand.lift(event)}
+    on.pointercancel={hand.lift(event)}
+  >
     <canvas
       id="page"
       role="img"

@@ -18,8 +18,8 @@ pub type Stroke {
   pub readonly marks: List<Mark> = [],
 }
 
-// A piece of a stroke as it will appear under the pointer, once this many generations have passed.
-pub data Dash { mark: Mark, generations: Int }
+// A straight piece of a stroke. Its `echo` is under the pointer, this many generations later.
+pub data Dash { original: Mark, echo: Mark, generations: Int }
 
 // A straight part of the pointer's path that stays in one echo.
 type Run { from: Point, to: Point, first: Trace, last: Trace }
@@ -43,9 +43,10 @@ pub fn Stroke.draw_to(edit self, target: Point) -> List<Dash> {
 }
 
 fn Run.dash(self, brush: Brush) -> Dash {
-  width = brush.original_width(@first.scale) * @first.scale
+  width = brush.original_width(@first.scale)
   Dash {
-    mark: Mark { ink: brush.ink, width, points: [@from, @to] },
+    original: Mark { ink: brush.ink, width, points: [@first.original, @last.original] },
+    echo: Mark { ink: brush.ink, width: width * @first.scale, points: [@from, @to] },
     generations: @first.route.size,
   }
 }

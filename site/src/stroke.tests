@@ -43,7 +43,7 @@ test "each dash says how long its echo will take to reach the pointer" {
   var stroke = Stroke(Brush {}, Rig.of(half_size))
   _ = stroke.draw_to(point(300.0, 10.0))
   dashes = stroke.draw_to(point(100.0, 10.0))
-  expect dashes.map(dash => "{dash.generations}, {describe(dash.mark)}")
+  expect dashes.map(dash => "{dash.generations}, {describe(dash.echo)}")
     == ["0, 8 wide: 300,10 250.5,10", "1, 8 wide: 250,10 125.5,10", "2, 5.5 wide: 125,10 100,10"]
 }
 
@@ -68,7 +68,7 @@ test "whatever the cameras, all of a line has ink under it" (
   var reached = from
   for i, mark in stroke.marks {
     var echo = mark.points
-    for index in trace(rig.lenses(), dashes[i].mark.points[0]).route {
+    for index in trace(rig.lenses(), dashes[i].echo.points[0]).route {
       echo = echo.map(place => rig.mounts[index].camera.lens().show(place))
     }
 

@@ -1,0 +1,35 @@
+// Turns the pointer's events on the stage into gestures.
+import ./brush { Brush }
+import ./plane { Point, half_page, page_size, point }
+import ./studio
+
+pub var brush = Brush {}
+
+// The pointer that began the gesture. Any other, such as a palm on the screen, is ignored.
+var pointer_id = 0
+
+pub fn press(event: PointerEvent) {
+  if event.button != 0 or not (studio.is_idle or event.id == @pointer_id) { return }
+  @pointer_id = event.id
+  studio.begin_stroke(@brush, place_of(event))
+}
+
+pub fn move(event: PointerEvent) {
+  if event.id == @pointer_id { studio.drag_to(place_of(event)) }
+}
+
+pub fn lift(event: PointerEvent) {
+  if event.id == @pointer_id { studio.finish() }
+}
+
+// A button that's let go in another window may never be reported.
+task finish_on_blur {
+  loop {
+    await Window.wait_for(["blur"])
+    studio.finish()
+  }
+}
+
+fn place_of(event: PointerEvent) -> Point {
+  point(event.x, event.y) * (page_size / event.width) - half_page
+}

@@ -1,0 +1,59 @@
+import test_tabs { css, wait }
+
+import ./camera { Camera }
+import ./helpers { color_at, drag_along, open_with, paper, pink, point_at, saved_scene }
+
+with test_tabs
+
+test "a stroke is echoed by the camera, and stops when the pointer is lifted" {
+  tab = open_with([Camera { scale: 0.5 }])
+  drag_along(tab, [(400.0, -200.0), (400.0, 200.0)])
+  point_at(tab, 400.0, 400.0)
+  wait(2s)
+  expect color_at(tab, 400.0, 100.0) == pink and color_at(tab, 200.0, 50.0) == pink
+  expect color_at(tab, 400.0, 300.0) == paper and color_at(tab, 200.0, 150.0) == paper
+}
+
+test "a stroke in a tilted, mirrored echo stays under the pointer, and has an original" {
+  tab = open_with([Camera { x: 100.0, y: 50.0, scale: 0.5, tilt: 90.0, is_mirrored: true }])
+  drag_along(tab, [(0.0, -150.0), (100.0, -150.0)])
+  wait(2s)
+  expect color_at(tab, 50.0, -150.0) == pink and color_at(tab, 400.0, 100.0) == pink
+  expect color_at(tab, -400.0, 100.0) == paper
+}
+
+test "where two cameras overlap, a mark is traced through the top one" {
+  tab = open_with([Camera { x: -100.0, scale: 0.25 }, Camera { x: 100.0, scale: 0.25 }])
+  drag_along(tab, [(0.0, 40.0), (0.0, 60.0)])
+  wait(2s)
+  expect color_at(tab, 0.0, 50.0) == pink
+  expect color_at(tab, -400.0, 200.0) == pink and color_at(tab, 400.0, 200.0) == paper
+}
+
+test "a click makes a dot, and a right click doesn't" {
+  tab = open_with([])
+  tab.right_click(css(".stage"))
+  drag_along(tab, [(100.0, 100.0)])
+  expect color_at(tab, 100.0, 100.0) == pink and color_at(tab, 0.0, 0.0) == paper
+}
+
+test "a second finger neither draws nor ends the first one's stroke" {
+  (tab, stage) = (open_with([]), css(".stage"))
+  tab.finger_down(stage, 100.0, 100.0)
+  tab.finger_down(stage, 500.0, 500.0, finger: 2)
+  tab.finger_move(stage, 550.0, 500.0, finger: 2)
+  tab.finger_up(finger: 2)
+  tab.finger_move(stage, 500.0, 100.0)
+  tab.finger_up()
+  [mark] = saved_scene(tab).marks else panic("there should be one mark")
+  expect mark.points.all(place => place.y < -300.0) and mark.points.any(place => place.x > 100.0)
+}
+
+test "a touch that's interrupted keeps what it drew, and the next one draws too" {
+  (tab, stage) = (open_with([]), css(".stage"))
+  tab.finger_down(stage, 100.0, 100.0)
+  tab.finger_move(stage, 200.0, 100.0)
+  tab.cancel_touch()
+  tab.tap(stage)
+  expect saved_scene(tab).marks.size == 2
+}
