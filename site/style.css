@@ -22,6 +22,11 @@ html, body, .app { background: #14121f }
 
 .easel { grid-area: easel; display: grid; gap: 10px; align-content: start }
 
+/* A slider has its name on the left and its value on the right. */
+.slider { display: grid; grid-template-columns: 3.6em minmax(0, 1fr) 2.9em; align-items: center; gap: 8px; font-size: 13px }
+.slider input { width: 100%; min-width: 0; margin: 0 }
+.slider .reading { color: var(--muted-foreground); text-align: end; font-variant-numeric: tabular-nums }
+
 /* In a wide window, the page is as large as fits between two columns of controls. */
 @media (min-width: 980px) {
   .app {

@@ -1,4 +1,7 @@
+import widgets/tooltips
+
 import ./stage { Stage }
+import ./transport { Transport }
 
 view Page() {
   <main class="app dark">
@@ -6,6 +9,7 @@ view Page() {
       <h1>"Drawing Inside the Feedback"</h1>
       <p>"Each camera films this page and shows it on this page. Draw, and watch it echo."</p>
     </header>
-    <div class="easel"><Stage/></div>
+    <div class="easel"><Stage/><Transport/></div>
+    <tooltips.Tooltips/>
   </main>
 }

@@ -14,8 +14,17 @@ var player = Player()
 pub var pace = 12
 
 pub live generation = @player.generation
-pub live goal = generations_to_settle(studio.scene.rig)
+pub live is_paused = @player.is_paused
+live goal = generations_to_settle(studio.scene.rig)
 pub live is_settled = @generation >= @goal
+
+pub fn toggle_pause() { @player.is_paused = not @player.is_paused }
+
+pub fn step() { @player.step() }
+
+pub fn replay() { @player.start_over(false) }
+
+pub fn set_pace(new_pace: Int) { @pace = new_pace }
 
 pub fn draw(dashes: [Dash]) { @player.draw(dashes) }
 
@@ -24,11 +33,14 @@ pub fn rebuild() { @player.start_over(true) }
 
 pub fn run(canvas: HTMLCanvasElement) {
   feedback = Feedback(canvas, density_for(canvas))
-  var last_frame = await Window.next_frame()
   loop {
-    now = await Window.next_frame()
-    play_frame(feedback, now - last_frame)
-    last_frame = now
+    await until not @player.is_at_rest(@goal)
+    var last_frame: F64? = none
+    while not @player.is_at_rest(@goal) {
+      now = await Window.next_frame()
+      play_frame(feedback, now - (last_frame else now))
+      last_frame = now
+    }
   }
 }
 

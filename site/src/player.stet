@@ -17,6 +17,8 @@ pub type Player {
   // A mark that's drawn inside an echo takes some generations to get back to the pointer. Until
   // then, wet ink stands in for it there. The cameras don't see wet ink.
   pub readonly wet_ink: List<Dash> = [],
+  pub is_paused: Bool = false,
+  steps_asked: Int = 0,
   is_hurried: Bool = false,
   waited_ms: F64 = 0.0,
   work: Work = Work { wipes_echoes: true, repaints_marks: true, shows: true },
@@ -35,13 +37,28 @@ pub fn Player.draw(edit self, dashes: [Dash]) {
 }
 
 // Wipes the echoes, so that they grow again from the marks. In a hurry, each frame is a generation.
-pub fn Player.start_over(edit self, is_hurried: Bool) { self = Player { is_hurried } }
+pub fn Player.start_over(edit self, is_hurried: Bool) {
+  self = Player { is_paused: @is_paused, is_hurried }
+}
+
+// Pauses, and lets just one more generation pass.
+pub fn Player.step(edit self) {
+  @is_paused = true
+  @steps_asked += 1
+}
+
+// Whether frames can stop until something changes.
+pub fn Player.is_at_rest(self, goal: Int) -> Bool {
+  not @work.shows and @steps_asked == 0 and (@is_paused or @generation >= goal)
+}
 
 // `goal` is the generation at which the echoes have settled, and `pace` is in generations a second.
 pub fn Player.frame(edit self, elapsed_ms: F64, pace: Int, goal: Int) -> Work {
   claim @generation == old @generation + (if result.advances { 1 } else { 0 })
   claim if old @generation >= goal { not result.advances }
+  claim if old @is_paused and old @steps_asked == 0 { not result.advances }
 
+  if @generation >= goal { @steps_asked = 0 }
   var work = replace(edit @work, Work {})
   work.advances = @generation < goal and @is_due(elapsed_ms, 1000.0 / F64(pace))
   if work.advances {
@@ -56,6 +73,12 @@ pub fn Player.frame(edit self, elapsed_ms: F64, pace: Int, goal: Int) -> Work {
 
 // Time that's lost to a slow frame or a hidden tab isn't made up, so every generation is seen.
 fn Player.is_due(edit self, elapsed_ms: F64, interval_ms: F64) -> Bool {
+  if @steps_asked > 0 {
+    @steps_asked -= 1
+    return true
+  }
+
+  if @is_paused { return false }
   if @is_hurried { return true }
   @waited_ms += elapsed_ms
   if @waited_ms < interval_ms { return false }

@@ -26,3 +26,15 @@ test "wet ink lasts just until its echo arrives" {
   expect player.frame(100.0, 10, 30).new_marks == [dot, dot] and player.wet_ink.size == 1
   expect player.frame(100.0, 10, 30).new_marks == [] and player.wet_ink == []
 }
+
+test "two quick steps are two generations, and a step past the end isn't saved for later" {
+  var player = Player()
+  player.step()
+  player.step()
+  play(edit player, 50)
+  expect player.generation == 2 and player.is_at_rest(30)
+  player.step()
+  _ = player.frame(20.0, 10, 2)
+  play(edit player, 50)
+  expect player.generation == 2
+}

@@ -1,0 +1,87 @@
+import test_tabs { BrowserTab, css, wait }
+
+import ./helpers { color_at, drag_along, gold, gold_dot, in_pixels, open_with, paper, pink }
+
+with test_tabs
+
+fn rewind(tab: BrowserTab) {
+  tab.click("Pause")
+  tab.click("Replay")
+  wait(40ms)
+}
+
+fn step(tab: BrowserTab) {
+  tab.click("Step")
+  wait(40ms)
+}
+
+// Mixing colors rounds them a little.
+fn has_color(tab: BrowserTab, x: F64, y: F64, r: Int, g: Int, b: Int) -> Bool {
+  color = tab.color_at(css("#page"), in_pixels(tab, x), in_pixels(tab, y))
+  [color.r - r, color.g - g, color.b - b].all(error => error.abs() <= 2)
+}
+
+test "each step shows just the next generation, by every route through the cameras" {
+  tab = open_with([Camera { x: -250.0 }, Camera { x: 250.0 }], marks: [gold_dot(0.0, 400.0)])
+  generations: List<(F64, List<F64>)> = [
+    (400.0, [0.0]),
+    (200.0, [-250.0, 250.0]),
+    (100.0, [-375.0, -125.0, 125.0, 375.0]),
+    (50.0, [-437.5, -312.5, -187.5, -62.5, 62.5, 187.5, 312.5, 437.5]),
+  ]
+
+  rewind(tab)
+  for steps in 0..=3 {
+    for generation, (y, xs) in generations {
+      expected = if generation <= steps { gold } else { paper }
+      expect xs.all(x => color_at(tab, x, y) == expected)
+    }
+
+    step(tab)
+  }
+}
+
+test "a mark in a second echo shows at once, but is only echoed in its turn" {
+  tab = open_with([Camera { x: -50.0, scale: 0.75 }])
+  rewind(tab)
+  drag_along(tab, [(150.0, 0.0), (170.0, 0.0)])
+  var seen = List<Text>()
+  for _ in 0..4 {
+    seen.push(
+      [440.0, 280.0, 160.0, 70.0]
+        .map(x => if color_at(tab, x, 0.0) == pink { "#" } else { "." })
+        .join("")
+    )
+    step(tab)
+  }
+
+  expect seen == ["#.#.", "###.", "###.", "####"]
+}
+
+test "a tint is mixed in once for each generation, and only by its own camera" {
+  cameras = [Camera { x: -250.0, shift: :tint(:blue), strength: 50 }, Camera { x: 250.0 }]
+  tab = open_with(cameras, marks: [gold_dot(0.0, 400.0)])
+  wait(400ms)
+  expect color_at(tab, 0.0, 400.0) == gold and color_at(tab, 250.0, 200.0) == gold
+  expect has_color(tab, -250.0, 200.0, 158, 202, 159)
+    and has_color(tab, 125.0, 100.0, 158, 202, 159)
+  expect has_color(tab, -375.0, 100.0, 110, 198, 207)
+}
+
+test "a rainbow turns the hue" {
+  tab = open_with([Camera { shift: :rainbow, strength: 90 }], marks: [gold_dot(0.0, 400.0)])
+  wait(200ms)
+
+  // This is gold through the matrices that CSS gives for hue-rotate(90deg) and saturate(1.06).
+  expect has_color(tab, 0.0, 200.0, 54, 255, 160)
+}
+
+test "where two echoes cross, the top camera's is in front" {
+  cameras = [
+    Camera { shift: :tint(:blue), strength: 100 },
+    Camera { shift: :tint(:pink), strength: 100 },
+  ]
+  tab = open_with(cameras, marks: [gold_dot(0.0, 400.0)])
+  wait(200ms)
+  expect color_at(tab, 0.0, 200.0) == pink
+}
