@@ -22,6 +22,17 @@ html, body, .app { background: #14121f }
 
 .easel { grid-area: easel; display: grid; gap: 10px; align-content: start }
 
+.tools { grid-area: tools }
+.rig { grid-area: rig }
+.tools, .rig { display: grid; gap: 16px; align-content: start }
+
+.panel { display: grid; gap: 10px }
+.panel h2 { margin: 0; color: var(--muted-foreground); font-size: 11px; font-weight: 600; letter-spacing: 0.1em; text-transform: uppercase }
+.panel > label { font-size: 13px }
+
+.segmented { display: flex; width: 100% }
+.segmented > button { flex: 1 }
+
 /* A slider has its name on the left and its value on the right. */
 .slider { display: grid; grid-template-columns: 3.6em minmax(0, 1fr) 2.9em; align-items: center; gap: 8px; font-size: 13px }
 .slider input { width: 100%; min-width: 0; margin: 0 }
@@ -40,3 +51,8 @@ html, body, .app { background: #14121f }
     padding: 16px 20px 0;
   }
 }
+
+.swatches { display: flex; justify-content: space-between; gap: 7px; padding: 3px }
+.swatch { flex: 0 1 34px; min-width: 0; min-height: 0; height: auto; aspect-ratio: 1; padding: 0; border-radius: 50% }
+.swatch[aria-pressed="true"] { box-shadow: 0 0 0 2px #14121f, 0 0 0 4px white }
+.swatch:focus-visible { outline-offset: 4px }

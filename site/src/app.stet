@@ -1,6 +1,8 @@
 import widgets/tooltips
 
+import ./brush_panel { BrushPanel }
 import ./stage { Stage }
+import ./toolbar { Toolbar }
 import ./transport { Transport }
 
 view Page() {
@@ -10,6 +12,7 @@ view Page() {
       <p>"Each camera films this page and shows it on this page. Draw, and watch it echo."</p>
     </header>
     <div class="easel"><Stage/><Transport/></div>
+    <div class="tools"><Toolbar/><BrushPanel/></div>
     <tooltips.Tooltips/>
   </main>
 }

@@ -8,6 +8,8 @@ pub var brush = Brush {}
 // The pointer that began the gesture. Any other, such as a palm on the screen, is ignored.
 var pointer_id = 0
 
+pub fn take_brush(next: Brush) { @brush = next }
+
 pub fn press(event: PointerEvent) {
   if event.button != 0 or not (studio.is_idle or event.id == @pointer_id) { return }
   @pointer_id = event.id

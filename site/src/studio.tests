@@ -1,6 +1,7 @@
 import test_tabs { open_blank_tab, open_tab, role, wait }
 
-import ./helpers { color_at, drag_along, open_with, pink, saved_scene }
+import ./camera { Camera }
+import ./helpers { color_at, drag_along, hold_along, open_with, paper, pink, point_at, saved_scene }
 
 with test_tabs
 
@@ -20,6 +21,7 @@ test "two tabs add to the same drawing" {
   wait(100ms)
   expect color_at(first, 50.0, 200.0) == pink and color_at(second, 50.0, 0.0) == pink
   expect saved_scene(first).marks.size == 2
+  expect first.is_disabled("Undo") and second.is_enabled("Undo")
 }
 
 test "a saved camera that doesn't shrink is refused" {
@@ -32,4 +34,52 @@ test "a saved camera that doesn't shrink is refused" {
   )
   tab.visit("/")
   expect tab.is_visible(role(:img, "The page, echoed by {cameras}"))
+}
+
+test "Undo takes back a whole stroke with its echoes, and Redo brings it back" {
+  tab = open_with([Camera { scale: 0.5 }])
+  drag_along(tab, [(400.0, 100.0), (300.0, 100.0), (200.0, 100.0)])
+  wait(200ms)
+  tab.click("Undo")
+  wait(40ms)
+  expect color_at(tab, 350.0, 100.0) == paper and color_at(tab, 175.0, 50.0) == paper
+  expect tab.is_disabled("Undo") and saved_scene(tab).marks == []
+  tab.click("Redo")
+  wait(40ms)
+  expect color_at(tab, 350.0, 100.0) == pink and color_at(tab, 175.0, 50.0) == pink
+  expect tab.is_disabled("Redo") and saved_scene(tab).marks.size == 2
+}
+
+test "Undo in the middle of a stroke takes back that stroke, and ends it" {
+  tab = open_with([])
+  drag_along(tab, [(0.0, 0.0)])
+  hold_along(tab, [(0.0, 100.0), (100.0, 100.0)])
+  tab.press_in("Undo", "enter")
+  point_at(tab, 200.0, 100.0)
+  tab.pointer_up()
+  wait(40ms)
+  expect color_at(tab, 50.0, 100.0) == paper and color_at(tab, 150.0, 100.0) == paper
+  expect color_at(tab, 0.0, 0.0) == pink
+}
+
+test "Clear removes the marks, leaves the cameras, and can be undone" {
+  tab = open_with([Camera {}])
+  drag_along(tab, [(400.0, 0.0)])
+  tab.click("Clear the marks")
+  wait(40ms)
+  expect color_at(tab, 400.0, 0.0) == paper and saved_scene(tab).rig.mounts.size == 1
+  expect tab.is_disabled("Clear the marks")
+  tab.click("Undo")
+  wait(40ms)
+  expect color_at(tab, 400.0, 0.0) == pink
+}
+
+test "the border is echoed while it's switched on" {
+  tab = open_with([Camera { scale: 0.8 }])
+  tab.click("Border round the page")
+  wait(60ms)
+  expect color_at(tab, 398.5, 0.0) != paper
+  tab.click("Border round the page")
+  wait(60ms)
+  expect color_at(tab, 398.5, 0.0) == paper
 }
