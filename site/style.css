@@ -26,7 +26,7 @@ html, body, .app { background: #14121f }
 .rig { grid-area: rig }
 .tools, .rig { display: grid; gap: 16px; align-content: start }
 
-.panel { display: grid; gap: 10px }
+.panel { display: grid; grid-template-columns: minmax(0, 1fr); gap: 10px }
 .panel h2 { margin: 0; color: var(--muted-foreground); font-size: 11px; font-weight: 600; letter-spacing: 0.1em; text-transform: uppercase }
 .panel > label { font-size: 13px }
 
@@ -35,6 +35,7 @@ html, body, .app { background: #14121f }
 
 /* A slider has its name on the left and its value on the right. */
 .slider { display: grid; grid-template-columns: 3.6em minmax(0, 1fr) 2.9em; align-items: center; gap: 8px; font-size: 13px }
+.slider > * { grid-column: auto }
 .slider input { width: 100%; min-width: 0; margin: 0 }
 .slider .reading { color: var(--muted-foreground); text-align: end; font-variant-numeric: tabular-nums }
 
@@ -56,3 +57,5 @@ html, body, .app { background: #14121f }
 .swatch { flex: 0 1 34px; min-width: 0; min-height: 0; height: auto; aspect-ratio: 1; padding: 0; border-radius: 50% }
 .swatch[aria-pressed="true"] { box-shadow: 0 0 0 2px #14121f, 0 0 0 4px white }
 .swatch:focus-visible { outline-offset: 4px }
+.swatch.rainbow { background: conic-gradient(#ffd23f, #4cf09a, #3dc2ff, #9a6bff, #ff4fa7, #ff7a4d, #ffd23f) }
+.swatch.unchanged { border: 1px solid #8f8aa8; background: linear-gradient(135deg, transparent 46%, #8f8aa8 48% 52%, transparent 54%) }

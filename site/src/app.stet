@@ -1,6 +1,7 @@
 import widgets/tooltips
 
 import ./brush_panel { BrushPanel }
+import ./camera_panel { CameraPanel }
 import ./stage { Stage }
 import ./toolbar { Toolbar }
 import ./transport { Transport }
@@ -13,6 +14,7 @@ view Page() {
     </header>
     <div class="easel"><Stage/><Transport/></div>
     <div class="tools"><Toolbar/><BrushPanel/></div>
+    <div class="rig"><CameraPanel/></div>
     <tooltips.Tooltips/>
   </main>
 }

@@ -28,6 +28,8 @@ pub fn set_pace(new_pace: Int) { @pace = new_pace }
 
 pub fn draw(dashes: [Dash]) { @player.draw(dashes) }
 
+pub fn follow_cameras() { @player.follow_cameras() }
+
 // For when marks have been taken away, since their echoes would otherwise linger.
 pub fn rebuild() { @player.start_over(true) }
 

@@ -36,6 +36,14 @@ pub fn Player.draw(edit self, dashes: [Dash]) {
   }
 }
 
+// The old echoes are left to drain down the new tunnels, as they do when a real camera is moved.
+pub fn Player.follow_cameras(edit self) {
+  @generation = 0
+  @is_hurried = true
+  @wet_ink.clear()
+  @work.shows = true
+}
+
 // Wipes the echoes, so that they grow again from the marks. In a hurry, each frame is a generation.
 pub fn Player.start_over(edit self, is_hurried: Bool) {
   self = Player { is_paused: @is_paused, is_hurried }

@@ -6,7 +6,7 @@
   -webkit-user-select: none;
   user-select: none;
   background: #0b0a14;
-  box-shadow: 0 0 0 1px #2b2842, 0 0 90px #9a6bff22;
+  box-shadow: 0 0 0 1px #2b2842;
 }
 
 canvas { display: block; width: 100%; height: 100% }

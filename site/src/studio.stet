@@ -3,9 +3,11 @@ import storage
 import extra/undo { History }
 
 import ./brush { Brush }
+import ./camera { Camera }
 import ./plane { Point }
 import ./playback
 import ./presets
+import ./rig { CameraNumber }
 import ./scene { Scene }
 import ./stroke { Stroke }
 
@@ -20,6 +22,10 @@ var gesture = Gesture.idle
 var kept: Scene = @saved.value
 var history = History<Scene>.new(max_steps: 100)
 
+var selected_number: CameraNumber = 1
+
+// If the camera that was selected has gone, this is the top one.
+pub live selected = @scene.rig.mount(@selected_number) else @scene.rig.mounts.last()
 pub live is_idle = @gesture is :idle
 pub live can_undo = @history.can_undo()
 pub live can_redo = @history.can_redo()
@@ -48,6 +54,37 @@ pub fn abandon() {
   @gesture = :idle
   @scene = @kept
   playback.rebuild()
+}
+
+pub fn select(number: CameraNumber) { @selected_number = number }
+
+pub fn add_camera() {
+  finish()
+  @selected_number = @scene.rig.add(presets.spare_camera(@scene.rig)) else return
+  finish()
+  playback.follow_cameras()
+}
+
+pub fn remove_camera(number: CameraNumber) {
+  finish()
+  @scene.rig.remove(number)
+  finish()
+  playback.rebuild()
+}
+
+pub fn bring_to_top(number: CameraNumber) {
+  finish()
+  @scene.rig.bring_to_top(number)
+  finish()
+  playback.follow_cameras()
+}
+
+// All the adjustments until the next `finish` are one step to undo.
+pub fn adjust_camera(number: CameraNumber, camera: Camera) {
+  // A stroke is traced through the cameras as they were when it began, so it can't go on.
+  if @gesture is :drawing(_) { finish() }
+  @scene.rig.set(number, camera)
+  playback.follow_cameras()
 }
 
 pub fn clear_marks() { replace_scene(Scene { ..@scene, marks: [] }) }

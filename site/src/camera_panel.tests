@@ -1,0 +1,66 @@
+import test_tabs { css, wait }
+
+import ./helpers { color_at, drag_along, gold, gold_dot, open_with, paper, pink, saved_scene }
+
+with test_tabs
+
+test "the sliders and Mirror move the echo, and leave nothing where it was" {
+  tab = open_with([Camera { scale: 0.5 }], marks: [gold_dot(400.0, 0.0)])
+  wait(200ms)
+  for (slider, value) in [("Size", "25"), ("Tilt", "90"), ("Across", "-200"), ("Down", "50")] {
+    tab.type(slider, value)
+  }
+
+  wait(60ms)
+  expect tab.texts(css(".rig .reading")) == ["25%", "90°", "-200", "50"]
+  expect color_at(tab, -200.0, 150.0) == gold and color_at(tab, 200.0, 0.0) == paper
+  tab.click("Mirror")
+  wait(60ms)
+  expect color_at(tab, -200.0, -50.0) == gold and color_at(tab, -200.0, 150.0) == paper
+}
+
+test "a whole drag of Size is one step to undo, and stops short of the full page" {
+  tab = open_with([Camera { scale: 0.5 }])
+  tab.point_at("Size", 20.0, 8.0)
+  tab.pointer_down()
+  for x in [60.0, 100.0, 190.0] { tab.point_at("Size", x, 8.0) }
+  tab.pointer_up()
+  expect saved_scene(tab).rig.mounts[0].camera.scale == 0.95
+  tab.click("Undo")
+  expect tab.value("Size") == "50" and tab.is_disabled("Undo")
+}
+
+test "a color shift applies to the selected camera alone" {
+  tab = open_with([Camera { x: -250.0 }, Camera { x: 250.0 }], marks: [gold_dot(0.0, 400.0)])
+  tab.click("Camera 2")
+  tab.click("Toward pink")
+  tab.type("Amount", "100")
+  wait(60ms)
+  expect tab.texts(css("#shift")) == ["Color shift: toward pink"]
+  expect color_at(tab, -250.0, 200.0) == gold and color_at(tab, 250.0, 200.0) == pink
+}
+
+test "four cameras can be added, each in its own place, and no more" {
+  tab = open_with([])
+  for _ in 0..4 { tab.click("Add a camera") }
+  expect tab.is_disabled("Add a camera")
+  expect Set.of(saved_scene(tab).rig.mounts.map(mount => "{mount.camera.x} {mount.camera.y}")).size
+    == 4
+}
+
+test "removing the last camera removes its echoes" {
+  tab = open_with([Camera { scale: 0.5 }], marks: [gold_dot(400.0, 0.0)])
+  wait(200ms)
+  tab.click("Remove")
+  wait(40ms)
+  expect color_at(tab, 400.0, 0.0) == gold and color_at(tab, 200.0, 0.0) == paper
+  expect tab.has_text(css(".rig"), "Nothing is filming the page.")
+}
+
+test "a camera that's put on top is the one that's drawn inside" {
+  tab = open_with([Camera { x: -100.0, scale: 0.25 }, Camera { x: 100.0, scale: 0.25 }])
+  tab.click("Put on top")
+  expect tab.is_disabled("On top")
+  drag_along(tab, [(0.0, 40.0), (0.0, 60.0)])
+  expect color_at(tab, 400.0, 200.0) == pink and color_at(tab, -400.0, 200.0) == paper
+}
