@@ -22,6 +22,8 @@ html, body, .app { background: #14121f }
 
 .easel { grid-area: easel; display: grid; gap: 10px; align-content: start }
 
+#hint { min-height: 2.8em; margin: 0; font-size: 13px; line-height: 1.4 }
+
 .tools { grid-area: tools }
 .rig { grid-area: rig }
 .tools, .rig { display: grid; gap: 16px; align-content: start }

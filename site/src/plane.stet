@@ -8,6 +8,13 @@ pub type Point = Vec2<F64>
 
 pub fn point(x: F64, y: F64) -> Point { Vec2 { x, y } }
 
+pub const page_corners = [
+  point(-half_page, -half_page),
+  point(half_page, -half_page),
+  point(half_page, half_page),
+  point(-half_page, half_page),
+]
+
 // Whether a place is in the square that reaches this far from the middle each way.
 pub fn is_within(place: Point, reach: F64) -> Bool {
   place.x.abs() <= reach and place.y.abs() <= reach

@@ -1,6 +1,7 @@
 // The page that's drawn on.
 import browser
 
+import ./guides { Guides }
 import ./hand
 import ./playback
 import ./studio
@@ -13,6 +14,7 @@ pub view Stage() {
     on.pointerdown={hand.press(event)}
     on.pointermove={hand.move(event)}
     on.pointerup={hand.lift(event)}
+    on.pointerleave={hand.leave()}
     on.pointercancel={hand.lift(event)}
   >
     <canvas
@@ -21,5 +23,6 @@ pub view Stage() {
       aria-label="The page, echoed by {@cameras}"
       on.mount={await playback.run(element)}
     ></canvas>
+    <Guides/>
   </div>
 }

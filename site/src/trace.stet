@@ -1,6 +1,6 @@
 // Tracing follows the pointer back through the echoes that it's in, to the original page.
 import ./lens { Lens, always_shrinks }
-import ./plane { Point, distance_squared, is_on_page, is_within }
+import ./plane { Point, distance_squared, is_on_page, is_within, page_corners }
 
 // A tunnel has no end, so tracing stops before an echo that's under a twentieth of the page across.
 // In one that small, a twitch of the hand would be a line across the whole original.
@@ -9,6 +9,18 @@ pub const smallest_echo = 0.05
 // A mark at `original` has an echo under the pointer. `route` has the indexes of the lenses that
 // it passes through on its way there, one for each generation, and `scale` is how much it shrinks.
 pub data Trace { original: Point, route: List<Size> = [], scale: F64 = 1.0 }
+
+// A place on the original page, and then each of its echoes along the route.
+pub fn Trace.hops(self, lenses: [Lens], place: Point) -> List<Point> {
+  var hops: List<Point> = [place]
+  for index in @route { hops.push(lenses[index].show(hops[hops.size - 1])) }
+  hops
+}
+
+// The corners of the echo that the pointer is in.
+pub fn Trace.outline(self, lenses: [Lens]) -> List<Point> {
+  page_corners.map(corner => @hops(lenses, corner)[@route.size])
+}
 
 // Lenses are listed from the bottom of the stack to the top.
 pub fn topmost(lenses: [Lens], place: Point) -> Size? {

@@ -1,0 +1,17 @@
+.guides { position: absolute; inset: 0; width: 100%; height: 100%; color: white; pointer-events: none }
+
+polygon, polyline { fill: none; stroke: currentColor; vector-effect: non-scaling-stroke }
+text { fill: #0b0a14; font-size: 16px; font-weight: 700; text-anchor: middle; dominant-baseline: central }
+
+.frame polygon { stroke-opacity: 0.2 }
+.pin path { fill: currentColor; stroke: #0b0a14; stroke-width: 4; paint-order: stroke }
+
+.way-back polygon { fill: #ffffff0a; stroke-opacity: 0.5 }
+.way-back polyline { stroke-opacity: 0.55; stroke-dasharray: 2 5 }
+.way-back circle { fill: currentColor }
+.way-back .original { fill: none; stroke: currentColor; stroke-width: 3 }
+
+/* The page is small on a phone, but what marks it mustn't be. */
+@media (max-width: 560px) {
+  .marker { scale: 1.7 }
+}

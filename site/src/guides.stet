@@ -1,0 +1,54 @@
+// The frames, pins and other guides that lie over the page. The cameras don't see them.
+import ./hand
+import ./plane { Point, is_on_page, page_corners }
+import ./rig { Mount }
+import ./studio
+import ./trace { Trace }
+
+pub view Guides() {
+  <svg class="guides" viewBox="-500 -500 1000 1000" aria-hidden="true">
+    for mount in studio.scene.rig.mounts { <Frame mount={mount}/> }
+    if hand.traced is some(found) and not found.route.is_empty() { <WayBack found={found}/> }
+    for mount in studio.scene.rig.mounts { <Pin mount={mount}/> }
+  </svg>
+}
+
+view Frame(mount: Mount) {
+  live lens = mount.camera.lens()
+
+  <g class="frame" class.selected={is_selected(mount)}>
+    <polygon points={listed(page_corners.map(corner => @lens.show(corner)))}/>
+  </g>
+}
+
+// The pin's point is at the end of the tunnel.
+view Pin(mount: Mount) {
+  live end = mount.camera.lens().pin()
+
+  if is_on_page(@end) {
+    <g class="pin" class.selected={is_selected(mount)} transform="translate({listed([@end])})">
+      <g class="marker">
+        <path d="M0 0 L-3 -24 A12 12 0 1 1 3 -24 Z"/>
+        <text y="-35">"{mount.number}"</text>
+      </g>
+    </g>
+  }
+}
+
+// Outlines the echo that the pointer is in, and shows each hop from there back to the original.
+view WayBack(found: Trace) {
+  live hops = found.hops(hand.lenses, found.original)
+
+  <g class="way-back">
+    <polygon points={listed(found.outline(hand.lenses))}/>
+    <polyline points={listed(@hops)}/>
+    for i, hop in @hops key i { <circle cx={hop.x} cy={hop.y} r="3"/> }
+    <circle class="original" cx={found.original.x} cy={found.original.y} r="15"/>
+  </g>
+}
+
+fn is_selected(mount: Mount) -> Bool { studio.selected?.number == mount.number }
+
+fn listed(places: [Point]) -> Text {
+  places.map(place => "{place.x.to_fixed(1)},{place.y.to_fixed(1)}").join(" ")
+}
