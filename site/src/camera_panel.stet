@@ -3,6 +3,7 @@ import widgets/tabs
 
 import ./camera { Camera }
 import ./colors { Ink, Shift, Strength }
+import ./hand
 import ./plane { point }
 import ./rig { CameraNumber }
 import ./slider { Slider }
@@ -30,9 +31,9 @@ pub view CameraPanel() {
         class="small"
         aria-label="Add a camera"
         disabled={studio.scene.rig.is_full()}
-        on.click={studio.add_camera()}
+        on.click={add_camera()}
       >
-        <Icon name={icons.video}/>"Add"
+        <Icon name={icons.plus}/>"Add"
       </button>
     </div>
     if studio.selected is some(mount) {
@@ -152,6 +153,11 @@ view Buttons(number: CameraNumber, camera: Camera) {
     </button>
     <button class="small" on.click={studio.remove_camera(number)}>"Remove"</button>
   </div>
+}
+
+fn add_camera() {
+  studio.add_camera()
+  hand.take_tool(:aim)
 }
 
 fn change(number: CameraNumber, camera: Camera) {

@@ -5,8 +5,16 @@ import ./rig { Mount }
 import ./studio
 import ./trace { Trace }
 
+// The corners and the middles of the sides, since a large camera may have no corner on the page.
+const knobs = page_corners.flat_map(corner => [corner, corner.mix(corner.perpendicular(), 0.5)])
+
 pub view Guides() {
-  <svg class="guides" viewBox="-500 -500 1000 1000" aria-hidden="true">
+  <svg
+    class="guides"
+    class.aiming={hand.tool is :aim}
+    viewBox="-500 -500 1000 1000"
+    aria-hidden="true"
+  >
     for mount in studio.scene.rig.mounts { <Frame mount={mount}/> }
     if hand.traced is some(found) and not found.route.is_empty() { <WayBack found={found}/> }
     for mount in studio.scene.rig.mounts { <Pin mount={mount}/> }
@@ -18,6 +26,11 @@ view Frame(mount: Mount) {
 
   <g class="frame" class.selected={is_selected(mount)}>
     <polygon points={listed(page_corners.map(corner => @lens.show(corner)))}/>
+    if hand.tool is :aim {
+      for i, knob in knobs key i {
+        <g transform="translate({listed([@lens.show(knob)])})"><circle class="marker" r="7"/></g>
+      }
+    }
   </g>
 }
 

@@ -1,7 +1,9 @@
 import test_tabs { css, wait }
 
 import ./camera { Camera }
-import ./helpers { color_at, drag_along, open_with, paper, pink, point_at, saved_scene }
+import ./helpers {
+  color_at, drag_along, gold, gold_dot, open_with, paper, pink, point_at, saved_scene,
+}
 
 with test_tabs
 
@@ -56,4 +58,32 @@ test "a touch that's interrupted keeps what it drew, and the next one draws too"
   tab.cancel_touch()
   tab.tap(stage)
   expect saved_scene(tab).marks.size == 2
+}
+
+test "aiming moves a camera by its body, and shrinks and tilts it by its edge, without drawing" {
+  tab = open_with([Camera { scale: 0.5 }], marks: [gold_dot(400.0, 0.0)])
+  tab.click("Aim")
+  drag_along(tab, [(100.0, 100.0), (50.0, 120.0), (0.0, 150.0)])
+  drag_along(tab, [(150.0, 50.0), (50.0, 150.0), (-100.0, 175.0)])
+  expect tab.texts(css(".rig .reading")) == ["25%", "90°", "-100", "50"]
+  expect color_at(tab, -100.0, 150.0) == gold and saved_scene(tab).marks.size == 1
+  tab.click("Undo")
+  expect tab.texts(css(".rig .reading")) == ["50%", "0°", "-100", "50"]
+}
+
+test "dragging a pin selects its camera, and steers its tunnel" {
+  tab = open_with([Camera { x: 200.0 }, Camera { scale: 0.8, tilt: 30.0 }])
+  tab.click("Aim")
+  drag_along(tab, [(0.0, -35.0), (-200.0, 65.0)])
+  expect tab.texts(css("#hint")) == ["Camera 2's tunnel ends here. Drag the pin to steer it."]
+  expect tab.attribute(css(".pin.selected"), "transform") == "translate(-200.0,100.0)"
+}
+
+test "a new camera is ready to aim, and choosing an ink goes back to drawing" {
+  tab = open_with([])
+  tab.click("Add a camera")
+  drag_along(tab, [(100.0, 100.0), (150.0, 100.0)])
+  tab.click("Gold ink")
+  drag_along(tab, [(100.0, 100.0)])
+  expect tab.value("Across") == "50" and saved_scene(tab).marks.size == 1
 }

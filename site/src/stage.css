@@ -10,3 +10,7 @@
 }
 
 canvas { display: block; width: 100%; height: 100% }
+
+.stage[data-tool="aim"] { cursor: default }
+.stage[data-part="body"] { cursor: move }
+.stage[data-part="edge"], .stage[data-part="pin"] { cursor: grab }

@@ -11,6 +11,8 @@ pub view Stage() {
 
   <div
     class="stage"
+    data-tool={hand.tool.name}
+    data-part={hand.within_reach?.part.name}
     on.pointerdown={hand.press(event)}
     on.pointermove={hand.move(event)}
     on.pointerup={hand.lift(event)}

@@ -4,6 +4,7 @@ import extra/undo { History }
 
 import ./brush { Brush }
 import ./camera { Camera }
+import ./grip { Grip }
 import ./plane { Point }
 import ./playback
 import ./presets
@@ -11,7 +12,7 @@ import ./rig { CameraNumber }
 import ./scene { Scene }
 import ./stroke { Stroke }
 
-type Gesture = idle | drawing(Stroke)
+type Gesture = idle | drawing(Stroke) | aiming(Grip)
 
 live saved = storage.slot("scene", presets.spiral(), on.outside_change: follow_other_tab())
 
@@ -27,6 +28,7 @@ var selected_number: CameraNumber = 1
 // If the camera that was selected has gone, this is the top one.
 pub live selected = @scene.rig.mount(@selected_number) else @scene.rig.mounts.last()
 pub live is_idle = @gesture is :idle
+pub live held: Grip? = if @gesture is :aiming(grip) { grip } else { none }
 pub live can_undo = @history.can_undo()
 pub live can_redo = @history.can_redo()
 
@@ -36,7 +38,14 @@ pub fn begin_stroke(brush: Brush, place: Point) {
   drag_to(place)
 }
 
+pub fn begin_aiming(grip: Grip) {
+  finish()
+  select(grip.mount.number)
+  @gesture = :aiming(grip)
+}
+
 pub fn drag_to(place: Point) {
+  if @gesture is :aiming(grip) { adjust_camera(grip.mount.number, grip.dragged_to(place)) }
   if edit @gesture is :drawing(stroke) { playback.draw(stroke.draw_to(place)) }
 }
 

@@ -1,8 +1,17 @@
 import icons { Icon }
 
+import ./hand
 import ./studio
 
 pub view Toolbar() {
+  <div class="segmented" role="group" aria-label="Tool">
+    <button aria-pressed={hand.tool is :draw} on.click={hand.take_tool(:draw)}>
+      <Icon name={icons.brush}/>"Draw"
+    </button>
+    <button aria-pressed={hand.tool is :aim} on.click={hand.take_tool(:aim)}>
+      <Icon name={icons.video}/>"Aim"
+    </button>
+  </div>
   <div class="toolbar">
     <button
       aria-label="Undo"
