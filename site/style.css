@@ -9,7 +9,7 @@ html, body, .app { background: #14121f }
 /* On a phone, the page comes first and the controls follow it in one column. */
 .app {
   display: grid;
-  grid-template: "masthead" "easel" "tools" "rig" / minmax(0, 1fr);
+  grid-template: "masthead" "easel" "tools" "rig" "gallery" / minmax(0, 1fr);
   gap: 16px;
   max-width: 40rem;
   margin: 0 auto;
@@ -26,6 +26,7 @@ html, body, .app { background: #14121f }
 
 .tools { grid-area: tools }
 .rig { grid-area: rig }
+.gallery { grid-area: gallery }
 .tools, .rig { display: grid; gap: 16px; align-content: start }
 
 .panel { display: grid; grid-template-columns: minmax(0, 1fr); gap: 10px }
@@ -46,7 +47,8 @@ html, body, .app { background: #14121f }
   .app {
     grid-template:
       "masthead easel rig" auto
-      "tools easel rig" 1fr
+      "tools easel rig" auto
+      "gallery easel rig" 1fr
       / 240px minmax(0, max(420px, 100dvh - 112px)) 264px;
     justify-content: center;
     gap: 20px 24px;

@@ -2,6 +2,7 @@ import widgets/tooltips
 
 import ./brush_panel { BrushPanel }
 import ./camera_panel { CameraPanel }
+import ./gallery { Gallery }
 import ./hint { Hint }
 import ./stage { Stage }
 import ./toolbar { Toolbar }
@@ -16,6 +17,7 @@ view Page() {
     <div class="easel"><Stage/><Transport/><Hint/></div>
     <div class="tools"><Toolbar/><BrushPanel/></div>
     <div class="rig"><CameraPanel/></div>
+    <div class="gallery"><Gallery/></div>
     <tooltips.Tooltips/>
   </main>
 }

@@ -4,11 +4,10 @@ import ./helpers { color_at, gold, paper }
 
 with test_tabs
 
-test "the page opens on a mark, whose echoes then grow" {
+test "the page opens on a star, whose echoes then grow" {
   tab = open_tab("/")
   wait(50ms)
-  expect color_at(tab, 412.0, -300.0) == gold
-  expect color_at(tab, 467.0, -76.0) == paper
-  wait(200ms)
-  expect color_at(tab, 467.0, -76.0) != paper
+  expect color_at(tab, 294.0, -480.0) == gold and color_at(tab, 395.0, -326.0) == paper
+  wait(100ms)
+  expect color_at(tab, 395.0, -326.0) != paper
 }

@@ -7,14 +7,15 @@ import ./camera { Camera }
 import ./grip { Grip }
 import ./plane { Point }
 import ./playback
-import ./presets
+import ./presets { Preset }
 import ./rig { CameraNumber }
 import ./scene { Scene }
 import ./stroke { Stroke }
+import ./suggestions { spare_camera }
 
 type Gesture = idle | drawing(Stroke) | aiming(Grip)
 
-live saved = storage.slot("scene", presets.spiral(), on.outside_change: follow_other_tab())
+live saved = storage.slot("scene", Preset.spiral.scene(), on.outside_change: follow_other_tab())
 
 pub var scene: Scene = @saved.value
 var gesture = Gesture.idle
@@ -69,7 +70,7 @@ pub fn select(number: CameraNumber) { @selected_number = number }
 
 pub fn add_camera() {
   finish()
-  @selected_number = @scene.rig.add(presets.spare_camera(@scene.rig)) else return
+  @selected_number = @scene.rig.add(spare_camera(@scene.rig)) else return
   finish()
   playback.follow_cameras()
 }

@@ -1,4 +1,4 @@
-import test_tabs { open_blank_tab, open_tab, role, wait }
+import test_tabs { open_blank_tab, open_tab, wait }
 
 import ./camera { Camera }
 import ./helpers { color_at, drag_along, hold_along, open_with, paper, pink, point_at, saved_scene }
@@ -25,7 +25,8 @@ test "two tabs add to the same drawing" {
 }
 
 test "a saved camera that doesn't shrink is refused" {
-  (scale, cameras) = each((0.9, "1 camera"), (1.0, "2 cameras"))
+  // The page falls back on the spiral, whose camera is at 91%.
+  (scale, size) = each((0.7, "70"), (1.0, "91"))
   tab = open_blank_tab()
   tab.store(
     :local,
@@ -33,7 +34,7 @@ test "a saved camera that doesn't shrink is refused" {
     `{"rig":{"mounts":[{"number":1,"camera":{"scale":` + "{scale}" + `}}]}}`,
   )
   tab.visit("/")
-  expect tab.is_visible(role(:img, "The page, echoed by {cameras}"))
+  expect tab.value("Size") == size
 }
 
 test "Undo takes back a whole stroke with its echoes, and Redo brings it back" {
