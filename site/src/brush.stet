@@ -5,8 +5,8 @@ import ./rig { Rig }
 // `width` is the width under the pointer. The original of a mark in an echo has to be wider than
 // that, and `widest` keeps it from blotting out the page, so a line tapers in the smallest echoes.
 pub table Nib | label: Str | width: F64 | widest: F64 {
-  fine        | "Fine"     | 4.0        | 14.0
-  medium      | "Medium"   | 8.0        | 22.0
+  fine        | "Fine"     | 4.0        | 8.0
+  medium      | "Medium"   | 8.0        | 16.0
   bold        | "Bold"     | 18.0       | 40.0
 }
 

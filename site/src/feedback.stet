@@ -3,12 +3,15 @@
 import browser
 
 import ./camera { Camera }
-import ./colors { paper_color }
+import ./colors { Ink, paper_color }
 import ./rig { Rig }
 import ./scene { Mark, Scene }
 import ./sheet { Sheet }
 
-pub type Feedback { screen: Sheet, marks: Sheet, echoes: Sheet, shot: Sheet, tinted: Sheet }
+const second_coat = 0.55
+const pale_gray = "#c4c4c4"
+
+pub type Feedback { screen: Sheet, marks: Sheet, echoes: Sheet, shot: Sheet, shifted: Sheet }
 
 pub fn Feedback.new(canvas: HTMLCanvasElement, density: F64) -> Feedback {
   Feedback {
@@ -16,7 +19,7 @@ pub fn Feedback.new(canvas: HTMLCanvasElement, density: F64) -> Feedback {
     marks: Sheet.off_screen(density),
     echoes: Sheet.off_screen(density),
     shot: Sheet.off_screen(density),
-    tinted: Sheet.off_screen(density),
+    shifted: Sheet.off_screen(density),
   }
 }
 
@@ -54,6 +57,7 @@ fn Feedback.lay_page_on(self, sheet: Sheet) {
 }
 
 fn Feedback.project(self, camera: Camera) {
+  picture = @shot_for(camera)
   lens = camera.lens()
   across = if lens.is_mirrored { -lens.axis } else { lens.axis }
   pen = @echoes.pen
@@ -62,18 +66,41 @@ fn Feedback.project(self, camera: Camera) {
 
   // Finer smoothing keeps thin lines from breaking up in a small echo, but would blur a large one.
   pen.image_smoothing_quality = if camera.scale < 0.45 { :medium } else { :low }
-  if camera.shift is :rainbow {
-    pen.filter = "hue-rotate({camera.strength}deg) saturate(1.06)"
-  }
+  @echoes.lay(picture)
 
-  @echoes.lay(@shot_for(camera))
+  // Lines fade as they shrink to less than a pixel. A faint second coat keeps deep echoes bright.
+  // It goes behind the first, where its rounding can't change a solid color.
+  pen.global_composite_operation = :destination_over
+  pen.global_alpha = (1.0 - camera.scale) * second_coat
+  @echoes.lay(picture)
   pen.restore()
 }
 
+// The shot, with its colors shifted as this camera shifts them.
 fn Feedback.shot_for(self, camera: Camera) -> Sheet {
-  :tint(ink) = camera.shift else return @shot
-  @tinted.clear()
-  @tinted.lay(@shot)
-  @tinted.tint(ink.color, F64(camera.strength) / 100.0)
-  @tinted
+  if camera.shift is :unchanged { return @shot }
+  @shifted.clear()
+  if camera.shift is :tint(ink) {
+    @shifted.lay(@shot)
+    @shifted.tint(ink.color, F64(camera.strength) / 100.0)
+  } else {
+    lay_with_hue_turned(@shifted, @shot, F64(camera.strength))
+  }
+
+  @shifted
+}
+
+// Turning the hue again and again would leave colors dull and brown. So each turn also saturates
+// them, and then draws them a little toward one pale gray.
+fn lay_with_hue_turned(sheet: Sheet, shot: Sheet, degrees: F64) {
+  // Safari has no canvas filters, so there the color drifts toward violet instead.
+  has_filters = sheet.pen.filter is not none
+  sheet.pen.save()
+  if has_filters {
+    sheet.pen.filter = "hue-rotate({degrees}deg) saturate({1.0 + degrees / 60.0})"
+  }
+
+  sheet.lay(shot)
+  sheet.pen.restore()
+  sheet.tint(if has_filters { pale_gray } else { Ink.violet.color }, degrees / (degrees + 150.0))
 }

@@ -72,8 +72,9 @@ test "a rainbow turns the hue" {
   tab = open_with([Camera { shift: :rainbow, strength: 90 }], marks: [gold_dot(0.0, 400.0)])
   wait(200ms)
 
-  // This is gold through the matrices that CSS gives for hue-rotate(90deg) and saturate(1.06).
-  expect has_color(tab, 0.0, 200.0, 54, 255, 160)
+  // This is gold through the matrices that CSS gives for hue-rotate(90deg) and saturate(2.5), and
+  // then three eighths of the way to the gray.
+  expect has_color(tab, 0.0, 200.0, 74, 233, 134)
 }
 
 test "where two echoes cross, the top camera's is in front" {

@@ -14,6 +14,7 @@ pub data Mount is Json { key number: CameraNumber, camera: Camera }
 // The last mount is on top.
 pub type Rig { pub readonly mounts: List<Mount> }
   claim @mounts.size <= 4
+  // allow(slow-guard): there are at most four mounts.
   claim every upper in 0..@mounts.size {
     every lower in 0..upper { @mounts[lower].number != @mounts[upper].number }
   }

@@ -68,7 +68,7 @@ pub fn Sheet.paint(self, mark: Mark) {
 
 pub fn Sheet.paint_border(self) {
   reach = half_page - 2.0
-  @pen.stroke_style = "rgb(160 140 255 / 0.6)"
+  @pen.stroke_style = "rgb(160 140 255 / 0.8)"
   @pen.line_width = 4
   @pen.stroke_rect(-reach, -reach, 2.0 * reach, 2.0 * reach)
 }

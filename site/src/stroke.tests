@@ -26,7 +26,7 @@ test "a stroke that enters an echo goes on from the edge of the original, at twi
 }
 
 test "a dot in a small echo doesn't blot out the original" {
-  expect marks_along([(20.0, 1.0)]) == ["22 wide: 320,16"]
+  expect marks_along([(20.0, 1.0)]) == ["16 wide: 320,16"]
 }
 
 test "a stroke that leaves the page begins again where it comes back" {
@@ -44,7 +44,7 @@ test "each dash says how long its echo will take to reach the pointer" {
   _ = stroke.draw_to(point(300.0, 10.0))
   dashes = stroke.draw_to(point(100.0, 10.0))
   expect dashes.map(dash => "{dash.generations}, {describe(dash.echo)}")
-    == ["0, 8 wide: 300,10 250.5,10", "1, 8 wide: 250,10 125.5,10", "2, 5.5 wide: 125,10 100,10"]
+    == ["0, 8 wide: 300,10 250.5,10", "1, 8 wide: 250,10 125.5,10", "2, 4 wide: 125,10 100,10"]
 }
 
 fn distance_to_line(place: Point, from: Point, to: Point) -> F64 {
