@@ -2,7 +2,6 @@
 import browser
 
 import ./feedback { Feedback }
-import ./playback
 import ./presets { Preset }
 import ./scene { Scene }
 import ./studio
@@ -29,7 +28,7 @@ pub view Gallery() {
 
 fn start_from(preset: Preset) {
   studio.replace_scene(preset.scene())
-  playback.replay()
+  studio.replay()
 }
 
 fn grow_thumbnail(canvas: HTMLCanvasElement, scene: Scene) {

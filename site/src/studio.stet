@@ -111,6 +111,12 @@ pub fn replace_scene(next: Scene) {
   playback.rebuild()
 }
 
+// A replay paints the scene's marks afresh, so a stroke that's under way has to join them first.
+pub fn replay() {
+  finish()
+  playback.replay()
+}
+
 pub fn undo() {
   finish()
   if not @history.undo(edit @scene) { return }

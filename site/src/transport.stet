@@ -42,7 +42,7 @@ pub view Transport() {
         class="icon"
         aria-label="Replay"
         data-tip="Replay from the original marks"
-        on.click={playback.replay()}
+        on.click={studio.replay()}
       >
         <Icon name={icons.rotate_ccw}/>
       </button>

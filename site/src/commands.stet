@@ -1,0 +1,35 @@
+// The keyboard's shortcuts.
+import widgets/shortcuts { Command }
+
+import ./hand
+import ./playback
+import ./studio
+
+pub type Action = draw | aim | toggle_pause | step | replay | undo | redo | abandon
+
+pub const commands = [
+  Command { id: Action.draw, label: "Draw", keys: "d" },
+  Command { id: Action.aim, label: "Aim the cameras", keys: "a" },
+  Command { id: Action.toggle_pause, label: "Pause or play", keys: "p" },
+  Command { id: Action.step, label: "Step one generation", keys: "s" },
+  Command { id: Action.replay, label: "Replay the echoes", keys: "r" },
+  Command { id: Action.undo, label: "Undo", keys: "mod+z" },
+  Command { id: Action.redo, label: "Redo", keys: "mod+shift+z" },
+  Command { id: Action.abandon, label: "Cancel a drag", keys: "escape" },
+]
+
+var listener = shortcuts.Listener()
+
+pub fn press_key(event: KeyEvent) {
+  chosen = @listener.press(event, commands) else return
+  match chosen {
+    :draw => hand.take_tool(:draw)
+    :aim => hand.take_tool(:aim)
+    :toggle_pause => playback.toggle_pause()
+    :step => if not playback.is_settled { playback.step() }
+    :replay => studio.replay()
+    :undo => studio.undo()
+    :redo => studio.redo()
+    :abandon => if not studio.is_idle { studio.abandon() }
+  }
+}
