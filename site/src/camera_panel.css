@@ -1,6 +1,6 @@
-.picker { display: flex; align-items: center; justify-content: space-between; gap: 8px }
+.picker { display: flex; align-items: center; justify-content: end; gap: 6px }
 .picker :global([role="tablist"]) { flex: 1; gap: 0 }
-.picker :global([role="tab"]) { position: relative; justify-content: center; min-width: 42px }
+.picker :global([role="tab"]) { position: relative; justify-content: center; min-width: 38px }
 
 .settings { display: grid; grid-template-columns: minmax(0, 1fr); gap: 10px; margin: 0; padding: 0 }
 .swatches { gap: 6px }

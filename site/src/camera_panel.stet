@@ -35,6 +35,14 @@ pub view CameraPanel() {
       >
         <Icon name={icons.plus}/>"Add"
       </button>
+      <button
+        class="small icon"
+        aria-label="Shuffle the cameras"
+        data-tip="Shuffle the cameras"
+        on.click={studio.shuffle_cameras()}
+      >
+        <Icon name={icons.dices}/>
+      </button>
     </div>
     if studio.selected is some(mount) {
       <tabs.Panel id="cameras" class="settings">

@@ -64,3 +64,13 @@ test "a camera that's put on top is the one that's drawn inside" {
   drag_along(tab, [(0.0, 40.0), (0.0, 60.0)])
   expect color_at(tab, 400.0, 200.0) == pink and color_at(tab, -400.0, 200.0) == paper
 }
+
+test "each shuffle gives other cameras, keeps the marks, and can be undone" {
+  tab = open_with([Camera {}], marks: [gold_dot(400.0, 0.0)])
+  tab.click("Shuffle the cameras")
+  first = saved_scene(tab)
+  tab.click("Shuffle the cameras")
+  expect saved_scene(tab).rig != first.rig and saved_scene(tab).marks == [gold_dot(400.0, 0.0)]
+  tab.click("Undo")
+  expect saved_scene(tab) == first
+}

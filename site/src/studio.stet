@@ -11,7 +11,7 @@ import ./presets { Preset }
 import ./rig { CameraNumber }
 import ./scene { Scene }
 import ./stroke { Stroke }
-import ./suggestions { spare_camera }
+import ./suggestions { random_rig, spare_camera }
 
 type Gesture = idle | drawing(Stroke) | aiming(Grip)
 
@@ -87,6 +87,11 @@ pub fn bring_to_top(number: CameraNumber) {
   @scene.rig.bring_to_top(number)
   finish()
   playback.follow_cameras()
+}
+
+pub fn shuffle_cameras() {
+  finish()
+  replace_scene(Scene { ..@scene, rig: random_rig(Random.below(1_000_000_000)) })
 }
 
 // All the adjustments until the next `finish` are one step to undo.
