@@ -1,3 +1,4 @@
+import widgets/toasts
 import widgets/tooltips
 
 import ./brush_panel { BrushPanel }
@@ -20,6 +21,7 @@ view Page() {
     <div class="tools"><Toolbar/><BrushPanel/></div>
     <div class="rig"><CameraPanel/><Help/></div>
     <div class="gallery"><Gallery/></div>
+    <toasts.ToastList/>
     <tooltips.Tooltips/>
   </main>
 }

@@ -1,4 +1,6 @@
+import browser
 import icons { Icon }
+import widgets/toasts
 
 import ./hand
 import ./studio
@@ -37,5 +39,17 @@ pub view Toolbar() {
     >
       <Icon name={icons.trash_2}/>
     </button>
+    <button aria-label="Save a picture" data-tip="Save a picture" on.click={await save_picture()}>
+      <Icon name={icons.download}/>
+    </button>
   </div>
+}
+
+fn save_picture() {
+  canvas = document.element("canvas#page")
+  if await canvas.blob("image/png") is some(picture) {
+    Files.download(File([picture], "feedback.png", type: "image/png"))
+  } else {
+    toasts.show("The browser couldn't make the picture.", kind: :error)
+  }
 }
