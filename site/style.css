@@ -8,10 +8,10 @@ html, body, .app { background: #14121f }
 
 /* On a phone, the page comes first and the controls follow it in one column. */
 .app {
-  display: grid;
-  grid-template: "masthead" "easel" "tools" "rig" "gallery" / minmax(0, 1fr);
-  gap: 16px;
-  max-width: 40rem;
+  display: flex;
+  flex-direction: column;
+  gap: 14px;
+  max-width: min(40rem, 100svh);
   margin: 0 auto;
   padding: 12px;
 }
@@ -20,7 +20,7 @@ html, body, .app { background: #14121f }
 .masthead h1 { margin: 0; font: italic 500 26px/1.1 Georgia, "Times New Roman", serif }
 .masthead p { margin: 6px 0 0; color: var(--muted-foreground); font-size: 13px; line-height: 1.4 }
 
-.easel { grid-area: easel; display: grid; gap: 10px; align-content: start }
+.easel { display: contents }
 
 #hint { min-height: 2.8em; margin: 0; font-size: 13px; line-height: 1.4 }
 
@@ -42,9 +42,23 @@ html, body, .app { background: #14121f }
 .slider input { width: 100%; min-width: 0; margin: 0 }
 .slider .reading { color: var(--muted-foreground); text-align: end; font-variant-numeric: tabular-nums }
 
+.swatches { display: flex; justify-content: space-between; gap: 7px; padding: 3px }
+.swatch { flex: 0 1 34px; min-width: 0; min-height: 0; height: auto; aspect-ratio: 1; padding: 0; border-radius: 50% }
+.swatch[aria-pressed="true"] { box-shadow: 0 0 0 2px #14121f, 0 0 0 4px white }
+.swatch:focus-visible { outline-offset: 4px }
+.swatch.rainbow { background: conic-gradient(#ffd23f, #4cf09a, #3dc2ff, #9a6bff, #ff4fa7, #ff7a4d, #ffd23f) }
+.swatch.unchanged { border: 1px solid #8f8aa8; background: linear-gradient(135deg, transparent 46%, #8f8aa8 48% 52%, transparent 54%) }
+
+/* On a tall screen, the page stays in sight while the controls scroll under it. */
+@media (max-width: 979px) and (max-aspect-ratio: 2 / 3) {
+  .app .easel .stage { position: sticky; top: 0; z-index: 1 }
+  html { scroll-padding-top: min(100vw, 40rem) }
+}
+
 /* In a wide window, the page is as large as fits between two columns of controls. */
 @media (min-width: 980px) {
   .app {
+    display: grid;
     grid-template:
       "masthead easel rig" auto
       "tools easel rig" auto
@@ -53,13 +67,8 @@ html, body, .app { background: #14121f }
     justify-content: center;
     gap: 20px 24px;
     max-width: none;
-    padding: 16px 20px 0;
+    padding: 16px 20px 4px;
   }
-}
 
-.swatches { display: flex; justify-content: space-between; gap: 7px; padding: 3px }
-.swatch { flex: 0 1 34px; min-width: 0; min-height: 0; height: auto; aspect-ratio: 1; padding: 0; border-radius: 50% }
-.swatch[aria-pressed="true"] { box-shadow: 0 0 0 2px #14121f, 0 0 0 4px white }
-.swatch:focus-visible { outline-offset: 4px }
-.swatch.rainbow { background: conic-gradient(#ffd23f, #4cf09a, #3dc2ff, #9a6bff, #ff4fa7, #ff7a4d, #ffd23f) }
-.swatch.unchanged { border: 1px solid #8f8aa8; background: linear-gradient(135deg, transparent 46%, #8f8aa8 48% 52%, transparent 54%) }
+  .easel { position: sticky; top: 16px; display: grid; grid-area: easel; gap: 10px; align-self: start }
+}

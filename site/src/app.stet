@@ -19,8 +19,8 @@ view Page() {
     </header>
     <div class="easel"><Stage/><Transport/><Hint/></div>
     <div class="tools"><Toolbar/><BrushPanel/></div>
-    <div class="rig"><CameraPanel/><Help/></div>
     <div class="gallery"><Gallery/></div>
+    <div class="rig"><CameraPanel/><Help/></div>
     <toasts.ToastList/>
     <tooltips.Tooltips/>
   </main>

@@ -1,6 +1,7 @@
-import test_tabs { becomes_true, open_tab, wait }
+import test_tabs { becomes_true, css, open_tab, wait }
 
-import ./helpers { color_at, gold, paper }
+import ./camera { Camera }
+import ./helpers { color_at, drag_along, gold, open_with, paper, pink }
 
 with test_tabs
 
@@ -20,4 +21,29 @@ test "the picture is saved as a PNG of the page" {
   picture = tab.downloads()[0]
   expect picture.name == "feedback.png" and picture.body[1..4] == "PNG".bytes
   expect picture.body.be32(16) == 1000 and picture.body.be32(20) == 1000
+}
+
+test "the page stays square, and nothing spills sideways, at any width" {
+  tab = open_with(List.filled(4, Camera {}))
+  for width in [320, 390, 800, 980, 1920] {
+    tab.resize(width, 800)
+    box = tab.bounding_box(css("#page"))
+    expect box.width.is_near(box.height, 0.1) and not tab.overflows_horizontally(css("html"))
+  }
+}
+
+test "on a phone, a mark lands under the pointer" {
+  tab = open_with([Camera {}])
+  tab.resize(390, 800, pixel_ratio: 3.0)
+  tab.reload()
+  drag_along(tab, [(200.0, 100.0)])
+  wait(200ms)
+  expect color_at(tab, 200.0, 100.0) == pink and color_at(tab, 400.0, 200.0) == pink
+}
+
+test "random clicks and keys don't break the page" {
+  set_time_limit(5m)
+  tab = open_tab("/")
+  tab.set_frame_rate(2)
+  tab.run_random_steps(40)
 }
