@@ -4,7 +4,7 @@ import widgets/tabs
 import ./camera { Camera }
 import ./colors { Ink, Shift, Strength }
 import ./hand
-import ./plane { point }
+import ./plane { is_on_page, point }
 import ./rig { CameraNumber }
 import ./slider { Slider }
 import ./studio
@@ -49,6 +49,9 @@ pub view CameraPanel() {
         <Placement number={mount.number} camera={mount.camera}/>
         <ColorShift number={mount.number} camera={mount.camera}/>
         <Buttons number={mount.number} camera={mount.camera}/>
+        if not is_on_page(mount.camera.lens().pin()) {
+          <p class="muted">"This tunnel ends off the page, so its pin is out of sight."</p>
+        }
       </tabs.Panel>
     } else {
       <p class="muted">"Nothing is filming the page. Add a camera to start the echoes."</p>

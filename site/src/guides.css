@@ -1,5 +1,8 @@
 .guides { position: absolute; inset: 0; width: 100%; height: 100%; color: white; pointer-events: none }
 
+/* A pin near the edge has its head off the page. */
+.pins { overflow: visible }
+
 polygon, polyline { fill: none; stroke: currentColor; vector-effect: non-scaling-stroke }
 text { fill: #0b0a14; font-size: 16px; font-weight: 700; text-anchor: middle; dominant-baseline: central }
 

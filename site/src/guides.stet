@@ -17,6 +17,8 @@ pub view Guides() {
   >
     for mount in studio.scene.rig.mounts { <Frame mount={mount}/> }
     if hand.traced is some(found) and not found.route.is_empty() { <WayBack found={found}/> }
+  </svg>
+  <svg class="guides pins" viewBox="-500 -500 1000 1000" aria-hidden="true">
     for mount in studio.scene.rig.mounts { <Pin mount={mount}/> }
   </svg>
 }

@@ -29,3 +29,10 @@ test "pointing into an echo shows the way back to the original" {
   tab.hover("Replay")
   expect tab.count(css(".way-back")) == 0
 }
+
+test "the page says so when a tunnel ends off it" {
+  tab = open_with([Camera { x: 240.0, scale: 0.5 }])
+  expect tab.count(css(".pin")) == 1 and not tab.has_text(css(".rig"), "ends off the page")
+  tab.type("Across", "260")
+  expect tab.count(css(".pin")) == 0 and tab.has_text(css(".rig"), "ends off the page")
+}

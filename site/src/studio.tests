@@ -84,3 +84,13 @@ test "the border is echoed while it's switched on" {
   wait(60ms)
   expect color_at(tab, 398.5, 0.0) == paper
 }
+
+test "drawing and Undo go on working when nothing more can be saved" {
+  tab = open_with([])
+  tab.set_storage_full(true)
+  drag_along(tab, [(0.0, 0.0)])
+  drag_along(tab, [(100.0, 0.0)])
+  tab.press("ctrl+z")
+  wait(40ms)
+  expect color_at(tab, 0.0, 0.0) == pink and color_at(tab, 100.0, 0.0) == paper
+}
