@@ -104,14 +104,4 @@ proof fn nudge_stays_near(a: Point, b: Point, nudged: Point) {
   require is_within(a, 2000.0), is_within(b, 2000.0), is_on_page(nudged)
   require distance_squared(a, b) <= 0.96e-4, is_within(b - nudged, 1e-10)
   claim is_near(a, nudged)
-
-  nudge_along_axis(a.x, b.x, nudged.x)
-  nudge_along_axis(a.y, b.y, nudged.y)
-}
-
-proof fn nudge_along_axis(a: F64, b: F64, nudged: F64) {
-  require a.abs() <= 2000.0, b.abs() <= 2000.0, nudged.abs() <= 500.0, (b - nudged).abs() <= 1e-10
-  claim (a - nudged) * (a - nudged) <= (a - b) * (a - b) + 1e-6
-
-  prove ((b - nudged) * (a + a - b - nudged)).abs() <= 7e-7
 }
