@@ -43,7 +43,7 @@ test "a color shift applies to the selected camera alone" {
 test "four cameras can be added, each in its own place, and no more" {
   tab = open_with([])
   for _ in 0..4 { tab.click("Add a camera") }
-  expect tab.is_disabled("Add a camera")
+  expect tab.is_disabled("Add a camera") and tab.attribute("Camera 4", "aria-selected") == "true"
   expect Set.of(saved_scene(tab).rig.mounts.map(mount => "{mount.camera.x} {mount.camera.y}")).size
     == 4
 }

@@ -14,7 +14,7 @@ pub view Gallery() {
     <h2>"Start from"</h2>
     <div class="presets">
       for preset in Preset.all {
-        <button class="plain" on.click={start_from(preset)}>
+        <button class="plain" on.click={studio.start_from(preset)}>
           <canvas
             aria-hidden="true"
             on.mount={await grow_thumbnail(element, preset.scene())}
@@ -24,11 +24,6 @@ pub view Gallery() {
       }
     </div>
   </section>
-}
-
-fn start_from(preset: Preset) {
-  studio.replace_scene(preset.scene())
-  studio.replay()
 }
 
 fn grow_thumbnail(canvas: HTMLCanvasElement, scene: Scene) {

@@ -69,29 +69,25 @@ pub fn abandon() {
 pub fn select(number: CameraNumber) { @selected_number = number }
 
 pub fn add_camera() {
-  finish()
-  @selected_number = @scene.rig.add(spare_camera(@scene.rig)) else return
-  finish()
+  change(it => _ = it.rig.add(spare_camera(it.rig)))
+  if @scene.rig.mounts.last() is some(top) { select(top.number) }
   playback.follow_cameras()
 }
 
 pub fn remove_camera(number: CameraNumber) {
-  finish()
-  @scene.rig.remove(number)
-  finish()
+  change(it => it.rig.remove(number))
   playback.rebuild()
 }
 
 pub fn bring_to_top(number: CameraNumber) {
-  finish()
-  @scene.rig.bring_to_top(number)
-  finish()
+  change(it => it.rig.bring_to_top(number))
   playback.follow_cameras()
 }
 
 pub fn shuffle_cameras() {
-  finish()
-  replace_scene(Scene { ..@scene, rig: random_rig(Random.below(1_000_000_000)) })
+  seed = Random.below(1_000_000_000)
+  change(it => it.rig = random_rig(seed))
+  playback.rebuild()
 }
 
 // All the adjustments until the next `finish` are one step to undo.
@@ -102,18 +98,19 @@ pub fn adjust_camera(number: CameraNumber, camera: Camera) {
   playback.follow_cameras()
 }
 
-pub fn clear_marks() { replace_scene(Scene { ..@scene, marks: [] }) }
-
-pub fn set_border(has_border: Bool) {
-  finish()
-  replace_scene(Scene { ..@scene, has_border })
+pub fn clear_marks() {
+  change(it => it.marks.clear())
+  playback.rebuild()
 }
 
-pub fn replace_scene(next: Scene) {
-  finish()
-  @scene = next
-  finish()
+pub fn set_border(has_border: Bool) {
+  change(it => it.has_border = has_border)
   playback.rebuild()
+}
+
+pub fn start_from(preset: Preset) {
+  change(it => it = preset.scene())
+  playback.replay()
 }
 
 // A replay paints the scene's marks afresh, so a stroke that's under way has to join them first.
@@ -134,6 +131,15 @@ pub fn redo() {
   if not @history.redo(edit @scene) { return }
   save()
   playback.rebuild()
+}
+
+// Makes a change as its own step to undo, after any gesture that's under way.
+fn change(make_change: fn(edit Scene)) {
+  finish()
+  var next = @scene
+  make_change(edit next)
+  @scene = next
+  finish()
 }
 
 fn save() {
