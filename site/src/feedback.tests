@@ -86,3 +86,21 @@ test "where two echoes cross, the top camera's is in front" {
   wait(200ms)
   expect color_at(tab, 0.0, 200.0) == pink
 }
+
+test "a mark that's drawn after the echoes have settled is echoed too" {
+  tab = open_with([Camera { scale: 0.5 }])
+  tab.type("Pace", "60")
+  wait(300ms)
+  expect tab.texts(css("#generation")) == ["Settled at generation 11"]
+  drag_along(tab, [(400.0, -50.0), (400.0, 50.0)])
+  wait(100ms)
+  expect color_at(tab, 200.0, 0.0) == pink
+}
+
+test "a line along the inside of an echo's edge keeps its whole width" {
+  tab = open_with([Camera { scale: 0.5 }])
+  tab.click("Bold")
+  drag_along(tab, [(249.0, -50.0), (249.0, 50.0)])
+  wait(200ms)
+  expect color_at(tab, 243.0, 0.0) == pink and color_at(tab, 255.0, 0.0) == pink
+}

@@ -38,3 +38,11 @@ test "two quick steps are two generations, and a step past the end isn't saved f
   play(edit player, 50)
   expect player.generation == 2
 }
+
+test "wet ink goes when a camera moves, since its echo will arrive somewhere else" {
+  dot = Mark { ink: :gold, width: 8.0, points: [point(0.0, 0.0)] }
+  var player = Player()
+  player.draw([Dash { original: dot, echo: dot, generations: 5 }])
+  player.follow_cameras()
+  expect player.wet_ink == [] and player.frame(0.0, 10, 30).new_marks == [dot]
+}

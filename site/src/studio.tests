@@ -1,4 +1,4 @@
-import test_tabs { open_blank_tab, open_tab, wait }
+import test_tabs { css, open_blank_tab, open_tab, wait }
 
 import ./camera { Camera }
 import ./helpers { color_at, drag_along, hold_along, open_with, paper, pink, point_at, saved_scene }
@@ -93,4 +93,16 @@ test "drawing and Undo go on working when nothing more can be saved" {
   tab.press("ctrl+z")
   wait(40ms)
   expect color_at(tab, 0.0, 0.0) == pink and color_at(tab, 100.0, 0.0) == paper
+}
+
+test "moving a camera's slider ends a stroke that a finger is drawing" {
+  (tab, stage) = (open_with([Camera { scale: 0.1 }]), css(".stage"))
+  tab.finger_down(stage, 100.0, 100.0)
+  tab.point_at("Tilt", 20.0, 8.0)
+  tab.pointer_down()
+  tab.finger_move(stage, 200.0, 100.0)
+  tab.finger_up()
+  tab.pointer_up()
+  expect tab.value("Tilt") != "0"
+  expect saved_scene(tab).marks.map(mark => mark.points.size) == [1]
 }
