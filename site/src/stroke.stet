@@ -53,7 +53,7 @@ fn Run.dash(self, brush: Brush) -> Dash {
 
 // Whatever part of the line is off the page is left out.
 fn runs_between(lenses: [Lens], from: Point, to: Point) -> List<Run> {
-  steps = (distance(from, to) / step_length).ceil().to_int_clamped(0, most_steps)
+  steps = (distance(from, to) / step_length).ceil().to_int_clamped(1, most_steps)
   var runs = List<Run>()
   for step in 0..=steps {
     place = if step == steps { to } else { from.mix(to, F64(step) / F64(steps)) }

@@ -29,6 +29,10 @@ test "a dot in a small echo doesn't blot out the original" {
   expect marks_along([(20.0, 1.0)]) == ["16 wide: 320,16"]
 }
 
+test "a move that's too short to measure doesn't split a mark" {
+  expect marks_along([(300.0, 7e-261), (300.0, 6e-261)]).size == 1
+}
+
 test "a stroke that leaves the page begins again where it comes back" {
   expect marks_along([(450.0, 10.0), (550.0, 10.0), (550.0, 90.0), (450.0, 90.0)])
     == ["8 wide: 450,10 500,10", "8 wide: 500,90 450,90"]
