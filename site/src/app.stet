@@ -4,12 +4,17 @@ import widgets/tooltips
 import ./brush_panel { BrushPanel }
 import ./camera_panel { CameraPanel }
 import ./commands { press_key }
+import ./feedback { Feedback }
 import ./gallery { Gallery }
 import ./help { Help }
 import ./hint { Hint }
+import ./playback
 import ./stage { Stage }
 import ./toolbar { Toolbar }
 import ./transport { Transport }
+
+// No handler or task can age the echoes without the player counting it.
+claim never uses Feedback.advance except [playback.play_frame, gallery.grow_thumbnail]
 
 view Page() {
   <main class="app dark" on.keydown={press_key(event)}>

@@ -39,6 +39,15 @@ pub fn Feedback.add_marks(self, marks: [Mark]) {
 // draws, and nothing else is left of the old echoes. So each echo is exactly one generation older
 // than its source.
 pub fn Feedback.advance(self, rig: Rig) {
+  // Every camera draws once, from the bottom of the stack to the top.
+  claim Feedback.project.calls.size == rig.mounts.size
+  claim before Feedback.project(_, camera) {
+    rig.mounts.get(Feedback.project.calls.size) is some(mount) and identical(camera, mount.camera)
+  }
+
+  // They share one shot, which is taken before the first of them draws.
+  claim before Feedback.project(_, _) { Feedback.lay_page_on.calls.size == 1 }
+
   @shot.clear()
   @lay_page_on(@shot)
   @echoes.clear()

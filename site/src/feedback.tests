@@ -41,6 +41,64 @@ test "each step shows just the next generation, by every route through the camer
   }
 }
 
+test "each of four cameras shows the page, with the other three's echoes in it" {
+  corners = [(-250.0, -250.0), (250.0, -250.0), (-250.0, 250.0), (250.0, 250.0)]
+  tab = open_with(corners.map(((x, y)) => Camera { x, y }), marks: [gold_dot(0.0, 0.0)])
+  rewind(tab)
+  step(tab)
+  step(tab)
+  for (x, y) in corners {
+    expect color_at(tab, x, y) == gold
+    expect corners.all(((dx, dy)) => color_at(tab, x + dx / 2.0, y + dy / 2.0) == gold)
+  }
+}
+
+test "the picture keeps up with the count, far down a tunnel" {
+  set_time_limit(3m)
+  tab = open_with([Camera { scale: 0.9, tilt: 90.0 }], marks: [gold_dot(450.0, 0.0)])
+  var echoes: List<(F64, F64)> = [(450.0, 0.0)]
+  for i in 0..26 { echoes.push((-0.9 * echoes[i].1, 0.9 * echoes[i].0)) }
+
+  rewind(tab)
+  tab.type("Pace", "60")
+  tab.click("Play")
+  for count in [5, 12, 25] {
+    for _ in 0..40 {
+      if tab.texts(css("#generation")) == ["Generation {count}"] { break }
+      wait(12ms)
+    }
+
+    expect tab.texts(css("#generation")) == ["Generation {count}"]
+    expect echoes[count..=count + 1].map(((x, y)) => color_at(tab, x, y) != paper) == [true, false]
+  }
+}
+
+test "even the last generation reaches the picture" {
+  set_time_limit(3m)
+
+  // A huge mark, shown twice over, fills the tunnel's end, whose hue then turns in each generation.
+  blot = Mark { ..gold_dot(400.0, 0.0), width: 700.0 }
+  tab = open_with(List.filled(2, Camera { shift: :rainbow, strength: 90 }), marks: [blot])
+  rewind(tab)
+  for _ in 0..10 { step(tab) }
+  before = color_at(tab, 0.5, 0.5)
+  step(tab)
+  expect tab.texts(css("#generation")) == ["Settled at generation 11"]
+  expect color_at(tab, 0.5, 0.5) != before
+}
+
+test "drawing while the page plays doesn't hurry the echoes" {
+  tab = open_with([Camera { scale: 0.5 }], marks: [gold_dot(400.0, 0.0)])
+  tab.type("Pace", "1")
+  tab.click("Replay")
+  for y in [400.0, -400.0] { drag_along(tab, [(-40.0, y), (40.0, y)]) }
+  expect color_at(tab, 200.0, 0.0) == paper and color_at(tab, 0.0, 200.0) == paper
+  wait(1s)
+  expect tab.texts(css("#generation")) == ["Generation 1"]
+  expect color_at(tab, 200.0, 0.0) == gold and color_at(tab, 0.0, 200.0) == pink
+  expect color_at(tab, 100.0, 0.0) == paper and color_at(tab, 0.0, 100.0) == paper
+}
+
 test "a mark in a second echo shows at once, but is only echoed in its turn" {
   tab = open_with([Camera { x: -50.0, scale: 0.75 }])
   rewind(tab)

@@ -47,6 +47,12 @@ pub fn run(canvas: HTMLCanvasElement) {
 }
 
 fn play_frame(feedback: Feedback, elapsed_ms: F64) {
+  // The picture advances just when the player counts a generation.
+  claim Player.frame.calls.size == 1
+  claim every Player.frame returned work {
+    Feedback.advance.calls.size == (if work.advances { 1 } else { 0 })
+  }
+
   work = @player.frame(elapsed_ms, @pace, @goal)
   if work.wipes_echoes { feedback.wipe_echoes() }
   if work.repaints_marks { feedback.repaint_marks(studio.scene) }
