@@ -41,6 +41,27 @@ test "on a phone, a mark lands under the pointer" {
   expect color_at(tab, 200.0, 100.0) == pink and color_at(tab, 400.0, 200.0) == pink
 }
 
+test "on a dense screen, a mark lands under the pointer, and so do its original and its echo" {
+  (pixel_ratio, pixels) = each((2.0, "1500"), (3.0, "2000"))
+  tab = open_with([Camera {}])
+  tab.resize(1280, 800, pixel_ratio: pixel_ratio)
+  tab.reload()
+  drag_along(tab, [(200.0, 100.0)])
+  wait(200ms)
+  expect tab.attribute(css("#page"), "width") == pixels
+  expect [400.0, 200.0, 100.0].map(x => color_at(tab, x, x / 2.0)) == [pink, pink, pink]
+  expect color_at(tab, 207.0, 100.0) == paper and color_at(tab, 193.0, 100.0) == paper
+}
+
+test "a mark still lands under the pointer after the window is resized" {
+  tab = open_with([Camera {}])
+  drag_along(tab, [(-400.0, 0.0)])
+  tab.resize(390, 800)
+  drag_along(tab, [(200.0, 100.0)])
+  wait(200ms)
+  expect color_at(tab, 200.0, 100.0) == pink and color_at(tab, 400.0, 200.0) == pink
+}
+
 test "random clicks and keys don't break the page" {
   set_time_limit(5m)
   tab = open_tab("/")
