@@ -36,7 +36,7 @@ These were left open by the brief:
 
 - Cameras are transparent where nothing is drawn, which is what lets a fern's fronds overlap. Original marks lie in front of echoes.
 - A camera is from 10% to 95% of the page across, and sees 20 units past each edge, so that lines aren't nicked where they cross into it.
-- A tunnel never ends, so tracing stops at the last echo that's at least 5% of the page across. Lines get thinner in the smallest echoes, so that their originals don't blot out the page.
+- A tunnel never ends, so tracing stops at the last echo that's at least 5% of the page across. Lines get thinner in the smallest echoes, so that their originals don't blot out the page, but are never under 2 units wide at the pointer.
 - A mark that's drawn in the fifth echo takes five generations to come back to the pointer. Until then, a stand-in that the cameras can't see is shown there. The ink is the original's color, so the mark under the pointer takes on the cameras' color shifts when it arrives.
 - The rainbow shift needs canvas filters. In a browser without them it's written to tint toward violet, which hasn't been tested.
 

@@ -81,6 +81,9 @@ fn Feedback.project(self, camera: Camera) {
   // It goes behind the first, where its rounding can't change a solid color.
   pen.global_composite_operation = :destination_over
   pen.global_alpha = (1.0 - camera.scale) * second_coat
+
+  // With low smoothing, Chromium rounds each channel of so faint a coat up, which adds up to gray.
+  pen.image_smoothing_quality = :medium
   @echoes.lay(picture)
   pen.restore()
 }

@@ -26,7 +26,11 @@ test "a stroke that enters an echo goes on from the edge of the original, at twi
 }
 
 test "a dot in a small echo doesn't blot out the original" {
-  expect marks_along([(20.0, 1.0)]) == ["16 wide: 320,16"]
+  expect marks_along([(40.0, 2.0)]) == ["16 wide: 320,16"]
+}
+
+test "a dot in the smallest echo is still two units wide there" {
+  expect marks_along([(20.0, 1.0)]) == ["32 wide: 320,16"]
 }
 
 test "a move that's too short to measure doesn't split a mark" {

@@ -43,6 +43,9 @@ pub fn trace(lenses: [Lens], pointer: Point) -> Trace {
   // It's never put off the page, where no camera would see it.
   claim is_on_page(result.original)
 
+  // It's never traced through an echo that's too small for the brush.
+  claim 0.05 <= result.scale <= 1.0
+
   // It arrives through the topmost camera, or directly if there's no camera under the pointer.
   claim result.route.last() == topmost(lenses, pointer)
   claim keeps_to_the_top(lenses, result.route, pointer)
@@ -54,6 +57,8 @@ pub fn trace(lenses: [Lens], pointer: Point) -> Trace {
 // Steps back through one lens, and on through the topmost one at each place that it comes to.
 fn trace_through(lenses: [Lens], index: Size, place: Point, scale: F64) -> Trace {
   proved require is_on_page(place) and topmost(lenses, place) == index
+  proved require 0.05 <= scale <= 1.0
+  claim 0.05 <= result.scale <= 1.0
   claim is_on_page(result.original) and result.route.last() == index
   claim is_near(echo_of(lenses, result.route, result.original), place)
   claim keeps_to_the_top(lenses, result.route, place)
