@@ -38,6 +38,7 @@ These were left open by the brief:
 - A camera is from 10% to 95% of the page across, and sees 20 units past each edge, so that lines aren't nicked where they cross into it.
 - A tunnel never ends, so tracing stops at the last echo that's at least 5% of the page across. Lines get thinner in the smallest echoes, so that their originals don't blot out the page, but are never under 2 units wide at the pointer.
 - A mark that's drawn in the fifth echo takes five generations to come back to the pointer. Until then, a stand-in that the cameras can't see is shown there. The ink is the original's color, so the mark under the pointer takes on the cameras' color shifts when it arrives.
+- Where cameras overlap, echoes too small to see add up to visible ink, which could go on thickening and changing color for ever. So "Settled" means the picture with just the generations that it names, and no older ones. After a stroke or a camera's move, the page grows that picture out of sight, at a generation a frame, and then shows it. The overlap may change shade at that moment.
 - The rainbow shift needs canvas filters. In a browser without them it's written to tint toward violet, which hasn't been tested.
 
 ## The code

@@ -14,7 +14,7 @@ import ./toolbar { Toolbar }
 import ./transport { Transport }
 
 // No handler or task can age the echoes without the player counting it.
-claim never uses Feedback.advance except [playback.play_frame, gallery.grow_thumbnail]
+claim never uses Feedback.film except [playback.play_frame, gallery.grow_thumbnail]
 
 view Page() {
   <main class="app dark" on.keydown={press_key(event)}>

@@ -26,7 +26,7 @@ pub fn press_key(event: KeyEvent) {
     :draw => hand.take_tool(:draw)
     :aim => hand.take_tool(:aim)
     :toggle_pause => playback.toggle_pause()
-    :step => if not playback.is_settled { playback.step() }
+    :step => if playback.can_step { playback.step() }
     :replay => studio.replay()
     :undo => studio.undo()
     :redo => studio.redo()

@@ -4,6 +4,7 @@ import browser
 
 import ./camera { Camera }
 import ./colors { Ink, paper_color }
+import ./draft { DraftStep }
 import ./rig { Rig }
 import ./scene { Mark, Scene }
 import ./sheet { Sheet }
@@ -11,71 +12,104 @@ import ./sheet { Sheet }
 const second_coat = 0.55
 const pale_gray = "#c4c4c4"
 
-pub type Feedback { screen: Sheet, marks: Sheet, echoes: Sheet, shot: Sheet, shifted: Sheet }
+type Picture { marks: Sheet, echoes: Sheet }
+
+pub type Feedback { screen: Sheet, page: Picture, draft: Picture, shot: Sheet, shifted: Sheet }
 
 pub fn Feedback.new(canvas: HTMLCanvasElement, density: F64) -> Feedback {
   Feedback {
     screen: Sheet.on_screen(canvas, density),
-    marks: Sheet.off_screen(density),
-    echoes: Sheet.off_screen(density),
+    page: Picture(density),
+    draft: Picture(density),
     shot: Sheet.off_screen(density),
     shifted: Sheet.off_screen(density),
   }
 }
 
-pub fn Feedback.wipe_echoes(self) { @echoes.clear() }
+pub fn Feedback.wipe_echoes(self) { @page.echoes.clear() }
 
 pub fn Feedback.repaint_marks(self, scene: Scene) {
-  @marks.clear()
-  if scene.has_border { @marks.paint_border() }
-  @add_marks(scene.marks)
+  @page.marks.clear()
+  @page.paint(scene)
 }
 
 pub fn Feedback.add_marks(self, marks: [Mark]) {
-  for mark in marks { @marks.paint(mark) }
+  for mark in marks { @page.marks.paint(mark) }
+}
+
+pub fn Feedback.advance(self, rig: Rig) {
+  claim Feedback.film.calls.size == 1
+  claim before Feedback.film(_, _, filming) { identical(filming, rig) }
+
+  @film(@page, rig)
+}
+
+pub fn Feedback.advance_draft(self, step: DraftStep) {
+  claim Feedback.film.calls.size == 1
+  claim before Feedback.film(_, _, filming) { identical(filming, step.scene.rig) }
+
+  if step.is_first {
+    @draft.marks.clear()
+    @draft.echoes.clear()
+  }
+
+  @draft.paint(step.scene)
+  @film(@draft, step.scene.rig)
+  if step.is_last {
+    @page.echoes.clear()
+    @page.echoes.lay(@draft.echoes)
+  }
 }
 
 // One generation passes. All the cameras show the same shot, which is taken before any of them
 // draws, and nothing else is left of the old echoes. So each echo is exactly one generation older
 // than its source.
-pub fn Feedback.advance(self, rig: Rig) {
+fn Feedback.film(self, picture: Picture, rig: Rig) {
+  claim before Feedback.project(_, _, _) { Picture.lay_on.calls.size == 1 }
+
   // Every camera draws once, from the bottom of the stack to the top.
   claim Feedback.project.calls.size == rig.mounts.size
-  claim before Feedback.project(_, camera) {
+  claim before Feedback.project(_, camera, _) {
     rig.mounts.get(Feedback.project.calls.size) is some(mount) and identical(camera, mount.camera)
   }
 
-  // They share one shot, which is taken before the first of them draws.
-  claim before Feedback.project(_, _) { Feedback.lay_page_on.calls.size == 1 }
-
   @shot.clear()
-  @lay_page_on(@shot)
-  @echoes.clear()
-  for mount in rig.mounts { @project(mount.camera) }
+  picture.lay_on(@shot)
+  picture.echoes.clear()
+  for mount in rig.mounts { @project(mount.camera, picture.echoes) }
 }
 
 pub fn Feedback.show(self, wet_ink: [Mark] = []) {
   @screen.fill(paper_color)
-  @lay_page_on(@screen)
+  @page.lay_on(@screen)
   for mark in wet_ink { @screen.paint(mark) }
 }
 
-fn Feedback.lay_page_on(self, sheet: Sheet) {
+fn Picture.new(density: F64) -> Picture {
+  Picture { marks: Sheet.off_screen(density), echoes: Sheet.off_screen(density) }
+}
+
+fn Picture.paint(self, scene: Scene) {
+  if scene.has_border { @marks.paint_border() }
+  for mark in scene.marks { @marks.paint(mark) }
+}
+
+fn Picture.lay_on(self, sheet: Sheet) {
   sheet.lay(@echoes)
   sheet.lay(@marks)
 }
 
-fn Feedback.project(self, camera: Camera) {
-  picture = @shot_for(camera)
+fn Feedback.project(self, camera: Camera, echoes: Sheet) {
+  image = @shot_for(camera)
   lens = camera.lens()
   across = if lens.is_mirrored { -lens.axis } else { lens.axis }
-  pen = @echoes.pen
+  pen = echoes.pen
   pen.save()
   pen.transform(across.x, across.y, -lens.axis.y, lens.axis.x, lens.center.x, lens.center.y)
 
   // Finer smoothing keeps thin lines from breaking up in a small echo, but would blur a large one.
   pen.image_smoothing_quality = if camera.scale < 0.45 { :medium } else { :low }
-  @echoes.lay(picture)
+  echoes.lay(image)
 
   // Lines fade as they shrink to less than a pixel. A faint second coat keeps deep echoes bright.
   // It goes behind the first, where its rounding can't change a solid color.
@@ -84,7 +118,7 @@ fn Feedback.project(self, camera: Camera) {
 
   // With low smoothing, Chromium rounds each channel of so faint a coat up, which adds up to gray.
   pen.image_smoothing_quality = :medium
-  @echoes.lay(picture)
+  echoes.lay(image)
   pen.restore()
 }
 

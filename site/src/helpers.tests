@@ -1,6 +1,8 @@
 // Steps and questions for the page tests. Places are in the page's units, from its middle.
+import codec
 import json
-import test_tabs { BrowserTab, css, open_blank_tab, wait }
+import sha256
+import test_tabs { BrowserTab, becomes_true, css, open_blank_tab, wait }
 
 import ./camera { Camera }
 import ./plane { point }
@@ -51,4 +53,23 @@ pub fn hold_along(tab: BrowserTab, path: [(F64, F64)]) {
 pub fn drag_along(tab: BrowserTab, path: [(F64, F64)]) {
   hold_along(tab, path)
   tab.pointer_up()
+}
+
+pub fn status(tab: BrowserTab) -> Text { tab.texts(css("#generation")).join("") }
+
+pub fn settle(tab: BrowserTab) {
+  for _ in 0..40 {
+    wait(100ms)
+    if status(tab).starts_with("Settled") { return }
+  }
+
+  panic("the page never settled, and says: {status(tab)}")
+}
+
+// Two of these are equal only if every pixel of the page is.
+pub fn fingerprint(tab: BrowserTab) -> Text {
+  saved = tab.downloads().size
+  tab.click("Save a picture")
+  if not becomes_true(1s, () => tab.downloads().size > saved) { panic("no picture was saved") }
+  codec.hex(sha256.sha256(tab.downloads()[saved].body))
 }

@@ -16,7 +16,9 @@ pub var pace = 12
 pub live generation = @player.generation
 pub live is_paused = @player.is_paused
 live goal = generations_to_settle(studio.scene.rig)
-pub live is_settled = @generation >= @goal
+pub live can_step = @generation < @goal
+pub live is_redrawing = @player.is_redrawing()
+pub live is_settled = @player.is_settled(@goal)
 
 pub fn toggle_pause() { @player.is_paused = not @player.is_paused }
 
@@ -51,13 +53,16 @@ fn play_frame(feedback: Feedback, elapsed_ms: F64) {
   claim Player.frame.calls.size == 1
   claim every Player.frame returned work {
     Feedback.advance.calls.size == (if work.advances { 1 } else { 0 })
+      and Feedback.advance_draft.calls.size == (if work.draft_step is none { 0 } else { 1 })
   }
 
+  if @player.needs_clean_copy(@goal) { @player.begin_clean_copy(studio.whole_scene(), @goal) }
   work = @player.frame(elapsed_ms, @pace, @goal)
   if work.wipes_echoes { feedback.wipe_echoes() }
-  if work.repaints_marks { feedback.repaint_marks(studio.scene) }
+  if work.repaints_marks { feedback.repaint_marks(studio.whole_scene()) }
   feedback.add_marks(work.new_marks)
   if work.advances { feedback.advance(studio.scene.rig) }
+  if work.draft_step is some(next) { feedback.advance_draft(next) }
   if work.shows {
     feedback.show(wet_ink: @player.wet_ink.map(dash => dash.echo))
   }

@@ -1,5 +1,6 @@
 // The player decides what each frame has to do, and counts the generations as they pass.
-import ./scene { Mark }
+import ./draft { Draft, DraftStep }
+import ./scene { Mark, Scene }
 import ./stroke { Dash }
 
 // What a frame has to do to the picture, in this order.
@@ -8,6 +9,7 @@ pub data Work {
   repaints_marks: Bool = false,
   new_marks: List<Mark> = [],
   advances: Bool = false,
+  draft_step: DraftStep? = none,
   shows: Bool = false,
 }
 
@@ -21,16 +23,19 @@ pub type Player {
   steps_asked: Int = 0,
   is_hurried: Bool = false,
   waited_ms: F64 = 0.0,
+  // Whether some echoes date from before the last change, and will even after any draft is done.
+  has_old_echoes: Bool = false,
+  draft: Draft? = none,
   work: Work = Work { wipes_echoes: true, repaints_marks: true, shows: true },
 }
+  claim not @work.advances and @work.draft_step is none
 
 pub fn Player.new() -> Player { Player {} }
 
 pub fn Player.draw(edit self, dashes: [Dash]) {
   for dash in dashes {
-    @generation = 0
+    @note_change()
     @is_hurried = false
-    @work.shows = true
     @work.new_marks.push(dash.original)
     if dash.generations > 0 { @wet_ink.push(dash) }
   }
@@ -38,10 +43,33 @@ pub fn Player.draw(edit self, dashes: [Dash]) {
 
 // The old echoes are left to drain down the new tunnels, as they do when a real camera is moved.
 pub fn Player.follow_cameras(edit self) {
-  @generation = 0
+  @note_change()
   @is_hurried = true
   @wet_ink.clear()
+}
+
+fn Player.note_change(edit self) {
+  @generation = 0
+  @has_old_echoes = true
+  @draft = none
   @work.shows = true
+}
+
+// Where cameras overlap, old echoes never quite drain away, but pile up and go on changing color.
+// So once the last generation has passed, a clean copy replaces them, as a replay would grow it.
+pub fn Player.needs_clean_copy(self, goal: Int) -> Bool {
+  @has_old_echoes and @generation >= goal > 0
+}
+
+pub fn Player.begin_clean_copy(edit self, scene: Scene, goal: Int) {
+  @draft = Draft(scene, goal)
+  @has_old_echoes = false
+}
+
+pub fn Player.is_redrawing(self) -> Bool { @draft is not none }
+
+pub fn Player.is_settled(self, goal: Int) -> Bool {
+  @generation >= goal and not @needs_clean_copy(goal) and not @is_redrawing()
 }
 
 // Wipes the echoes, so that they grow again from the marks. In a hurry, each frame is a generation.
@@ -57,6 +85,7 @@ pub fn Player.step(edit self) {
 
 // Whether frames can stop until something changes.
 pub fn Player.is_at_rest(self, goal: Int) -> Bool {
+  if @needs_clean_copy(goal) or @is_redrawing() { return false }
   not @work.shows and @steps_asked == 0 and (@is_paused or @generation >= goal)
 }
 
@@ -68,6 +97,17 @@ pub fn Player.frame(edit self, elapsed_ms: F64, pace: Int, goal: Int) -> Work {
 
   if @generation >= goal { @steps_asked = 0 }
   var work = replace(edit @work, Work {})
+  if edit @draft is some(draft) {
+    work.draft_step = draft.next_step()
+    if draft.done >= draft.generations {
+      @draft = none
+      work.repaints_marks = true
+      work.shows = true
+    }
+
+    return work
+  }
+
   work.advances = @generation < goal and @is_due(elapsed_ms, 1000.0 / F64(pace))
   if work.advances {
     @generation += 1

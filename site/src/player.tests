@@ -1,4 +1,5 @@
 import ./plane { point }
+import ./rig { Rig }
 
 fn play(edit player: Player, frames: Int, elapsed_ms: F64 = 20.0) {
   for _ in 0..frames { _ = player.frame(elapsed_ms, 10, 30) }
@@ -45,4 +46,16 @@ test "wet ink goes when a camera moves, since its echo will arrive somewhere els
   player.draw([Dash { original: dot, echo: dot, generations: 5 }])
   player.follow_cameras()
   expect player.wet_ink == [] and player.frame(0.0, 10, 30).new_marks == [dot]
+}
+
+test "a camera's move is followed at once, even if a clean copy was under way" {
+  var player = Player()
+  player.follow_cameras()
+  play(edit player, 30)
+  expect player.needs_clean_copy(30) and not player.is_settled(30) and not player.is_at_rest(30)
+  player.begin_clean_copy(Scene { rig: Rig.of([]) }, 30)
+  play(edit player, 29)
+  expect not player.is_settled(30)
+  player.follow_cameras()
+  expect player.frame(0.0, 10, 30) == Work { advances: true, shows: true }
 }

@@ -33,6 +33,12 @@ pub live held: Grip? = if @gesture is :aiming(grip) { grip } else { none }
 pub live can_undo = @history.can_undo()
 pub live can_redo = @history.can_redo()
 
+// The scene, with any stroke that's under way.
+pub fn whole_scene() -> Scene {
+  :drawing(stroke) = @gesture else return @scene
+  Scene { ..@scene, marks: @scene.marks + stroke.marks }
+}
+
 pub fn begin_stroke(brush: Brush, place: Point) {
   finish()
   @gesture = :drawing(Stroke(brush, @scene.rig))

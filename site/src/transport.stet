@@ -9,6 +9,8 @@ live status = if studio.scene.rig.mounts.is_empty() {
   "No cameras, so no echoes"
 } else if playback.is_settled {
   "Settled at generation {playback.generation}"
+} else if playback.is_redrawing {
+  "Redrawing the echoes…"
 } else if playback.is_paused {
   "Paused at generation {playback.generation}"
 } else {
@@ -33,7 +35,7 @@ pub view Transport() {
         class="icon"
         aria-label="Step"
         data-tip="Step one generation"
-        disabled={playback.is_settled}
+        disabled={not playback.can_step}
         on.click={playback.step()}
       >
         <Icon name={icons.step_forward}/>

@@ -1,0 +1,78 @@
+import test_tabs { BrowserTab, wait }
+
+import ./camera { Camera }
+import ./helpers {
+  color_at, drag_along, fingerprint, gold_dot, hold_along, open_with, pink, settle, status,
+}
+
+with test_tabs
+
+// Their echoes pile up at the middle, and turn color there for as long as generations pass.
+const overlapping = [Camera {}, Camera { x: 20.0, shift: :rainbow, strength: 60 }]
+
+fn is_as_replayed(tab: BrowserTab) -> Bool {
+  settled = fingerprint(tab)
+  tab.click("Replay")
+  settle(tab)
+  fingerprint(tab) == settled
+}
+
+test "Tree settles as a replay does, after a camera is tilted" {
+  set_time_limit(3m)
+  tab = open_with([])
+  tab.type("Pace", "60")
+  tab.click("Tree")
+  settle(tab)
+  upright = fingerprint(tab)
+  tab.type("Tilt", "-30")
+  settle(tab)
+  expect status(tab) == "Settled at generation 23" and fingerprint(tab) != upright
+  expect is_as_replayed(tab)
+}
+
+test "a rainbow that overlaps another camera settles as a replay does" {
+  set_time_limit(3m)
+  cameras = [
+    Camera { x: -90.0, scale: 0.8, tilt: 20.0 },
+    Camera { x: 120.0, scale: 0.7, tilt: -50.0, shift: :rainbow },
+  ]
+  tab = open_with(cameras, marks: [gold_dot(400.0, 0.0)])
+  tab.type("Pace", "60")
+  settle(tab)
+  tab.type("Tilt", "100")
+  settle(tab)
+  expect is_as_replayed(tab)
+}
+
+test "after a stroke, and after each other kind of change, the page settles as a replay does" {
+  set_time_limit(5m)
+  tab = open_with(overlapping, marks: [gold_dot(0.0, 0.0)])
+  tab.type("Pace", "60")
+  tab.click("Border round the page")
+  settle(tab)
+  drag_along(tab, [(400.0, 0.0), (300.0, 90.0), (100.0, 60.0)])
+  settle(tab)
+  expect is_as_replayed(tab)
+  for button in ["Put on top", "Toward blue", "Add a camera", "Remove", "Undo", "Clear the marks"] {
+    tab.click(button)
+    settle(tab)
+    expect (button, is_as_replayed(tab)) == (button, true)
+  }
+}
+
+test "a stroke that's held until the page settles keeps its echoes" {
+  tab = open_with([Camera {}])
+  tab.type("Pace", "60")
+  hold_along(tab, [(200.0, -50.0), (200.0, 50.0)])
+  settle(tab)
+  expect [400.0, 200.0, 100.0].map(x => color_at(tab, x, 0.0)) == [pink, pink, pink]
+}
+
+test "the echoes stay on the page while they're redrawn" {
+  tab = open_with([Camera {}], marks: [gold_dot(400.0, 0.0)])
+  tab.click("Toward pink")
+  tab.type("Amount", "100")
+  wait(230ms)
+  expect status(tab) == "Redrawing the echoes…" and tab.is_disabled("Step")
+  expect color_at(tab, 25.0, 0.0) == pink
+}
