@@ -12,7 +12,7 @@ It's written in Stet, whose pages are experimental, and has only been tried in C
 
 - **Draw** anywhere. Inside an echo, the page traces the pointer back to the original and puts the mark there, so it appears in the larger echoes too. A ring shows where. Turn off *Draw inside echoes* to draw over them instead.
 - **Aim** a camera by dragging its body to move it, its edge to shrink and tilt it, or its pin to choose where its tunnel ends. The panel has sliders for each camera, a mirror and a color shift.
-- **Pause, Step and Replay** show the echoes one generation at a time. While the page is paused, the echoes don't follow a camera that you move. After a camera moves, or an Undo, they catch up at one generation a frame, whatever the pace.
+- **Pause, Step and Replay** show the echoes one generation at a time. While the page is paused, the echoes don't follow a camera that you move. After a camera moves, or an Undo, they catch up at one generation a frame, whatever the pace. An Undo while it's paused leaves the other marks and their echoes in place. The undone mark's echoes go once the rest have been redrawn, which takes a frame for each generation.
 - **Start from** one of nine scenes, or shuffle the cameras. Undo takes back the last 100 changes, until you reload or change the drawing in another tab.
 
 The drawing is kept in the browser, and can be saved as a PNG.

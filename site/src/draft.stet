@@ -1,19 +1,33 @@
 // A draft grows a scene's echoes from nothing, out of sight, and then they replace the page's. It
 // takes a frame for each generation, so that no frame is slower than usual.
-import ./scene { Scene }
+import ./scene { Mark, Scene }
 
-pub type Draft { scene: Scene, pub readonly generations: Int, pub readonly done: Int = 0 }
+pub type Draft {
+  scene: Scene,
+  ages: List<Int>,
+  pub readonly generations: Int,
+  pub readonly done: Int = 0,
+}
 
 // One generation of a draft. Its scene has just the marks that join the draft in that generation.
 pub data DraftStep { scene: Scene, is_first: Bool, is_last: Bool }
 
-pub fn Draft.new(scene: Scene, generations: Int) -> Draft { Draft { scene, generations } }
+// A mark gets no more generations of echoes than its age. One with no age gets them all.
+pub fn Draft.new(scene: Scene, generations: Int, ages: [Int] = []) -> Draft {
+  Draft { scene, ages, generations }
+}
 
 pub fn Draft.next_step(edit self) -> DraftStep {
+  var marks = List<Mark>()
+  for i, mark in @scene.marks {
+    age = min(@ages.get(i) else @generations, @generations)
+    if age == @generations - @done { marks.push(mark) }
+  }
+
   is_first = @done == 0
   @done += 1
   DraftStep {
-    scene: if is_first { @scene } else { Scene { rig: @scene.rig } },
+    scene: Scene { rig: @scene.rig, marks, has_border: is_first and @scene.has_border },
     is_first,
     is_last: @done >= @generations,
   }

@@ -33,7 +33,7 @@ pub fn draw(dashes: [Dash]) { @player.draw(dashes) }
 pub fn follow_cameras() { @player.follow_cameras() }
 
 // For when marks have been taken away, since their echoes would otherwise linger.
-pub fn rebuild() { @player.start_over(true) }
+pub fn rebuild() { @player.rebuild(studio.scene, @goal) }
 
 pub fn run(canvas: HTMLCanvasElement) {
   feedback = Feedback(canvas, density_for(canvas))

@@ -2,7 +2,8 @@ import test_tabs { BrowserTab, wait }
 
 import ./camera { Camera }
 import ./helpers {
-  color_at, drag_along, fingerprint, gold_dot, hold_along, open_with, pink, settle, status,
+  color_at, drag_along, fingerprint, gold, gold_dot, hold_along, open_with, paper, pink, settle,
+  status,
 }
 
 with test_tabs
@@ -75,4 +76,59 @@ test "the echoes stay on the page while they're redrawn" {
   wait(230ms)
   expect status(tab) == "Redrawing the echoes…" and tab.is_disabled("Step")
   expect color_at(tab, 25.0, 0.0) == pink
+}
+
+test "on a paused page, Undo and Redo change only their own mark" {
+  set_time_limit(3m)
+  tab = open_with([Camera {}], marks: [gold_dot(400.0, 0.0)])
+  settle(tab)
+  tab.click("Pause")
+  drag_along(tab, [(0.0, 200.0)])
+  one_dot = fingerprint(tab)
+  drag_along(tab, [(0.0, -200.0)])
+  tab.click("Undo")
+
+  // That holds both while the echoes are being redrawn, and afterward.
+  for time in [40ms, 300ms] {
+    wait(time)
+    expect [200.0, 100.0, -200.0, -400.0].map(y => color_at(tab, 0.0, y))
+      == [pink, paper, paper, paper]
+    expect color_at(tab, 50.0, 0.0) == gold
+  }
+
+  expect status(tab) == "Paused at generation 0" and fingerprint(tab) == one_dot
+  tab.click("Redo")
+  wait(300ms)
+  expect [200.0, -200.0, -100.0].map(y => color_at(tab, 0.0, y)) == [pink, pink, paper]
+}
+
+test "on a paused page, Undo takes away a mark's echoes, and leaves the others at their ages" {
+  tab = open_with([Camera {}], marks: [gold_dot(400.0, 0.0)])
+  tab.click("Bold")
+  for key in ["p", "r"] { tab.press(key) }
+  for y in [400.0, -400.0] {
+    drag_along(tab, [(0.0, y)])
+    tab.press("s")
+    wait(40ms)
+  }
+
+  expect color_at(tab, 0.0, -200.0) == pink
+  tab.click("Undo")
+  wait(100ms)
+  expect [200.0, 100.0, 50.0, -200.0].map(y => color_at(tab, 0.0, y)) == [pink, pink, paper, paper]
+  expect color_at(tab, 100.0, 0.0) == gold and color_at(tab, 50.0, 0.0) == paper
+}
+
+test "on a paused page, a mark is back where it was drawn once a change to its camera is undone" {
+  tab = open_with([Camera {}])
+  tab.click("Pause")
+  drag_along(tab, [(200.0, 0.0)])
+  for button in ["Mirror", "Remove", "Shuffle the cameras"] {
+    tab.click(button)
+    wait(40ms)
+    expect color_at(tab, 200.0, 0.0) == paper
+    tab.click("Undo")
+    wait(40ms)
+    expect color_at(tab, 200.0, 0.0) == pink
+  }
 }

@@ -1,4 +1,5 @@
 // The player decides what each frame has to do, and counts the generations as they pass.
+import ./ages { Ages }
 import ./draft { Draft, DraftStep }
 import ./scene { Mark, Scene }
 import ./stroke { Dash }
@@ -26,6 +27,9 @@ pub type Player {
   // Whether some echoes date from before the last change, and will even after any draft is done.
   has_old_echoes: Bool = false,
   draft: Draft? = none,
+  // Whether the draft is to get rid of a mark's echoes, and so has to be finished whatever happens.
+  is_draft_needed: Bool = false,
+  ages: Ages = Ages(),
   work: Work = Work { wipes_echoes: true, repaints_marks: true, shows: true },
 }
   claim not @work.advances and @work.draft_step is none
@@ -36,6 +40,7 @@ pub fn Player.draw(edit self, dashes: [Dash]) {
   for dash in dashes {
     @note_change()
     @is_hurried = false
+    @ages.note(dash)
     @work.new_marks.push(dash.original)
     if dash.generations > 0 { @wet_ink.push(dash) }
   }
@@ -51,7 +56,7 @@ pub fn Player.follow_cameras(edit self) {
 fn Player.note_change(edit self) {
   @generation = 0
   @has_old_echoes = true
-  @draft = none
+  if not @is_draft_needed { @draft = none }
   @work.shows = true
 }
 
@@ -63,7 +68,9 @@ pub fn Player.needs_clean_copy(self, goal: Int) -> Bool {
 
 pub fn Player.begin_clean_copy(edit self, scene: Scene, goal: Int) {
   @draft = Draft(scene, goal)
+  @is_draft_needed = false
   @has_old_echoes = false
+  @ages.even_out()
 }
 
 pub fn Player.is_redrawing(self) -> Bool { @draft is not none }
@@ -75,6 +82,25 @@ pub fn Player.is_settled(self, goal: Int) -> Bool {
 // Wipes the echoes, so that they grow again from the marks. In a hurry, each frame is a generation.
 pub fn Player.start_over(edit self, is_hurried: Bool) {
   self = Player { is_paused: @is_paused, is_hurried }
+}
+
+// For when marks or cameras may have been taken away. Wiped echoes wouldn't grow back on a paused
+// page, so there a draft grows each mark's echoes as far as they had got.
+pub fn Player.rebuild(edit self, scene: Scene, goal: Int) {
+  if not @is_paused { return @start_over(true) }
+  depth = min(@ages.oldest, goal)
+  has_old_echoes = @generation < goal
+  ages = if has_old_echoes { @ages.of_marks(scene) } else { [] }
+  self = Player {
+    ..self,
+    generation: min(@generation, goal),
+    wet_ink: @ages.wet_ink(scene),
+    is_hurried: true,
+    has_old_echoes,
+    draft: if depth > 0 { Draft(scene, depth, ages: ages) } else { none },
+    is_draft_needed: true,
+    work: Work { wipes_echoes: depth <= 0, repaints_marks: true, shows: true },
+  }
 }
 
 // Pauses, and lets just one more generation pass.
@@ -111,6 +137,7 @@ pub fn Player.frame(edit self, elapsed_ms: F64, pace: Int, goal: Int) -> Work {
   work.advances = @generation < goal and @is_due(elapsed_ms, 1000.0 / F64(pace))
   if work.advances {
     @generation += 1
+    @ages.pass_generation()
     for edit dash in @wet_ink { dash.generations -= 1 }
     @wet_ink.retain(dash => dash.generations > 0)
     work.shows = true

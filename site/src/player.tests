@@ -1,5 +1,8 @@
+import ./brush { Brush }
+import ./camera { Camera }
 import ./plane { point }
 import ./rig { Rig }
+import ./stroke { Stroke }
 
 fn play(edit player: Player, frames: Int, elapsed_ms: F64 = 20.0) {
   for _ in 0..frames { _ = player.frame(elapsed_ms, 10, 30) }
@@ -58,4 +61,97 @@ test "a camera's move is followed at once, even if a clean copy was under way" {
   expect not player.is_settled(30)
   player.follow_cameras()
   expect player.frame(0.0, 10, 30) == Work { advances: true, shows: true }
+}
+
+type Move = draw | clear | undo | redo | toggle_pause | step | replay | frame | three_frames
+
+// A dot is known by how far down its original is, and an echo by its dot and its generation.
+data Picture { dots: List<Int> = [], echoes: List<(Int, Int)> = [] }
+
+fn dots_in(marks: [Mark]) -> List<Int> {
+  marks.map(mark => (mark.points[0].y * 64.0).to_int_clamped())
+}
+
+fn Picture.film(edit self) {
+  @echoes = @dots.map(dot => (dot, 1)) + @echoes.map(((dot, age)) => (dot, age + 1))
+}
+
+fn carry_out(work: Work, scene: Scene, edit page: Picture, edit draft: Picture) {
+  if work.wipes_echoes { page.echoes.clear() }
+  if work.repaints_marks { page.dots = dots_in(scene.marks) }
+  for dot in dots_in(work.new_marks) {
+    if not page.dots.has(dot) { page.dots.push(dot) }
+  }
+
+  if work.advances { page.film() }
+  next = work.draft_step else return
+  if next.is_first { draft = Picture {} }
+  draft.dots += dots_in(next.scene.marks)
+  draft.film()
+  if next.is_last { page.echoes = draft.echoes }
+}
+
+test "whatever is done, each dot has an echo for each generation of its age, and nothing else has" (
+  moves: List<Move>,
+  starts_paused: Bool,
+) {
+  (rig, goal) = (Rig.of([Camera {}]), 4)
+  var player = Player(), page = Picture {}, draft = Picture {}
+  var scenes: List<Scene> = [Scene { rig }], current = 0
+  var now = 0, wiped = 0, born = Map<Int, Int>()
+  player.is_paused = starts_paused
+  for number, move in moves + [Move.draw] + moves + moves {
+    var frames = 0
+    match move {
+      :draw | :clear => {
+        var marks = List<Mark>()
+        if move is :draw {
+          // This is in the second echo.
+          var stroke = Stroke(Brush {}, rig, earlier_marks: scenes[current].marks.size)
+          player.draw(stroke.draw_to(point(100.0, F64(number) / 256.0)))
+          born[dots_in(stroke.marks)[0]] = now
+          marks = scenes[current].marks + stroke.marks
+        }
+
+        current += 1
+        scenes.truncate(current)
+        scenes.push(Scene { rig, marks })
+      }
+      :undo => current = max(current - 1, 0)
+      :redo => current = min(current + 1, scenes.size - 1)
+      :toggle_pause => player.is_paused = not player.is_paused
+      :step => player.step()
+      :replay => player.start_over(false)
+      :frame => frames = 1
+      :three_frames => frames = 3
+    }
+
+    (scene, takes_away) = (scenes[current], move is :clear | :undo | :redo)
+    if takes_away { player.rebuild(scene, goal) }
+    if move is :replay or (takes_away and not player.is_paused) {
+      wiped = now
+      born.clear()
+    }
+
+    for _ in 0..frames {
+      if player.needs_clean_copy(goal) { player.begin_clean_copy(scene, goal) }
+      work = player.frame(100.0, 10, goal)
+      carry_out(work, scene, edit page, edit draft)
+      if work.advances { now += 1 }
+      dots = dots_in(scene.marks)
+      expect page.dots == dots
+      expect dots_in(player.wet_ink.map(dash => dash.original))
+        == dots.filter(dot => born.get(dot) is some(time) and now - time < 2)
+      if player.is_redrawing() { continue }
+
+      expected = dots.flat_map(
+        dot => List.filled_by(min(now - (born.get(dot) else wiped), goal), i => (dot, i + 1))
+      )
+      expect page.echoes.filter(echo => echo.1 <= goal).sorted() == expected
+      expect page.echoes.all(echo => dots.has(echo.0))
+      if player.is_settled(goal) {
+        expect page.echoes.sorted() == expected and expected.size == dots.size * goal
+      }
+    }
+  }
 }

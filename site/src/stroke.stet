@@ -4,7 +4,7 @@ import ./brush { Brush }
 import ./lens { Lens }
 import ./plane { Point, distance, is_on_page }
 import ./rig { Rig }
-import ./scene { Mark }
+import ./scene { Mark, Scene }
 import ./trace { Trace, trace }
 
 // The pointer's path is traced at steps this long, so a gap between two marks is too small to see.
@@ -14,40 +14,66 @@ const most_steps = 20_000
 pub type Stroke {
   brush: Brush,
   lenses: List<Lens>,
+  earlier_marks: Int,
   pointer: Point? = none,
   pub readonly marks: List<Mark> = [],
 }
 
 // A straight piece of a stroke. Its `echo` is under the pointer, this many generations later.
-pub data Dash { original: Mark, echo: Mark, generations: Int }
+pub data Dash {
+  original: Mark,
+  echo: Mark,
+  generations: Int,
+  // The lenses that it was traced through.
+  lenses: List<Lens> = [],
+  // Which of the scene's marks it's a piece of, and which of that mark's points it starts at.
+  mark: Int = 0,
+  start: Int = 0,
+}
+
+pub fn Dash.is_in(self, scene: Scene) -> Bool {
+  whole = scene.marks.get(@mark) else return false
+  ends = [whole.points.get(@start), whole.points.get(@start + 1)]
+  whole.ink == @original.ink
+    and whole.width == @original.width
+    and @original.points.all(place => ends[0] == place or ends[1] == place)
+}
 
 // A straight part of the pointer's path that stays in one echo.
 type Run { from: Point, to: Point, first: Trace, last: Trace }
 
-pub fn Stroke.new(brush: Brush, rig: Rig) -> Stroke { Stroke { brush, lenses: brush.lenses(rig) } }
+// `earlier_marks` is how many marks the scene has before this stroke's.
+pub fn Stroke.new(brush: Brush, rig: Rig, earlier_marks: Int = 0) -> Stroke {
+  Stroke { brush, lenses: brush.lenses(rig), earlier_marks }
+}
 
 // The first call makes a dot, and each later one draws a straight line on from there.
 pub fn Stroke.draw_to(edit self, target: Point) -> List<Dash> {
-  runs = runs_between(@lenses, @pointer else target, target)
-  for run in runs {
+  var dashes = List<Dash>()
+  for run in runs_between(@lenses, @pointer else target, target) {
     if run.from != @pointer {
       width = @brush.original_width(run.first.scale)
       @marks.push(Mark { ink: @brush.ink, width, points: [run.first.original] })
     }
 
+    dashes.push(@dash_along(run))
     if run.to != run.from { @marks[@marks.size - 1].points.push(run.last.original) }
   }
 
   @pointer = target
-  runs.map(run => run.dash(@brush))
+  dashes
 }
 
-fn Run.dash(self, brush: Brush) -> Dash {
-  width = brush.original_width(@first.scale)
+// The dash that goes on from the end of the last mark.
+fn Stroke.dash_along(self, run: Run) -> Dash {
+  mark = @marks[@marks.size - 1]
   Dash {
-    original: Mark { ink: brush.ink, width, points: [@first.original, @last.original] },
-    echo: Mark { ink: brush.ink, width: width * @first.scale, points: [@from, @to] },
-    generations: @first.route.size,
+    original: Mark { ..mark, points: [run.first.original, run.last.original] },
+    echo: Mark { ink: mark.ink, width: mark.width * run.first.scale, points: [run.from, run.to] },
+    generations: run.first.route.size,
+    lenses: @lenses,
+    mark: @earlier_marks + @marks.size - 1,
+    start: mark.points.size - 1,
   }
 }
 

@@ -41,7 +41,7 @@ pub fn whole_scene() -> Scene {
 
 pub fn begin_stroke(brush: Brush, place: Point) {
   finish()
-  @gesture = :drawing(Stroke(brush, @scene.rig))
+  @gesture = :drawing(Stroke(brush, @scene.rig, earlier_marks: @scene.marks.size))
   drag_to(place)
 }
 

@@ -1,0 +1,33 @@
+import ./brush { Brush }
+import ./camera { Camera }
+import ./plane { point }
+import ./rig { Rig }
+import ./stroke { Stroke }
+
+fn draw(edit ages: Ages, edit scene: Scene, xs: [F64]) {
+  var stroke = Stroke(Brush {}, scene.rig, earlier_marks: scene.marks.size)
+  for x in xs {
+    for dash in stroke.draw_to(point(x, 10.0)) { ages.note(dash) }
+  }
+
+  scene.marks.extend(stroke.marks)
+}
+
+test "every piece of a stroke that crosses echoes keeps its stand-in until it arrives" {
+  var ages = Ages(), scene = Scene { rig: Rig.of([Camera {}]) }
+  draw(edit ages, edit scene, [300.0, 200.0, 150.0, 100.0, 80.0])
+  expect ages.wet_ink(scene).map(dash => dash.generations) == [1, 1, 1, 2, 2]
+  ages.pass_generation()
+  expect ages.wet_ink(scene).map(dash => dash.generations) == [1, 1]
+  expect ages.of_marks(scene) == [1, 1, 1]
+}
+
+test "an undone stroke isn't mistaken for a later one that starts in the same place" {
+  var ages = Ages(), scene = Scene { rig: Rig.of([Camera {}]) }
+  draw(edit ages, edit scene, [100.0, 120.0])
+  ages.pass_generation()
+  scene.marks.clear()
+  draw(edit ages, edit scene, [100.0, 80.0])
+  expect ages.of_marks(scene) == [0]
+  expect ages.wet_ink(scene).all(dash => dash.echo.points[1].x <= 100.0)
+}
