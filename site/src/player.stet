@@ -33,10 +33,22 @@ pub type Player {
   work: Work = Work { wipes_echoes: true, repaints_marks: true, shows: true },
 }
   claim not @work.advances and @work.draft_step is none
+  claim 0 <= @generation <= @ages.oldest
+  claim if @work.wipes_echoes { @generation == 0 }
 
-pub fn Player.new() -> Player { Player {} }
+pub fn Player.new() -> Player {
+  claim every canvas: Canvas { result.knows(canvas) }
+
+  Player {}
+}
 
 pub fn Player.draw(edit self, dashes: [Dash]) {
+  claim if dashes.is_empty() {
+    identical(self, old self)
+  } else {
+    @has_old_echoes and @generation == 0
+  }
+
   for dash in dashes {
     @note_change()
     @is_hurried = false
@@ -48,6 +60,8 @@ pub fn Player.draw(edit self, dashes: [Dash]) {
 
 // The old echoes are left to drain down the new tunnels, as they do when a real camera is moved.
 pub fn Player.follow_cameras(edit self) {
+  claim @has_old_echoes and @generation == 0
+
   @note_change()
   @is_hurried = true
   @wet_ink.clear()
@@ -67,6 +81,10 @@ pub fn Player.needs_clean_copy(self, goal: Int) -> Bool {
 }
 
 pub fn Player.begin_clean_copy(edit self, scene: Scene, goal: Int) {
+  proved require @needs_clean_copy(goal)
+  claim every canvas: Canvas { @knows(canvas) }
+
+  @generation = goal
   @draft = Draft(scene, goal)
   @is_draft_needed = false
   @has_old_echoes = false
@@ -76,17 +94,29 @@ pub fn Player.begin_clean_copy(edit self, scene: Scene, goal: Int) {
 pub fn Player.is_redrawing(self) -> Bool { @draft is not none }
 
 pub fn Player.is_settled(self, goal: Int) -> Bool {
+  // A settled page has just the generations that it says, and no echo from before the last change.
+  claim if result and goal > 0 {
+    @generation >= goal and every canvas: Canvas {
+      if @knows(canvas) { canvas.page == @generation }
+    }
+  }
+
   @generation >= goal and not @needs_clean_copy(goal) and not @is_redrawing()
 }
 
 // Wipes the echoes, so that they grow again from the marks. In a hurry, each frame is a generation.
 pub fn Player.start_over(edit self, is_hurried: Bool) {
+  claim every canvas: Canvas { @knows(canvas) }
+
   self = Player { is_paused: @is_paused, is_hurried }
 }
 
 // For when marks or cameras may have been taken away. Wiped echoes wouldn't grow back on a paused
 // page, so there a draft grows each mark's echoes as far as they had got.
 pub fn Player.rebuild(edit self, scene: Scene, goal: Int) {
+  require goal >= 0
+  claim @generation <= goal and every canvas: Canvas { @knows(canvas) }
+
   if not @is_paused { return @start_over(true) }
   depth = min(@ages.oldest, goal)
   has_old_echoes = @generation < goal
@@ -105,6 +135,10 @@ pub fn Player.rebuild(edit self, scene: Scene, goal: Int) {
 
 // Pauses, and lets just one more generation pass.
 pub fn Player.step(edit self) {
+  claim every canvas: Canvas {
+    if (old self).knows(canvas) { @knows(canvas) }
+  }
+
   @is_paused = true
   @steps_asked += 1
 }
@@ -120,6 +154,14 @@ pub fn Player.frame(edit self, elapsed_ms: F64, pace: Int, goal: Int) -> Work {
   claim @generation == old @generation + (if result.advances { 1 } else { 0 })
   claim if old @generation >= goal { not result.advances }
   claim if old @is_paused and old @steps_asked == 0 { not result.advances }
+  claim every canvas: Canvas {
+    if (old self).knows(canvas) { @knows(canvas.after(result)) }
+  }
+
+  // A step that's asked for is taken, as soon as any draft is done.
+  claim if old @steps_asked > 0 and old @generation < goal and old @draft is none {
+    result.advances
+  }
 
   if @generation >= goal { @steps_asked = 0 }
   var work = replace(edit @work, Work {})
@@ -159,4 +201,30 @@ fn Player.is_due(edit self, elapsed_ms: F64, interval_ms: F64) -> Bool {
   if @waited_ms < interval_ms { return false }
   @waited_ms = @waited_ms.floor_mod(interval_ms)
   true
+}
+
+// For the proofs, this stands for the canvas. It has how many generations the page's echoes and the
+// draft's have been growing from nothing, or none for echoes that date from before the last change.
+spec data Canvas { page: Int?, draft: Int? }
+
+spec fn grown(generations: Int?) -> Int? {
+  if generations is some(count) { count + 1 } else { none }
+}
+
+spec fn Canvas.after(self, work: Work) -> Canvas {
+  wiped: Int? = if work.wipes_echoes { 0 } else { @page }
+  page = if work.advances { grown(wiped) } else { wiped }
+  next = work.draft_step else return Canvas { page, draft: @draft }
+  draft = if next.is_first { some(1) } else { grown(@draft) }
+  Canvas { page: if next.is_last { draft } else { page }, draft }
+}
+
+// Whether the player's count is true of a canvas. It's so after any change, whatever the canvas
+// holds, and each frame keeps it so.
+spec fn Player.knows(self, canvas: Canvas) -> Bool {
+  if @has_old_echoes { return true }
+  draft = @draft else return @work.wipes_echoes or canvas.page == @generation
+  draft.generations == @generation
+    and 0 <= draft.done < draft.generations
+    and (draft.done == 0 or canvas.draft == draft.done)
 }

@@ -154,4 +154,13 @@ test "whatever is done, each dot has an echo for each generation of its age, and
       }
     }
   }
+
+  // Left to play, it finishes any draft, catches up, makes a clean copy, and then rests.
+  player.is_paused = false
+  for _ in 0..=3 * goal {
+    if player.needs_clean_copy(goal) { player.begin_clean_copy(scenes[current], goal) }
+    _ = player.frame(100.0, 10, goal)
+  }
+
+  expect player.is_settled(goal) and player.is_at_rest(goal)
 }
