@@ -12,3 +12,13 @@ test "a camera can be pinned at a place near the middle" (camera: Camera) {
   expect distance(pinned.lens().pin(), point(150.0, -90.0)) < 1e-6
   expect pinned.moved_to(camera.center()) == camera
 }
+
+test "an echo has just the place, size, tilt and mirroring that were chosen" (camera: Camera) {
+  (lens, angle) = (camera.lens(), camera.tilt.to_radians())
+  right =
+    point(angle.cos(), angle.sin()) * camera.scale * (if camera.is_mirrored { -1.0 } else { 1.0 })
+  down = point(-angle.sin(), angle.cos()) * camera.scale
+  for (x, y) in [(0.0, 0.0), (500.0, 0.0), (-200.0, 500.0)] {
+    expect distance(lens.show(point(x, y)), point(camera.x, camera.y) + right * x + down * y) < 1e-6
+  }
+}

@@ -84,3 +84,13 @@ pub proof fn always_shrinks(lens: Lens, a: Point, b: Point) {
   prove 0.0 <= distance_squared(a, b) <= 3e6
   prove area * distance_squared(a, b) <= 0.91 * distance_squared(a, b) + 1e-7
 }
+
+// A lens covers the echo of what's on the page, and not of what's off it, so tracing can't miss a
+// camera or enter one that isn't there.
+pub proof fn covers_just_its_rectangle(lens: Lens, place: Point) {
+  require is_within(place, 20_000.0)
+  claim if is_within(place, 499.999) { lens.covers(lens.show(place)) }
+  claim if not is_within(place, 500.001) { not lens.covers(lens.show(place)) }
+
+  prove is_within(lens.source_of(lens.show(place)) - place, 1e-4)
+}

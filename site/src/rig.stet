@@ -30,12 +30,25 @@ pub fn Rig.of(cameras: [Camera]) -> Rig {
 
 pub fn Rig.is_full(self) -> Bool { @mounts.size >= most_cameras }
 
-pub fn Rig.lenses(self) -> List<Lens> { @mounts.map(mount => mount.camera.lens()) }
+pub fn Rig.lenses(self) -> List<Lens> {
+  // Tracing sees the cameras in the order that they're drawn in.
+  claim result.size == @mounts.size
+  claim every i in 0..@mounts.size { identical(result[i], @mounts[i].camera.lens()) }
+
+  @mounts.map(mount => mount.camera.lens())
+}
 
 pub fn Rig.mount(self, number: CameraNumber) -> Mount? { @mounts[try @position(number)] }
 
 // Puts a camera on top, under the lowest number that's free. Returns none if there's no room.
 pub fn Rig.add(edit self, camera: Camera) -> CameraNumber? {
+  claim (result is none) == (old @mounts.size == 4)
+  claim if result is some(added) {
+    identical(@mounts, old @mounts + [Mount { number: added, camera }])
+  } else {
+    identical(self, old self)
+  }
+
   if @is_full() { return none }
   for number in 1..=most_cameras {
     if @position(number) is none {
@@ -56,6 +69,13 @@ pub fn Rig.remove(edit self, number: CameraNumber) {
 }
 
 pub fn Rig.bring_to_top(edit self, number: CameraNumber) {
+  // That camera goes last, and the others keep their order.
+  claim every i in 0..old @mounts.size {
+    if (old @mounts)[i].number == number {
+      identical(@mounts, (old @mounts)[..i] + (old @mounts)[i + 1..] + [(old @mounts)[i]])
+    }
+  }
+
   at = @position(number) else return
   mount = @mounts.remove(at)
   @mounts.push(mount)

@@ -43,8 +43,9 @@ pub fn trace(lenses: [Lens], pointer: Point) -> Trace {
   // It's never put off the page, where no camera would see it.
   claim is_on_page(result.original)
 
-  // It's never traced through an echo that's too small for the brush.
+  // It's never traced through an echo that's too small for the brush, and stops for nothing else.
   claim 0.05 <= result.scale <= 1.0
+  claim goes_no_further(lenses, result)
 
   // It arrives through the topmost camera, or directly if there's no camera under the pointer.
   claim result.route.last() == topmost(lenses, pointer)
@@ -59,6 +60,7 @@ fn trace_through(lenses: [Lens], index: Size, place: Point, scale: F64) -> Trace
   proved require is_on_page(place) and topmost(lenses, place) == index
   proved require 0.05 <= scale <= 1.0
   claim 0.05 <= result.scale <= 1.0
+  claim goes_no_further(lenses, result)
   claim is_on_page(result.original) and result.route.last() == index
   claim is_near(echo_of(lenses, result.route, result.original), place)
   claim keeps_to_the_top(lenses, result.route, place)
@@ -87,6 +89,12 @@ spec fn keeps_to_the_top(lenses: [Lens], route: [Size], place: Point) -> Bool {
   lens = lenses.get(last) else return false
   topmost(lenses, place) == last
     and keeps_to_the_top(lenses, route[..route.size - 1], lens.source_of(place))
+}
+
+// Whether the original is outside every camera, or one more step back would be too small an echo.
+spec fn goes_no_further(lenses: [Lens], found: Trace) -> Bool {
+  next = topmost(lenses, found.original) else return true
+  found.scale * lenses[next].scale() < 0.05
 }
 
 spec fn is_near(a: Point, b: Point) -> Bool {
