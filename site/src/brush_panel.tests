@@ -63,7 +63,9 @@ test "a line can still be seen in an echo where it's a quarter of a pixel wide" 
 
 test "with shuffled cameras, a fine dot in each comes back to the pointer" {
   set_time_limit(3m)
-  rig = random_rig(each(0..4))
+  (seed, cameras) = each((2, 1), (4, 2), (0, 3), (10, 4))
+  rig = random_rig(seed)
+  expect rig.mounts.size == cameras
   tab = open_with(rig.mounts.map(mount => Camera { ..mount.camera, shift: :unchanged }))
   places = rig.lenses().map(lens => lens.show(lens.center) * 0.9)
   tab.click("Fine")

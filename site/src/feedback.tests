@@ -145,6 +145,24 @@ test "where two echoes cross, the top camera's is in front" {
   expect color_at(tab, 0.0, 200.0) == pink
 }
 
+test "an original mark is in front of an echo" {
+  camera = Camera { shift: :tint(:pink), strength: 100 }
+  tab = open_with([camera], marks: [gold_dot(400.0, 0.0), gold_dot(240.0, 0.0)])
+  wait(200ms)
+  expect color_at(tab, 190.0, 0.0) == pink and color_at(tab, 210.0, 0.0) == gold
+}
+
+test "a paused page's echoes don't follow a camera until the next step" {
+  tab = open_with([Camera {}], marks: [gold_dot(400.0, 0.0)])
+  rewind(tab)
+  step(tab)
+  tab.click("Mirror")
+  wait(200ms)
+  expect color_at(tab, 200.0, 0.0) == gold and color_at(tab, -200.0, 0.0) == paper
+  step(tab)
+  expect color_at(tab, 200.0, 0.0) == paper and color_at(tab, -200.0, 0.0) == gold
+}
+
 test "a mark that's drawn after the echoes have settled is echoed too" {
   tab = open_with([Camera { scale: 0.5 }])
   tab.type("Pace", "60")

@@ -106,3 +106,14 @@ test "moving a camera's slider ends a stroke that a finger is drawing" {
   expect tab.value("Tilt") != "0"
   expect saved_scene(tab).marks.map(mark => mark.points.size) == [1]
 }
+
+test "Undo takes back the last 100 changes, and no more" {
+  set_time_limit(3m)
+  tab = open_with([Camera {}])
+  tab.focus("Mirror")
+  for _ in 0..101 { tab.press("enter") }
+  for _ in 0..99 { tab.press("ctrl+z") }
+  expect tab.is_enabled("Undo")
+  tab.press("ctrl+z")
+  expect tab.is_disabled("Undo") and saved_scene(tab).rig.mounts[0].camera.is_mirrored
+}
