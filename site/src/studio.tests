@@ -1,7 +1,10 @@
-import test_tabs { css, open_blank_tab, open_tab, wait }
+import json
+import test_tabs { BrowserTab, css, open_blank_tab, open_tab, wait }
 
 import ./camera { Camera }
-import ./helpers { color_at, drag_along, hold_along, open_with, paper, pink, point_at, saved_scene }
+import ./helpers {
+  color_at, drag_along, gold_dot, hold_along, open_with, paper, pink, point_at, saved_scene,
+}
 
 with test_tabs
 
@@ -22,6 +25,28 @@ test "two tabs add to the same drawing" {
   expect color_at(first, 50.0, 200.0) == pink and color_at(second, 50.0, 0.0) == pink
   expect saved_scene(first).marks.size == 2
   expect first.is_disabled("Undo") and second.is_enabled("Undo")
+}
+
+// A tab that's frozen, or kept for the Back button, doesn't hear another's save.
+fn add_dot_elsewhere(tab: BrowserTab, is_heard: Bool) {
+  var theirs = saved_scene(tab)
+  theirs.marks.push(gold_dot(0.0, -400.0))
+  tab.store(:local, "scene", json.encode(theirs), is_heard: is_heard)
+}
+
+test "a tab that missed another's save doesn't erase it" {
+  tab = open_with([])
+  add_dot_elsewhere(tab, false)
+  drag_along(tab, [(300.0, 0.0)])
+  expect saved_scene(tab).marks.map(mark => mark.ink.name) == ["gold", "pink"]
+}
+
+test "another tab's save doesn't erase a stroke that's under way" {
+  tab = open_with([])
+  hold_along(tab, [(300.0, 0.0), (400.0, 0.0)])
+  add_dot_elsewhere(tab, true)
+  tab.pointer_up()
+  expect saved_scene(tab).marks.map(mark => mark.ink.name) == ["gold", "pink"]
 }
 
 test "a saved camera that doesn't shrink is refused" {
