@@ -49,6 +49,63 @@ test "another tab's save doesn't erase a stroke that's under way" {
   expect saved_scene(tab).marks.map(mark => mark.ink.name) == ["gold", "pink"]
 }
 
+type Change = stroke | aim | slide | click(Text) | key(Text)
+
+const changes: List<Change> = [
+  :stroke, :aim, :slide, :key("ctrl+z"), :key("ctrl+shift+z"), :click("Rainbow"),
+  :click("Put on top"), :click("Remove"), :click("Border round the page"),
+  :click("Clear the marks"), :click("Tree"),
+]
+
+fn Change.begin(self, tab: BrowserTab) {
+  tab.press(if self is :aim { "a" } else { "d" })
+  if self is :stroke | :aim { hold_along(tab, [(100.0, 100.0), (200.0, 100.0)]) }
+  if self is :slide {
+    tab.point_at("Tilt", 20.0, 8.0)
+    tab.pointer_down()
+  }
+}
+
+fn Change.end(self, tab: BrowserTab) {
+  match self {
+    :click(button) => tab.click(button)
+    :key(key) => tab.press(key)
+    else => tab.pointer_up()
+  }
+}
+
+type News = comes_first | comes_midway | never_comes
+
+fn saved_after(tab: BrowserTab, start: Scene, change: Change, news: News) -> Scene {
+  tab.store(:local, "scene", json.encode(start))
+
+  // This leaves something to undo and something to redo.
+  tab.focus("Mirror")
+  for key in ["enter", "enter", "ctrl+z"] { tab.press(key) }
+  if news is :comes_first { add_dot_elsewhere(tab, true) }
+  change.begin(tab)
+  if news is not :comes_first { add_dot_elsewhere(tab, news is :comes_midway) }
+  change.end(tab)
+  saved_scene(tab)
+}
+
+test "every change is made to the newest drawing, whenever this tab hears of that" {
+  set_time_limit(5m)
+  tab = open_with([Camera {}, Camera { x: -400.0, scale: 0.1 }], marks: [gold_dot(400.0, 0.0)])
+  tab.set_frame_rate(2)
+  start = saved_scene(tab)
+  var wrong = List<(Change, News)>()
+  for change in changes {
+    in_turn = saved_after(tab, start, change, :comes_first)
+    for news in [News.comes_midway, News.never_comes] {
+      if change is :click(_) | :key(_) and news is :comes_midway { continue }
+      if saved_after(tab, start, change, news) != in_turn { wrong.push((change, news)) }
+    }
+  }
+
+  expect wrong == []
+}
+
 test "a saved camera that doesn't shrink is refused" {
   // The page falls back on the spiral, whose camera is at 91%.
   (scale, size) = each((0.7, "70"), (1.0, "91"))
@@ -118,6 +175,17 @@ test "drawing and Undo go on working when nothing more can be saved" {
   tab.press("ctrl+z")
   wait(40ms)
   expect color_at(tab, 0.0, 0.0) == pink and color_at(tab, 100.0, 0.0) == paper
+}
+
+test "a tab whose last save failed doesn't erase what another has saved since" {
+  tab = open_with([])
+  tab.set_storage_full(true)
+  drag_along(tab, [(300.0, 0.0)])
+  tab.set_storage_full(false)
+  add_dot_elsewhere(tab, true)
+  drag_along(tab, [(400.0, 0.0)])
+  expect saved_scene(tab).marks == [gold_dot(0.0, -400.0)]
+  expect color_at(tab, 300.0, 0.0) == pink and color_at(tab, 400.0, 0.0) == pink
 }
 
 test "moving a camera's slider ends a stroke that a finger is drawing" {
