@@ -8,7 +8,7 @@ import ./grip { Grip }
 import ./plane { Point }
 import ./playback
 import ./presets { Preset }
-import ./rig { CameraNumber }
+import ./rig { CameraNumber, Mount }
 import ./scene { Scene }
 import ./stroke { Stroke }
 import ./suggestions { random_rig, spare_camera }
@@ -19,6 +19,9 @@ live saved = storage.slot("scene", Preset.spiral.scene(), on.outside_change: fol
 
 pub var scene: Scene = @saved.value
 var gesture = Gesture.idle
+
+// The camera that a drag or a slider has changed, until that's saved.
+var adjusted: Mount? = none
 
 // The scene as it was before the gesture began. However long a gesture is, it's one step to undo.
 var kept: Scene = @saved.value
@@ -58,16 +61,17 @@ pub fn drag_to(place: Point) {
 
 // Ends any gesture, and keeps what it has done.
 pub fn finish() {
-  if @gesture is :drawing(stroke) { @scene.marks.extend(stroke.marks) }
-  @gesture = :idle
-  if @scene == @kept { return }
-  @history.record(@kept)
-  save()
+  if replace(edit @gesture, :idle) is :drawing(stroke) {
+    save_step(it => it.marks.extend(stroke.marks))
+  }
+
+  if @adjusted.take() is some(mount) { save_step(it => it.rig.set(mount.number, mount.camera)) }
 }
 
 // Ends any gesture, and takes back what it has done.
 pub fn abandon() {
   @gesture = :idle
+  @adjusted = none
   @scene = @kept
   playback.rebuild()
 }
@@ -96,10 +100,12 @@ pub fn shuffle_cameras() {
   playback.rebuild()
 }
 
-// All the adjustments until the next `finish` are one step to undo.
+// All the adjustments to a camera until the next `finish` are one step to undo.
 pub fn adjust_camera(number: CameraNumber, camera: Camera) {
   // A stroke is traced through the cameras as they were when it began, so it can't go on.
   if @gesture is :drawing(_) { finish() }
+  if @adjusted is some(other) and other.number != number { finish() }
+  @adjusted = Mount { number, camera }
   @scene.rig.set(number, camera)
   playback.follow_cameras()
 }
@@ -127,35 +133,58 @@ pub fn replay() {
 
 pub fn undo() {
   finish()
-  if not @history.undo(edit @scene) { return }
-  save()
-  playback.rebuild()
+  var wanted = copy @scene
+  if @history.undo(edit wanted) { restore(wanted) }
 }
 
 pub fn redo() {
   finish()
-  if not @history.redo(edit @scene) { return }
-  save()
+  var wanted = copy @scene
+  if @history.redo(edit wanted) { restore(wanted) }
+}
+
+// Goes to a scene from the history, unless that would erase what another tab has done since.
+fn restore(wanted: Scene) {
+  known = @kept
+  _ = save(it => if it == known { it = wanted })
   playback.rebuild()
 }
 
 // Makes a change as its own step to undo, after any gesture that's under way.
-fn change(make_change: fn(edit Scene)) {
+fn change(make_change: pure fn(edit Scene)) {
   finish()
-  var next = @scene
-  make_change(edit next)
-  @scene = next
-  finish()
+  save_step(make_change)
 }
 
-fn save() {
-  @kept = @scene
-  @saved.set(@scene)
+fn save_step(make_change: pure fn(edit Scene)) {
+  before = save(make_change)
+  if before != @scene { @history.record(before) }
+}
+
+// Changes the newest saved scene, which may be from a tab that this one hasn't heard. Returns that
+// scene as it was.
+fn save(make_change: pure fn(edit Scene)) -> Scene {
+  before = @saved.change(it => {
+    newest = copy it
+    make_change(edit it)
+    newest
+  })
+
+  if before != @kept { catch_up() }
+  @kept = @saved.value
+  @scene = @kept
+  before
+}
+
+fn follow_other_tab() {
+  finish()
+  if @saved.value != @kept { catch_up() }
 }
 
 // The history goes too, or Undo would erase the other tab's work.
-fn follow_other_tab() {
+fn catch_up() {
   @kept = @saved.value
+  @scene = @kept
   @history.clear()
-  abandon()
+  playback.rebuild()
 }
