@@ -177,6 +177,14 @@ test "drawing and Undo go on working when nothing more can be saved" {
   expect color_at(tab, 0.0, 0.0) == pink and color_at(tab, 100.0, 0.0) == paper
 }
 
+test "the browser asks before leaving a drawing that couldn't be saved" {
+  tab = open_with([])
+  tab.set_storage_full(true)
+  drag_along(tab, [(0.0, 0.0)])
+  tab.reload()
+  expect tab.browser_messages() == ["Leave site?"]
+}
+
 test "a tab whose last save failed doesn't erase what another has saved since" {
   tab = open_with([])
   tab.set_storage_full(true)
