@@ -185,6 +185,31 @@ test "the browser asks before leaving a drawing that couldn't be saved" {
   expect tab.browser_messages() == ["Leave site?"]
 }
 
+type Progress = under_way | refused | stored
+
+test "the browser asks before leaving just when that would lose a change" {
+  set_time_limit(3m)
+  tab = open_with([Camera {}])
+  var wrong = List<(Change, Progress)>()
+  start = saved_scene(tab)
+  for change in [Change.stroke, Change.aim, Change.slide] {
+    for progress in Progress.all {
+      tab.store(:local, "scene", json.encode(start))
+      tab.set_storage_full(progress is :refused)
+      change.begin(tab)
+      if progress is not :under_way { change.end(tab) }
+      questions = tab.browser_messages().size
+      tab.reload()
+      if progress is :under_way { tab.pointer_up() }
+      tab.set_storage_full(false)
+      was_asked = tab.browser_messages().size > questions
+      if was_asked != (saved_scene(tab) == start) { wrong.push((change, progress)) }
+    }
+  }
+
+  expect wrong == []
+}
+
 test "a tab whose last save failed doesn't erase what another has saved since" {
   tab = open_with([])
   tab.set_storage_full(true)
