@@ -1,4 +1,5 @@
 // The scene that's being worked on, and the gesture that's changing it.
+import router
 import storage
 import extra/undo { History }
 
@@ -35,6 +36,12 @@ pub live is_idle = @gesture is :idle
 pub live held: Grip? = if @gesture is :aiming(grip) { grip } else { none }
 pub live can_undo = @history.can_undo()
 pub live can_redo = @history.can_redo()
+
+task guard_unsaved_work {
+  run while @saved.has_failed or @gesture is :drawing(_) or @adjusted is not none
+
+  await router.ask_before_leaving("Your latest changes aren't saved. Leave anyway?")
+}
 
 // The scene, with any stroke that's under way.
 pub fn whole_scene() -> Scene {
