@@ -30,6 +30,20 @@ test "a whole drag of Size is one step to undo, and stops short of the full page
   expect tab.value("Size") == "50" and tab.is_disabled("Undo")
 }
 
+test "holding an arrow key on a slider doesn't push a cleared drawing out of Undo's reach" {
+  set_time_limit(3m)
+  tab = open_with([Camera {}], marks: [gold_dot(400.0, 0.0)])
+  tab.set_frame_rate(2)
+  tab.click("Clear the marks")
+  tab.focus("Across")
+  tab.key_down("right")
+  for _ in 0..100 { tab.key_repeat("right") }
+  tab.key_up("right")
+  expect saved_scene(tab).rig.mounts[0].camera.x == 101.0
+  for _ in 0..2 { tab.press("ctrl+z") }
+  expect saved_scene(tab).marks == [gold_dot(400.0, 0.0)]
+}
+
 test "a color shift applies to the selected camera alone" {
   tab = open_with([Camera { x: -250.0 }, Camera { x: 250.0 }], marks: [gold_dot(0.0, 400.0)])
   tab.click("Camera 2")
