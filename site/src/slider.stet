@@ -1,4 +1,4 @@
-// `on.slide` comes for each value on the way, and `on.release` when the thumb is let go.
+// `on.slide` comes for each value on the way, and `on.release` when the thumb or the key is let go.
 pub view Slider(
   label: Str,
   amount: Int,
@@ -8,6 +8,16 @@ pub view Slider(
   on.slide: Int,
   on.release,
 ) {
+  var has_slid = false
+
+  // The browser reports a change for each repeat of a key that's held.
+  var is_key_down = false
+
+  fn release() {
+    @is_key_down = false
+    if replace(edit @has_slid, false) { on.release() }
+  }
+
   <label class="slider">
     <span>{label}</span>
     <input
@@ -16,8 +26,16 @@ pub view Slider(
       min={least}
       max={most}
       value={amount}
-      on.input={on.slide(value)}
-      on.change={on.release()}
+      on.input={
+        @has_slid = true
+        on.slide(value)
+      }
+      on.change={if not @is_key_down { release() }}
+      on.keydown={@is_key_down = true}
+      on.keyup={release()}
+      on.pointerup={release()}
+      on.pointercancel={release()}
+      on.blur={release()}
     />
     <span class="reading">"{amount}{unit}"</span>
   </label>
