@@ -132,3 +132,12 @@ test "on a paused page, a mark is back where it was drawn once a change to its c
     expect color_at(tab, 200.0, 0.0) == pink
   }
 }
+
+test "on a paused page, a mark stays where it was drawn when its camera's color is changed" {
+  tab = open_with([Camera {}])
+  tab.click("Pause")
+  drag_along(tab, [(200.0, 0.0)])
+  tab.click("Toward blue")
+  wait(40ms)
+  expect color_at(tab, 200.0, 0.0) == pink
+}
