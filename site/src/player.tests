@@ -1,8 +1,10 @@
 import ./brush { Brush }
 import ./camera { Camera }
-import ./plane { point }
-import ./rig { Rig }
+import ./colors { Shift }
+import ./plane { distance, page_corners, point }
+import ./rig { CameraNumber, Rig }
 import ./stroke { Stroke }
+import ./trace { trace }
 
 fn play(edit player: Player, frames: Int, elapsed_ms: F64 = 20.0) {
   for _ in 0..frames { _ = player.frame(elapsed_ms, 10, 30) }
@@ -49,6 +51,44 @@ test "wet ink goes when a camera moves, since its echo will arrive somewhere els
   player.draw([Dash { original: dot, echo: dot, generations: 5 }])
   player.follow_cameras()
   expect player.wet_ink == [] and player.frame(0.0, 10, 30).new_marks == [dot]
+}
+
+type RigChange = recolor(Shift) | aim(Camera) | add(Camera) | put_on_top | remove
+
+fn is_in_same_place(a: Camera, b: Camera) -> Bool {
+  page_corners.all(corner => distance(a.lens().show(corner), b.lens().show(corner)) < 0.01)
+}
+
+test "wet ink stays through any change that leaves its own cameras in place, and no other" (
+  first: Camera,
+  others: List<Camera>,
+  number: CameraNumber,
+  change: RigChange,
+) {
+  before = Rig.of([first] + others)
+  var player = Player(), stroke = Stroke(Brush {}, before), rig = copy before
+  player.is_paused = true
+  player.draw(stroke.draw_to(first.center()))
+  match change {
+    :recolor(shift) => rig.set(number, Camera { ..(rig.mount(number)?.camera else first), shift })
+    :aim(camera) => rig.set(number, camera)
+    :add(camera) => _ = rig.add(camera)
+    :put_on_top => rig.bring_to_top(number)
+    :remove => rig.remove(number)
+  }
+
+  if each(true, false) {
+    player.follow_cameras()
+  } else {
+    player.rebuild(Scene { rig, marks: stroke.marks }, 30)
+  }
+
+  route = trace(before.lenses(), first.center()).route.map(index => before.mounts[index])
+  if change is not :aim(_) | :remove or route.all(mount => mount.number != number) {
+    expect player.wet_ink.size == 1
+  } else if route.any(was => not rig.mounts.any(now => is_in_same_place(was.camera, now.camera))) {
+    expect player.wet_ink == []
+  }
 }
 
 test "a camera's move is followed at once, even if a clean copy was under way" {
