@@ -37,7 +37,10 @@ pub fn Ages.wet_ink(self, scene: Scene) -> List<Dash> {
   lenses = scene.rig.lenses()
   @drawn.filter_map(drawn => {
     left = drawn.dash.generations - (@oldest - drawn.born)
-    if left <= 0 or drawn.dash.lenses != lenses or not drawn.dash.is_in(scene) { return none }
+    if left <= 0 or not drawn.dash.arrives_through(lenses) or not drawn.dash.is_in(scene) {
+      return none
+    }
+
     some(Dash { ..drawn.dash, generations: left })
   })
 }

@@ -30,7 +30,7 @@ pub fn set_pace(new_pace: Int) { @pace = new_pace }
 
 pub fn draw(dashes: [Dash]) { @player.draw(dashes) }
 
-pub fn follow_cameras() { @player.follow_cameras() }
+pub fn follow_cameras() { @player.follow_cameras(studio.scene.rig.lenses()) }
 
 // For when marks have been taken away, since their echoes would otherwise linger.
 pub fn rebuild() { @player.rebuild(studio.scene, @goal) }

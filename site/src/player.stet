@@ -1,6 +1,7 @@
 // The player decides what each frame has to do, and counts the generations as they pass.
 import ./ages { Ages }
 import ./draft { Draft, DraftStep }
+import ./lens { Lens }
 import ./scene { Mark, Scene }
 import ./stroke { Dash }
 
@@ -59,12 +60,12 @@ pub fn Player.draw(edit self, dashes: [Dash]) {
 }
 
 // The old echoes are left to drain down the new tunnels, as they do when a real camera is moved.
-pub fn Player.follow_cameras(edit self) {
+pub fn Player.follow_cameras(edit self, lenses: [Lens]) {
   claim @has_old_echoes and @generation == 0
 
   @note_change()
   @is_hurried = true
-  @wet_ink.clear()
+  @wet_ink.retain(dash => dash.arrives_through(lenses))
 }
 
 fn Player.note_change(edit self) {

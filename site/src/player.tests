@@ -48,8 +48,8 @@ test "two quick steps are two generations, and a step past the end isn't saved f
 test "wet ink goes when a camera moves, since its echo will arrive somewhere else" {
   dot = Mark { ink: :gold, width: 8.0, points: [point(0.0, 0.0)] }
   var player = Player()
-  player.draw([Dash { original: dot, echo: dot, generations: 5 }])
-  player.follow_cameras()
+  player.draw([Dash { original: dot, echo: dot, generations: 5, lenses: [Camera {}.lens()] }])
+  player.follow_cameras([Camera { x: 1.0 }.lens()])
   expect player.wet_ink == [] and player.frame(0.0, 10, 30).new_marks == [dot]
 }
 
@@ -78,7 +78,7 @@ test "wet ink stays through any change that leaves its own cameras in place, and
   }
 
   if each(true, false) {
-    player.follow_cameras()
+    player.follow_cameras(rig.lenses())
   } else {
     player.rebuild(Scene { rig, marks: stroke.marks }, 30)
   }
@@ -93,13 +93,13 @@ test "wet ink stays through any change that leaves its own cameras in place, and
 
 test "a camera's move is followed at once, even if a clean copy was under way" {
   var player = Player()
-  player.follow_cameras()
+  player.follow_cameras([])
   play(edit player, 30)
   expect player.needs_clean_copy(30) and not player.is_settled(30) and not player.is_at_rest(30)
   player.begin_clean_copy(Scene { rig: Rig.of([]) }, 30)
   play(edit player, 29)
   expect not player.is_settled(30)
-  player.follow_cameras()
+  player.follow_cameras([])
   expect player.frame(0.0, 10, 30) == Work { advances: true, shows: true }
 }
 

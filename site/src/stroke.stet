@@ -31,6 +31,9 @@ pub data Dash {
   start: Int = 0,
 }
 
+// Whether its echo will still come to where it was drawn, with these lenses on the page.
+pub fn Dash.arrives_through(self, lenses: [Lens]) -> Bool { @lenses.all(lens => lenses.has(lens)) }
+
 pub fn Dash.is_in(self, scene: Scene) -> Bool {
   whole = scene.marks.get(@mark) else return false
   ends = [whole.points.get(@start), whole.points.get(@start + 1)]
@@ -71,7 +74,7 @@ fn Stroke.dash_along(self, run: Run) -> Dash {
     original: Mark { ..mark, points: [run.first.original, run.last.original] },
     echo: Mark { ink: mark.ink, width: mark.width * run.first.scale, points: [run.from, run.to] },
     generations: run.first.route.size,
-    lenses: @lenses,
+    lenses: run.first.route.map(index => @lenses[index]),
     mark: @earlier_marks + @marks.size - 1,
     start: mark.points.size - 1,
   }
