@@ -2,8 +2,8 @@ import test_tabs { BrowserTab, wait }
 
 import ./camera { Camera }
 import ./helpers {
-  color_at, drag_along, fingerprint, gold, gold_dot, hold_along, open_with, paper, pink, settle,
-  status,
+  color_at, drag_along, fingerprint, gold, gold_dot, hold_along, open_with, paper, pink, point_at,
+  settle, status,
 }
 
 with test_tabs
@@ -117,6 +117,20 @@ test "on a paused page, Undo takes away a mark's echoes, and leaves the others a
   wait(100ms)
   expect [200.0, 100.0, 50.0, -200.0].map(y => color_at(tab, 0.0, y)) == [pink, pink, paper, paper]
   expect color_at(tab, 100.0, 0.0) == gold and color_at(tab, 50.0, 0.0) == paper
+}
+
+test "on a paused page, Undo gives the end of another stroke no echoes before their time" {
+  tab = open_with([Camera {}])
+  tab.click("Pause")
+  hold_along(tab, [(400.0, -200.0), (400.0, -100.0)])
+  tab.press("s")
+  wait(40ms)
+  point_at(tab, 400.0, 200.0)
+  tab.pointer_up()
+  drag_along(tab, [(-400.0, 0.0)])
+  tab.click("Undo")
+  wait(100ms)
+  expect color_at(tab, 200.0, -75.0) == pink and color_at(tab, 200.0, 50.0) == paper
 }
 
 test "on a paused page, a mark is back where it was drawn once a change to its camera is undone" {
