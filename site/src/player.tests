@@ -105,11 +105,19 @@ test "a camera's move is followed at once, even if a clean copy was under way" {
 
 type Move = draw | clear | undo | redo | toggle_pause | step | replay | frame | three_frames
 
-// A dot is known by how far down its original is, and an echo by its dot and its generation.
+// A dot is known by how far down its original is, and an echo by its dot and its generation. A
+// line is a dot at each of its points.
 data Picture { dots: List<Int> = [], echoes: List<(Int, Int)> = [] }
 
 fn dots_in(marks: [Mark]) -> List<Int> {
-  marks.map(mark => (mark.points[0].y * 64.0).to_int_clamped())
+  var dots = List<Int>()
+  for mark in marks {
+    for dot in Set.of(mark.points.map(place => (place.y * 64.0).to_int_clamped())) {
+      dots.push(dot)
+    }
+  }
+
+  dots
 }
 
 fn Picture.film(edit self) {
@@ -203,4 +211,39 @@ test "whatever is done, each dot has an echo for each generation of its age, and
   }
 
   expect player.is_settled(goal) and player.is_at_rest(goal)
+}
+
+type Motion = hold_still | go_on | cross_an_edge | begin_again
+type Frames = Int where 0 <= it <= 10
+
+test "a paused page is rebuilt as it was, however slowly its strokes were drawn" (
+  motions: List<(Motion, Frames)>,
+) {
+  (rig, goal) = (Rig.of([Camera {}]), 4)
+  var player = Player(), page = Picture {}, draft = Picture {}, scene = Scene { rig }
+  var stroke = Stroke(Brush {}, rig), finished = List<Mark>(), place = point(252.0, 0.0)
+  for (motion, frames) in motions {
+    if motion is not :hold_still { place.y += 0.125 }
+    if motion is :cross_an_edge { place.x = 500.0 - place.x }
+    if motion is :begin_again {
+      finished = scene.marks
+      stroke = Stroke(Brush {}, rig, earlier_marks: finished.size)
+    }
+
+    player.draw(stroke.draw_to(place))
+    scene.marks = finished + stroke.marks
+    for _ in 0..frames {
+      if player.needs_clean_copy(goal) { player.begin_clean_copy(scene, goal) }
+      carry_out(player.frame(100.0, 10, goal), scene, edit page, edit draft)
+    }
+  }
+
+  before = Set.of(page.echoes.filter(echo => echo.1 <= goal))
+  player.is_paused = true
+  player.rebuild(scene, goal)
+  for _ in 0..=goal {
+    carry_out(player.frame(100.0, 10, goal), scene, edit page, edit draft)
+  }
+
+  expect Set.of(page.echoes) == before
 }
