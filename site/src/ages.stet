@@ -1,9 +1,12 @@
 // Keeps track of how long each mark has been echoing, so that a paused picture can be grown again
 // as it was. It remembers marks that were taken away too, since Undo or Redo can bring them back.
-import ./scene { Scene }
+import ./scene { Mark, Scene }
 import ./stroke { Dash }
 
 type Drawn { dash: Dash, born: Int }
+
+// A part of a mark that has all been echoing for as many generations.
+pub data Piece { mark: Mark, age: Int }
 
 pub type Ages {
   // The generations since the echoes were wiped, which is the age of any mark from before then.
@@ -20,16 +23,27 @@ pub fn Ages.pass_generation(edit self) { @oldest += 1 }
 // Once every mark has all of its echoes, it doesn't matter which came first.
 pub fn Ages.even_out(edit self) { @drawn.clear() }
 
-// The age of each of a scene's marks, which is counted from when it was begun.
-pub fn Ages.of_marks(self, scene: Scene) -> List<Int> {
-  var ages = List.filled(scene.marks.size, @oldest)
+// The scene's marks, cut wherever a generation passed while they were being drawn.
+pub fn Ages.pieces(self, scene: Scene) -> List<Piece> {
+  var births = Map<(Int, Int), Int>()
   for drawn in @drawn {
-    if drawn.dash.start == 0 and drawn.dash.is_in(scene) {
-      ages[drawn.dash.mark] = @oldest - drawn.born
+    if not drawn.dash.is_in(scene) { continue }
+    for at in drawn.dash.added { births[(drawn.dash.mark, at)] = drawn.born }
+  }
+
+  var pieces = List<Piece>()
+  for number, mark in scene.marks {
+    for at, place in mark.points {
+      age = @oldest - (births.get((number, at)) else 0)
+      if at > 0 and pieces.last()?.age == age {
+        pieces[pieces.size - 1].mark.points.push(place)
+      } else {
+        pieces.push(Piece { mark: Mark { ..mark, points: mark.points[max(at - 1, 0)..=at] }, age })
+      }
     }
   }
 
-  ages
+  pieces
 }
 
 // The scene's dashes that are still on their way to the pointer, with the generations left to go.

@@ -19,7 +19,7 @@ test "every piece of a stroke that crosses echoes keeps its stand-in until it ar
   expect ages.wet_ink(scene).map(dash => dash.generations) == [1, 1, 1, 2, 2]
   ages.pass_generation()
   expect ages.wet_ink(scene).map(dash => dash.generations) == [1, 1]
-  expect ages.of_marks(scene) == [1, 1, 1]
+  expect ages.pieces(scene).map(piece => piece.age) == [1, 1, 1]
 }
 
 test "an undone stroke isn't mistaken for a later one that starts in the same place" {
@@ -28,6 +28,6 @@ test "an undone stroke isn't mistaken for a later one that starts in the same pl
   ages.pass_generation()
   scene.marks.clear()
   draw(edit ages, edit scene, [100.0, 80.0])
-  expect ages.of_marks(scene) == [0]
+  expect ages.pieces(scene).map(piece => piece.age) == [0]
   expect ages.wet_ink(scene).all(dash => dash.echo.points[1].x <= 100.0)
 }

@@ -1,5 +1,6 @@
 // A draft grows a scene's echoes from nothing, out of sight, and then they replace the page's. It
 // takes a frame for each generation, so that no frame is slower than usual.
+import ./ages { Ages }
 import ./scene { Mark, Scene }
 
 pub type Draft {
@@ -12,16 +13,24 @@ pub type Draft {
 // One generation of a draft. Its scene has just the marks that join the draft in that generation.
 pub data DraftStep { scene: Scene, is_first: Bool, is_last: Bool }
 
-// A mark gets no more generations of echoes than its age. One with no age gets them all.
-pub fn Draft.new(scene: Scene, generations: Int, ages: [Int] = []) -> Draft {
-  Draft { scene, ages, generations }
+pub fn Draft.new(scene: Scene, generations: Int) -> Draft {
+  Draft { scene, ages: List.filled(scene.marks.size, generations), generations }
+}
+
+// Each piece of a mark gets no more generations of echoes than its age.
+pub fn Draft.aged(scene: Scene, generations: Int, ages: Ages) -> Draft {
+  pieces = ages.pieces(scene)
+  Draft {
+    scene: Scene { ..scene, marks: pieces.map(piece => piece.mark) },
+    ages: pieces.map(piece => min(piece.age, generations)),
+    generations,
+  }
 }
 
 pub fn Draft.next_step(edit self) -> DraftStep {
   var marks = List<Mark>()
   for i, mark in @scene.marks {
-    age = min(@ages.get(i) else @generations, @generations)
-    if age == @generations - @done { marks.push(mark) }
+    if @ages[i] == @generations - @done { marks.push(mark) }
   }
 
   is_first = @done == 0

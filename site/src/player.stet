@@ -121,14 +121,14 @@ pub fn Player.rebuild(edit self, scene: Scene, goal: Int) {
   if not @is_paused { return @start_over(true) }
   depth = min(@ages.oldest, goal)
   has_old_echoes = @generation < goal
-  ages = if has_old_echoes { @ages.of_marks(scene) } else { [] }
+  draft = if has_old_echoes { Draft.aged(scene, depth, @ages) } else { Draft(scene, depth) }
   self = Player {
     ..self,
     generation: min(@generation, goal),
     wet_ink: @ages.wet_ink(scene),
     is_hurried: true,
     has_old_echoes,
-    draft: if depth > 0 { Draft(scene, depth, ages: ages) } else { none },
+    draft: if depth > 0 { draft } else { none },
     is_draft_needed: true,
     work: Work { wipes_echoes: depth <= 0, repaints_marks: true, shows: true },
   }

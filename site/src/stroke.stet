@@ -29,6 +29,8 @@ pub data Dash {
   // Which of the scene's marks it's a piece of, and which of that mark's points it starts at.
   mark: Int = 0,
   start: Int = 0,
+  // Which of the mark's points are new with it.
+  added: List<Int> = [],
 }
 
 // Whether its echo will still come to where it was drawn, with these lenses on the page.
@@ -70,6 +72,9 @@ pub fn Stroke.draw_to(edit self, target: Point) -> List<Dash> {
 // The dash that goes on from the end of the last mark.
 fn Stroke.dash_along(self, run: Run) -> Dash {
   mark = @marks[@marks.size - 1]
+  var added = List<Int>()
+  if run.from != @pointer { added.push(0) }
+  if run.to != run.from { added.push(mark.points.size) }
   Dash {
     original: Mark { ..mark, points: [run.first.original, run.last.original] },
     echo: Mark { ink: mark.ink, width: mark.width * run.first.scale, points: [run.from, run.to] },
@@ -77,6 +82,7 @@ fn Stroke.dash_along(self, run: Run) -> Dash {
     lenses: run.first.route.map(index => @lenses[index]),
     mark: @earlier_marks + @marks.size - 1,
     start: mark.points.size - 1,
+    added,
   }
 }
 
