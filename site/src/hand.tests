@@ -79,6 +79,14 @@ test "dragging a pin selects its camera, and steers its tunnel" {
   expect tab.attribute(css(".pin.selected"), "transform") == "translate(-200.0,100.0)"
 }
 
+test "in a narrow window, a pin can be dragged by the top of its head" {
+  tab = open_with([Camera {}])
+  tab.resize(560, 900)
+  tab.click("Aim")
+  drag_along(tab, [(0.0, -70.0), (100.0, -70.0)])
+  expect tab.attribute(css(".pin"), "transform") == "translate(100.0,0.0)"
+}
+
 test "a new camera is ready to aim, and choosing an ink goes back to drawing" {
   tab = open_with([])
   tab.click("Add a camera")
