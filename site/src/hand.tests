@@ -87,6 +87,38 @@ test "in a narrow window, a pin can be dragged by the top of its head" {
   expect tab.attribute(css(".pin"), "transform") == "translate(100.0,0.0)"
 }
 
+test "a pin can be dragged by any side, wherever and however large it's drawn" {
+  set_time_limit(3m)
+  var missed = List<Text>()
+
+  // The second pin's head is off the top of the page.
+  tab = open_with([Camera {}, Camera { x: 100.0, y: -245.0 }])
+  tab.set_frame_rate(2)
+  tab.click("Aim")
+  for (width, height, pin) in [
+    (320, 700, 0), (560, 900, 0), (560, 900, 1), (800, 1000, 1), (1280, 800, 0), (2560, 1600, 0),
+  ] {
+    tab.resize(width, height)
+    (box, stage) = (tab.bounding_boxes(css(".pin path"))[pin], tab.bounding_box(css(".stage")))
+    app = tab.bounding_box(css(".app"))
+    for (across, down) in [(0.5, 0.06), (0.1, 0.27), (0.9, 0.27), (0.5, 0.9)] {
+      (x, y) = (box.x + across * box.width - app.x, box.y + down * box.height - app.y)
+      tab.point_at(css(".app"), x, y)
+      tab.pointer_down()
+      tab.point_at(css(".app"), x + stage.width / 10.0, y)
+      tab.pointer_up()
+      end = saved_scene(tab).rig.lenses()[pin].pin()
+      if not end.x.is_near(100.0 + 200.0 * F64(pin), 1.0) {
+        missed.push("{width}, pin {pin + 1}: {across} {down}")
+      }
+
+      tab.press("ctrl+z")
+    }
+  }
+
+  expect missed == []
+}
+
 test "a new camera is ready to aim, and choosing an ink goes back to drawing" {
   tab = open_with([])
   tab.click("Add a camera")
