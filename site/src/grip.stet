@@ -3,6 +3,10 @@ import ./camera { Camera }
 import ./plane { Point, distance, half_page, is_on_page }
 import ./rig { CameraNumber, Mount, Rig }
 
+// The middle of a pin's head is this far above its point.
+const pin_head_height = 36.0
+const pin_head_radius = 12.0
+
 // If several parts are in reach, the earliest here is gripped.
 pub type Part = pin | edge | body
 
@@ -11,18 +15,24 @@ pub data Grip { mount: Mount, part: Part, start: Point }
 
 // Between cameras, the smaller one wins, so that a large one never puts a small one out of reach.
 // After that it's the selected one, and then the top one.
-pub fn grip_at(rig: Rig, selected: CameraNumber?, place: Point, reach: F64) -> Grip? {
+pub fn grip_at(
+  rig: Rig,
+  selected: CameraNumber?,
+  place: Point,
+  reach: F64,
+  pin_scale: F64 = 1.0,
+) -> Grip? {
   grips = rig.mounts.reversed()
-    .filter_map(mount => part_at(mount.camera, place, reach)
+    .filter_map(mount => part_at(mount.camera, place, reach, pin_scale)
       .map(part => Grip { mount, part, start: place }))
   grips.min_by(
     grip => (Int(grip.part), grip.mount.camera.scale.ordered_bits(), grip.mount.number != selected)
   )
 }
 
-fn part_at(camera: Camera, place: Point, reach: F64) -> Part? {
+fn part_at(camera: Camera, place: Point, reach: F64, pin_scale: F64) -> Part? {
   lens = camera.lens()
-  if is_on_pin(lens.pin(), place, reach) { return :pin }
+  if is_on_pin(lens.pin(), place, reach, pin_scale) { return :pin }
 
   half_side = half_page * camera.scale
   past_edge = lens.source_of(place).max_abs_component() * camera.scale - half_side
@@ -33,8 +43,11 @@ fn part_at(camera: Camera, place: Point, reach: F64) -> Part? {
 }
 
 // A pin stands above the place that it marks.
-fn is_on_pin(pin: Point, place: Point, reach: F64) -> Bool {
-  is_on_page(pin) and (place.x - pin.x).abs() <= reach and -reach <= pin.y - place.y <= 40.0 + reach
+fn is_on_pin(pin: Point, place: Point, reach: F64, scale: F64) -> Bool {
+  radius = max(reach, pin_head_radius * scale)
+  is_on_page(pin)
+    and (place.x - pin.x).abs() <= radius
+    and -reach <= pin.y - place.y <= pin_head_height * scale + radius
 }
 
 pub fn Grip.dragged_to(self, place: Point) -> Camera {

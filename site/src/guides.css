@@ -1,7 +1,8 @@
 .guides { position: absolute; inset: 0; width: 100%; height: 100%; color: white; pointer-events: none }
 
-/* A pin near the edge has its head off the page. */
+/* A pin near the edge has its head off the page, and can be gripped there. */
 .pins { overflow: visible }
+.aiming .pin { pointer-events: auto; cursor: grab }
 
 polygon, polyline { fill: none; stroke: currentColor; vector-effect: non-scaling-stroke }
 text { fill: #0b0a14; font-size: 16px; font-weight: 700; text-anchor: middle; dominant-baseline: central }
@@ -19,8 +20,3 @@ text { fill: #0b0a14; font-size: 16px; font-weight: 700; text-anchor: middle; do
 .way-back polyline { stroke-opacity: 0.55; stroke-dasharray: 2 5 }
 .way-back circle { fill: currentColor }
 .way-back .original { fill: none; stroke: currentColor; stroke-width: 3 }
-
-/* The page is small on a phone, but what marks it mustn't be. */
-@media (max-width: 560px) {
-  .marker { scale: 1.7 }
-}

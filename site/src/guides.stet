@@ -18,7 +18,12 @@ pub view Guides() {
     for mount in studio.scene.rig.mounts { <Frame mount={mount}/> }
     if hand.traced is some(found) and not found.route.is_empty() { <WayBack found={found}/> }
   </svg>
-  <svg class="guides pins" viewBox="-500 -500 1000 1000" aria-hidden="true">
+  <svg
+    class="guides pins"
+    class.aiming={hand.tool is :aim}
+    viewBox="-500 -500 1000 1000"
+    aria-hidden="true"
+  >
     for mount in studio.scene.rig.mounts { <Pin mount={mount}/> }
   </svg>
 }
@@ -30,7 +35,9 @@ view Frame(mount: Mount) {
     <polygon points={listed(page_corners.map(corner => @lens.show(corner)))}/>
     if hand.tool is :aim {
       for i, knob in knobs key i {
-        <g transform="translate({listed([@lens.show(knob)])})"><circle class="marker" r="7"/></g>
+        <g transform="translate({listed([@lens.show(knob)])})">
+          <circle transform="scale({hand.marker_scale})" r="7"/>
+        </g>
       }
     }
   </g>
@@ -42,7 +49,7 @@ view Pin(mount: Mount) {
 
   if is_on_page(@end) {
     <g class="pin" class.selected={is_selected(mount)} transform="translate({listed([@end])})">
-      <g class="marker">
+      <g transform="scale({hand.marker_scale})">
         <path d="M0 0 L-3 -24 A12 12 0 1 1 3 -24 Z"/>
         <text y="-35">"{mount.number}"</text>
       </g>

@@ -1,4 +1,6 @@
 // Turns the pointer's events on the stage into gestures.
+import viewport
+
 import ./brush { Brush }
 import ./grip { Grip, grip_at }
 import ./plane { Point, half_page, is_on_page, page_size, point }
@@ -18,6 +20,9 @@ var hover: Point? = none
 
 // How near the pointer has to be to grip something, in the page's units.
 var reach = 0.0
+
+// The page is small on a phone, but its pins and knobs mustn't be.
+pub live marker_scale = if viewport.width <= 560 { 1.7 } else { 1.0 }
 
 pub live lenses = @brush.lenses(studio.scene.rig)
 pub live traced = if @tool is :draw { @hover.map(place => trace(@lenses, place)) } else { none }
@@ -78,5 +83,5 @@ fn follow(event: PointerEvent) -> Point {
 }
 
 fn grip_under(place: Point) -> Grip? {
-  grip_at(studio.scene.rig, studio.selected?.number, place, @reach)
+  grip_at(studio.scene.rig, studio.selected?.number, place, @reach, pin_scale: @marker_scale)
 }
