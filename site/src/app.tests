@@ -1,4 +1,4 @@
-import test_tabs { becomes_true, css, open_tab, wait }
+import test_tabs { becomes_true, css, open_tab, role, wait }
 
 import ./camera { Camera }
 import ./helpers { color_at, drag_along, gold, open_with, paper, pink }
@@ -60,6 +60,23 @@ test "a mark still lands under the pointer after the window is resized" {
   drag_along(tab, [(200.0, 100.0)])
   wait(200ms)
   expect color_at(tab, 200.0, 100.0) == pink and color_at(tab, 400.0, 200.0) == pink
+}
+
+test "Tab shows each tip that the mouse would" {
+  set_time_limit(3m)
+  tab = open_with([Camera {}, Camera {}])
+  tab.set_frame_rate(1)
+  var unseen = List<Text>(), tips = 0
+  while not tab.is_focused("Keyboard shortcuts") {
+    tab.press("tab")
+    tipped = css("[data-tip]:focus-within:not([data-tip] *)")
+    if tab.count(tipped) == 0 { continue }
+    tip = tab.attribute(tipped, "data-tip") else panic("it has a tip")
+    tips += 1
+    if not becomes_true(400ms, () => tab.texts(role(:tooltip)) == [tip]) { unseen.push(tip) }
+  }
+
+  expect unseen == [] and tips > 20
 }
 
 test "random clicks and keys don't break the page" {
