@@ -27,23 +27,25 @@ pub view BrushPanel() {
         </button>
       }
     </div>
-    <label data-tip="When it's off, you draw over the echoes, on the original page">
-      <input
-        type="checkbox"
-        role="switch"
-        checked={hand.brush.draws_inside_echoes}
-        on.change={hand.take_brush(Brush { ..hand.brush, draws_inside_echoes: checked })}
-      />
-      "Draw inside echoes"
-    </label>
-    <label data-tip="A border echoes too, and shows the shape of the tunnel">
-      <input
-        type="checkbox"
-        role="switch"
-        checked={studio.scene.has_border}
-        on.change={studio.set_border(checked)}
-      />
-      "Border round the page"
-    </label>
+    <Switch
+      label="Draw inside echoes"
+      tip="When it's off, you draw over the echoes, on the original page"
+      is_on={hand.brush.draws_inside_echoes}
+      on.flip={hand.take_brush(Brush { ..hand.brush, draws_inside_echoes: value })}
+    />
+    <Switch
+      label="Border round the page"
+      tip="A border echoes too, and shows the shape of the tunnel"
+      is_on={studio.scene.has_border}
+      on.flip={studio.set_border(value)}
+    />
   </section>
+}
+
+// The pointer rests on the label, but the focus goes to the input, so both have the tip.
+view Switch(label: Str, tip: Str, is_on: Bool, on.flip: Bool) {
+  <label data-tip={tip}>
+    <input type="checkbox" role="switch" data-tip={tip} checked={is_on} on.change={on.flip(checked)}/>
+    {label}
+  </label>
 }

@@ -20,3 +20,5 @@ text { fill: #0b0a14; font-size: 16px; font-weight: 700; text-anchor: middle; do
 .way-back polyline { stroke-opacity: 0.55; stroke-dasharray: 2 5 }
 .way-back circle { fill: currentColor }
 .way-back .original { fill: none; stroke: currentColor; stroke-width: 3 }
+
+.crosshair { stroke: currentColor; stroke-width: 3; filter: drop-shadow(0 0 2px #0b0a14) }

@@ -25,6 +25,13 @@ pub view Guides() {
     aria-hidden="true"
   >
     for mount in studio.scene.rig.mounts { <Pin mount={mount}/> }
+    if hand.crosshair is some(place) {
+      <path
+        class="crosshair"
+        transform="translate({listed([place])}) scale({hand.marker_scale})"
+        d="M-18 0 H-6 M6 0 H18 M0 -18 V-6 M0 6 V18"
+      />
+    }
   </svg>
 }
 

@@ -1,4 +1,4 @@
-// Turns the pointer's events on the stage into gestures.
+// Turns the pointer's events on the stage, and the keys that stand in for it, into gestures.
 import viewport
 
 import ./brush { Brush }
@@ -8,12 +8,19 @@ import ./studio
 import ./trace { trace }
 
 pub type Tool = draw | aim
+type Holder = keys | pointer(id: Int)
+
+const key_step = 10.0
+const key_reach = 15.0
 
 pub var tool = Tool.draw
 pub var brush = Brush {}
 
-// The pointer that began the gesture. Any other, such as a palm on the screen, is ignored.
-var pointer_id = 0
+// What's pointing at the page. During a gesture any other pointer, such as a palm, is ignored.
+var holder = Holder.pointer(0)
+
+// Where the arrow keys last pointed.
+var key_place = point(0.0, 0.0)
 
 // Where the pointer is, while it's over the page.
 var hover: Point? = none
@@ -24,6 +31,7 @@ var reach = 0.0
 // The page is small on a phone, but its pins and knobs mustn't be.
 pub live marker_scale = if viewport.width <= 560 { 1.7 } else { 1.0 }
 
+pub live crosshair: Point? = if @holder is :keys { @hover } else { none }
 pub live lenses = @brush.lenses(studio.scene.rig)
 pub live traced = if @tool is :draw { @hover.map(place => trace(@lenses, place)) } else { none }
 
@@ -44,9 +52,11 @@ pub fn take_brush(next: Brush) {
 }
 
 pub fn press(event: PointerEvent) {
-  if event.button != 0 or not is_heeded(event) { return }
-  @pointer_id = event.id
-  place = follow(event)
+  if event.button == 0 and (is_heeded(event) or @holder is :keys) { press_at(follow(event)) }
+}
+
+fn press_at(place: Point) {
+  studio.finish()
   match @tool {
     :draw => studio.begin_stroke(@brush, place)
     :aim => if grip_under(place) is some(grip) { studio.begin_aiming(grip) }
@@ -57,10 +67,53 @@ pub fn move(event: PointerEvent) {
   if is_heeded(event) { studio.drag_to(follow(event)) }
 }
 
-pub fn leave() { @hover = none }
+pub fn leave() {
+  if @holder is not :keys { @hover = none }
+}
 
 pub fn lift(event: PointerEvent) {
-  if event.id == @pointer_id { studio.finish() }
+  if @holder == :pointer(event.id) { studio.finish() }
+}
+
+// The arrow keys move a crosshair, and Space or Enter presses there, or lets go.
+pub fn press_key(event: KeyEvent) {
+  if event.ctrl or event.alt or event.meta { return }
+  step = if event.shift { 1.0 } else { key_step }
+  match event.key {
+    "ArrowLeft" => move_crosshair(-step, 0.0)
+    "ArrowRight" => move_crosshair(step, 0.0)
+    "ArrowUp" => move_crosshair(0.0, -step)
+    "ArrowDown" => move_crosshair(0.0, step)
+    " " | "Enter" => if not event.repeat { press_or_let_go() }
+    else => return
+  }
+
+  event.prevent_default()
+}
+
+pub fn show_crosshair() { move_crosshair(0.0, 0.0) }
+
+pub fn hide_crosshair() {
+  if @holder is not :keys { return }
+  studio.finish()
+  @hover = none
+}
+
+fn move_crosshair(across: F64, down: F64) {
+  if not studio.is_idle and @holder is not :keys { return }
+  @holder = :keys
+  @key_place = point(
+    (@key_place.x + across).clamp(-half_page, half_page),
+    (@key_place.y + down).clamp(-half_page, half_page),
+  )
+  @hover = @key_place
+  @reach = key_reach
+  studio.drag_to(@key_place)
+}
+
+fn press_or_let_go() {
+  place = @crosshair else return show_crosshair()
+  if studio.is_idle { press_at(place) } else { studio.finish() }
 }
 
 // A button that's let go in another window may never be reported.
@@ -71,12 +124,13 @@ task finish_on_blur {
   }
 }
 
-fn is_heeded(event: PointerEvent) -> Bool { studio.is_idle or event.id == @pointer_id }
+fn is_heeded(event: PointerEvent) -> Bool { studio.is_idle or @holder == :pointer(event.id) }
 
 // Notes where the pointer is, and returns that in the page's units.
 fn follow(event: PointerEvent) -> Point {
   pixel = page_size / event.width
   place = point(event.x, event.y) * pixel - half_page
+  @holder = :pointer(event.id)
   @hover = if is_on_page(place) { place } else { none }
   @reach = pixel * (if event.touch { 18.0 } else { 12.0 })
   place

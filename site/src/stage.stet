@@ -11,6 +11,11 @@ pub view Stage() {
 
   <div
     class="stage"
+    class.keyed={hand.crosshair is not none}
+    role="application"
+    aria-label="The page"
+    aria-describedby="keys"
+    tabindex="0"
     data-tool={hand.tool.name}
     data-part={hand.within_reach?.part.name}
     on.pointerdown={hand.press(event)}
@@ -18,6 +23,9 @@ pub view Stage() {
     on.pointerup={hand.lift(event)}
     on.pointerleave={hand.leave()}
     on.pointercancel={hand.lift(event)}
+    on.keydown={hand.press_key(event)}
+    on.keyup={if event.key == "Tab" { hand.show_crosshair() }}
+    on.blur={hand.hide_crosshair()}
   >
     <canvas
       id="page"
@@ -26,5 +34,9 @@ pub view Stage() {
       on.mount={await playback.run(element)}
     ></canvas>
     <Guides/>
+    <p id="keys" class.high={hand.crosshair is some(place) and place.y > 250.0}>
+      "Arrow keys move, finely with Shift. "
+      if studio.is_idle { "Space presses." } else { "Space lets go." }
+    </p>
   </div>
 }

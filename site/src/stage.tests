@@ -1,7 +1,7 @@
-import test_tabs { BrowserTab, css, role, wait }
+import test_tabs { BrowserTab, css, wait }
 
 import ./camera { Camera }
-import ./helpers { color_at, drag_along, open_with, paper, pink, saved_scene }
+import ./helpers { color_at, drag_along, hold_along, open_with, paper, pink, saved_scene }
 
 with test_tabs
 
@@ -48,4 +48,30 @@ test "the keys do and show what the mouse does, with each tool and on each part 
   }
 
   expect wrong == []
+}
+
+test "a line that the keys began is kept when the focus leaves, or the mouse takes over" {
+  tab = open_with([])
+  for key in ["tab", "space", "right", "tab"] { tab.press(key) }
+  expect saved_scene(tab).marks.size == 1 and tab.count(css(".crosshair")) == 0
+  for key in ["shift+tab", "space", "down"] { tab.press(key) }
+  expect tab.attribute(css(".crosshair"), "transform") == "translate(10.0,10.0) scale(1)"
+  drag_along(tab, [(300.0, 0.0)])
+  expect saved_scene(tab).marks.map(mark => mark.points.size) == [2, 2, 1]
+}
+
+test "stray keys neither bend the mouse's stroke nor draw where there's no crosshair" {
+  tab = open_with([])
+  hold_along(tab, [(300.0, 0.0)])
+  for key in ["right", "space"] { tab.press(key) }
+  tab.pointer_up()
+  for key in ["space", "tab"] { tab.press(key) }
+  expect saved_scene(tab).marks.map(mark => mark.points.size) == [1]
+}
+
+test "the crosshair stops at the page's edge" {
+  tab = open_with([Camera {}])
+  tab.set_frame_rate(2)
+  for key in ["tab"] + List.filled(51, "up") { tab.press(key) }
+  expect tab.attribute(css(".crosshair"), "transform") == "translate(0.0,-500.0) scale(1)"
 }
