@@ -45,7 +45,13 @@ pub view BrushPanel() {
 // The pointer rests on the label, but the focus goes to the input, so both have the tip.
 view Switch(label: Str, tip: Str, is_on: Bool, on.flip: Bool) {
   <label data-tip={tip}>
-    <input type="checkbox" role="switch" data-tip={tip} checked={is_on} on.change={on.flip(checked)}/>
+    <input
+      type="checkbox"
+      role="switch"
+      data-tip={tip}
+      checked={is_on}
+      on.change={on.flip(checked)}
+    />
     {label}
   </label>
 }

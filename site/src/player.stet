@@ -34,7 +34,7 @@ pub type Player {
   work: Work = Work { wipes_echoes: true, repaints_marks: true, shows: true },
 }
   claim not @work.advances and @work.draft_step is none
-  claim 0 <= @generation <= @ages.oldest
+  claim 0 <= @generation <= @ages.oldest and @steps_asked >= 0
   claim if @work.wipes_echoes { @generation == 0 }
 
 pub fn Player.new() -> Player {
@@ -44,6 +44,7 @@ pub fn Player.new() -> Player {
 }
 
 pub fn Player.draw(edit self, dashes: [Dash]) {
+  claim @keeps_pause(old self)
   claim if dashes.is_empty() {
     identical(self, old self)
   } else {
@@ -61,6 +62,7 @@ pub fn Player.draw(edit self, dashes: [Dash]) {
 
 // The old echoes are left to drain down the new tunnels, as they do when a real camera is moved.
 pub fn Player.follow_cameras(edit self, lenses: [Lens]) {
+  claim @keeps_pause(old self)
   claim @has_old_echoes and @generation == 0
 
   @note_change()
@@ -83,6 +85,7 @@ pub fn Player.needs_clean_copy(self, goal: Int) -> Bool {
 
 pub fn Player.begin_clean_copy(edit self, scene: Scene, goal: Int) {
   proved require @needs_clean_copy(goal)
+  claim @keeps_pause(old self) and @is_redrawing() and not @needs_clean_copy(goal)
   claim every canvas: Canvas { @knows(canvas) }
 
   @generation = goal
@@ -107,6 +110,7 @@ pub fn Player.is_settled(self, goal: Int) -> Bool {
 
 // Wipes the echoes, so that they grow again from the marks. In a hurry, each frame is a generation.
 pub fn Player.start_over(edit self, is_hurried: Bool) {
+  claim @keeps_pause(old self)
   claim every canvas: Canvas { @knows(canvas) }
 
   self = Player { is_paused: @is_paused, is_hurried }
@@ -116,6 +120,7 @@ pub fn Player.start_over(edit self, is_hurried: Bool) {
 // page, so there a draft grows each mark's echoes as far as they had got.
 pub fn Player.rebuild(edit self, scene: Scene, goal: Int) {
   require goal >= 0
+  claim @keeps_pause(old self)
   claim @generation <= goal and every canvas: Canvas { @knows(canvas) }
 
   if not @is_paused { return @start_over(true) }
@@ -136,6 +141,7 @@ pub fn Player.rebuild(edit self, scene: Scene, goal: Int) {
 
 // Pauses, and lets just one more generation pass.
 pub fn Player.step(edit self) {
+  claim @is_paused and @steps_asked == old @steps_asked + 1
   claim every canvas: Canvas {
     if (old self).knows(canvas) { @knows(canvas) }
   }
@@ -146,6 +152,9 @@ pub fn Player.step(edit self) {
 
 // Whether frames can stop until something changes.
 pub fn Player.is_at_rest(self, goal: Int) -> Bool {
+  // A page that's playing never stops short of settling.
+  claim if result and not @is_paused { @is_settled(goal) }
+
   if @needs_clean_copy(goal) or @is_redrawing() { return false }
   not @work.shows and @steps_asked == 0 and (@is_paused or @generation >= goal)
 }
@@ -153,6 +162,8 @@ pub fn Player.is_at_rest(self, goal: Int) -> Bool {
 // `goal` is the generation at which the echoes have settled, and `pace` is in generations a second.
 pub fn Player.frame(edit self, elapsed_ms: F64, pace: Int, goal: Int) -> Work {
   claim @generation == old @generation + (if result.advances { 1 } else { 0 })
+  claim @keeps_pause(old self)
+  claim if old @is_paused and result.advances { @steps_asked == old @steps_asked - 1 }
   claim if old @generation >= goal { not result.advances }
   claim if old @is_paused and old @steps_asked == 0 { not result.advances }
   claim every canvas: Canvas {
@@ -202,6 +213,11 @@ fn Player.is_due(edit self, elapsed_ms: F64, interval_ms: F64) -> Bool {
   if @waited_ms < interval_ms { return false }
   @waited_ms = @waited_ms.floor_mod(interval_ms)
   true
+}
+
+// Whether it's still paused or playing as it was, and no step has been asked for since.
+spec fn Player.keeps_pause(self, before: Player) -> Bool {
+  @is_paused == before.is_paused and @steps_asked <= before.steps_asked
 }
 
 // For the proofs, this stands for the canvas. It has how many generations the page's echoes and the

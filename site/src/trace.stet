@@ -45,6 +45,7 @@ pub fn trace(lenses: [Lens], pointer: Point) -> Trace {
 
   // It's never traced through an echo that's too small for the brush, and stops for nothing else.
   claim 0.05 <= result.scale <= 1.0
+  claim result.scale == size_of_echo(lenses, result.route)
   claim goes_no_further(lenses, result)
 
   // It arrives through the topmost camera, or directly if there's no camera under the pointer.
@@ -60,6 +61,7 @@ fn trace_through(lenses: [Lens], index: Size, place: Point, scale: F64) -> Trace
   proved require is_on_page(place) and topmost(lenses, place) == index
   proved require 0.05 <= scale <= 1.0
   claim 0.05 <= result.scale <= 1.0
+  claim result.scale == shrunk_by(lenses, result.route[..max(result.route.size - 1, 0)], scale)
   claim goes_no_further(lenses, result)
   claim is_on_page(result.original) and result.route.last() == index
   claim is_near(echo_of(lenses, result.route, result.original), place)
@@ -81,6 +83,20 @@ spec fn echo_of(lenses: [Lens], route: [Size], place: Point) -> Point {
   last = route.last() else return place
   lens = lenses.get(last) else return place
   lens.show(echo_of(lenses, route[..route.size - 1], place))
+}
+
+// The sizes of a route's lenses, multiplied together.
+spec fn size_of_echo(lenses: [Lens], route: [Size]) -> F64 {
+  last = route.last() else return 1.0
+  lens = lenses.get(last) else return 1.0
+  shrunk_by(lenses, route[..route.size - 1], lens.scale())
+}
+
+// A size, once it has been through each lens of a route.
+spec fn shrunk_by(lenses: [Lens], route: [Size], size: F64) -> F64 {
+  last = route.last() else return size
+  lens = lenses.get(last) else return size
+  shrunk_by(lenses, route[..route.size - 1], size * lens.scale())
 }
 
 // Whether each step back along a route goes through the topmost lens at that step's place.
