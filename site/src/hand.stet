@@ -75,6 +75,26 @@ pub fn lift(event: PointerEvent) {
   if @holder == :pointer(event.id) { studio.finish() }
 }
 
+// A button that's let go in another window may never be reported.
+task finish_on_blur {
+  loop {
+    await Window.wait_for(["blur"])
+    studio.finish()
+  }
+}
+
+fn is_heeded(event: PointerEvent) -> Bool { studio.is_idle or @holder == :pointer(event.id) }
+
+// Notes where the pointer is, and returns that in the page's units.
+fn follow(event: PointerEvent) -> Point {
+  pixel = page_size / event.width
+  place = point(event.x, event.y) * pixel - half_page
+  @holder = :pointer(event.id)
+  @hover = if is_on_page(place) { place } else { none }
+  @reach = pixel * (if event.touch { 18.0 } else { 12.0 })
+  place
+}
+
 // The arrow keys move a crosshair, and Space or Enter presses there, or lets go.
 pub fn press_key(event: KeyEvent) {
   if event.ctrl or event.alt or event.meta { return }
@@ -114,26 +134,6 @@ fn move_crosshair(across: F64, down: F64) {
 fn press_or_let_go() {
   place = @crosshair else return show_crosshair()
   if studio.is_idle { press_at(place) } else { studio.finish() }
-}
-
-// A button that's let go in another window may never be reported.
-task finish_on_blur {
-  loop {
-    await Window.wait_for(["blur"])
-    studio.finish()
-  }
-}
-
-fn is_heeded(event: PointerEvent) -> Bool { studio.is_idle or @holder == :pointer(event.id) }
-
-// Notes where the pointer is, and returns that in the page's units.
-fn follow(event: PointerEvent) -> Point {
-  pixel = page_size / event.width
-  place = point(event.x, event.y) * pixel - half_page
-  @holder = :pointer(event.id)
-  @hover = if is_on_page(place) { place } else { none }
-  @reach = pixel * (if event.touch { 18.0 } else { 12.0 })
-  place
 }
 
 fn grip_under(place: Point) -> Grip? {

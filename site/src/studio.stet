@@ -24,7 +24,7 @@ var gesture = Gesture.idle
 // The camera that a drag or a slider has changed, until that's saved.
 var adjusted: Mount? = none
 
-// The scene as it was before the gesture began. However long a gesture is, it's one step to undo.
+// The saved scene as this tab last knew it, without any gesture that's under way.
 var kept: Scene = @saved.value
 var history = History<Scene>.new(max_steps: 100)
 
