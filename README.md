@@ -8,14 +8,23 @@ It's written in Stet, whose pages are experimental, and has only been tried in C
     stet test           # needs Node 22.15 or later, and Chromium
     stet prove
 
+## Questions for the owner
+
+1. **Should a replaced drawing outlast a reload?** *Start from* and *Clear* act at once, and only Undo brings the drawing back. After a reload, or a change in another tab, it's gone. The page could ask first, or keep a shelf of drawings.
+2. **Is about twenty minutes of drawing enough?** A minute with the pointer down takes 200 to 300 KB of the browser's 5 MB, and a browser that's killed may lose its last minute. IndexedDB would mend both, but saved drawings would have to be moved there.
+3. **Should a camera see only the page?** It sees 20 units past each edge, so that lines aren't nicked where they cross into it. So ink that's just off the page has an echo just outside the camera's frame, with no source in sight.
+4. **Should Undo leave the other echoes wholly still?** While playing, it wipes them and they grow back. While paused, it regrows them through the cameras as they are now, so they jump if one has moved. Keeping them exactly would take a stored picture for each step.
+5. **Should cameras be opaque?** They're transparent, which lets a fern's fronds overlap, but overlaps never quite settle, and may change shade as the page says "Settled". Opaque ones would hide each other's echoes.
+
 ## Using it
 
 - **Draw** anywhere. Inside an echo, the page traces the pointer back to the original and puts the mark there, so it appears in the larger echoes too. A ring shows where. Turn off *Draw inside echoes* to draw over them instead.
 - **Aim** a camera by dragging its body to move it, its edge to shrink and tilt it, or its pin to choose where its tunnel ends. The panel has sliders for each camera, a mirror and a color shift.
-- **Pause, Step and Replay** show the echoes one generation at a time. While the page is paused, the echoes don't follow a camera that you move. After a camera moves, or an Undo, they catch up at one generation a frame, whatever the pace. An Undo while it's paused leaves the other marks and their echoes in place. The undone mark's echoes go once the rest have been redrawn, which takes a frame for each generation, and uses the cameras as they are then.
-- **Start from** one of nine scenes, or shuffle the cameras. Undo takes back the last 100 changes, until you reload or change the drawing in another tab.
+- **With only a keyboard,** Tab to the page. The arrow keys move a crosshair by 10 units, or by 1 with Shift. Space or Enter presses there, and again lets go, with either tool. Escape cancels a drag on the page, though not on a slider.
+- **Pause, Step and Replay** show the echoes one generation at a time. While the page is paused, the echoes don't follow a camera that you move. After a camera moves, or an Undo, they catch up at one generation a frame, whatever the pace, until you draw again. An Undo while it's paused leaves the other marks and their echoes in place. The undone mark's echoes go once the rest have been redrawn, which takes a frame for each generation, and uses the cameras as they are then.
+- **Start from** one of nine scenes, or shuffle the cameras. Undo takes back the last 100 changes, until you reload or change the drawing in another tab. A whole drag, or a key that's held on a slider, is one change.
 
-The drawing is kept in the browser, and can be saved as a PNG.
+The drawing is kept in the browser, and can be saved as a PNG. Tabs share it: each change is made to the newest saved drawing, and another tab's save ends a drag here and keeps it. While a change is under way or couldn't be saved, the browser asks before you leave. If another tab saves after this one has failed to, this one saves no more until it's reloaded. A saved drawing that can't be read gives way to the spiral, with no notice.
 
 ## Its rules
 
@@ -24,12 +33,12 @@ The page is a square of 1,000 units. The proofs are about geometry, counting, an
 | Rule | Proved | Only tested |
 |-|-|-|
 | A mark in an echo lands under the pointer | For any cameras and any place on the page, the traced original is on the page, and its echo is within 0.01 units of the pointer | Turning pointer events into places, joining them into lines, and painting them, at pixel ratios of 1, 2 and 3 |
-| It can be seen there | Tracing gives a size from 5% to 100%. At any such size, the brush gives a width from 2 units to the nib's, with an original at most 40 wide, give or take 0.001 | That the size is the echo's, and that strokes use that width. That fine pink dots keep their hue and over a quarter of their brightness, with five sets of cameras. That a line a quarter of a pixel wide still shows |
+| It can be seen there | Tracing gives a size from 5% to 100%, which is that of each camera on its way, multiplied together. At any such size, the brush gives a width from 2 units to the nib's, with an original at most 40 wide, give or take 0.001 | That strokes use that width. That fine pink dots keep their hue and over a quarter of their brightness, with five sets of cameras. That a line a quarter of a pixel wide still shows |
 | Where cameras overlap, the topmost is used | Tracing enters a camera if there's one under the pointer, and each step back takes the last listed camera that covers that place. It stops only outside every camera, or where its size would go under 5%. A camera covers just its echo of the page, to 0.001 units. Cameras are drawn in the order that tracing lists them in, and one that's added or put on top goes last | That the one that's drawn last shows in front |
-| Each echo is exactly one generation older than its source | A frame calls for the picture to advance once if the count goes up by one, and otherwise not at all. Only frames and thumbnails run the cameras. In each generation, one shot is taken first, and then every camera draws once. A paused page advances only for a Step | That each step adds just the next generation's echoes to the picture, and that a redrawing stays out of sight until it's done |
+| Each echo is exactly one generation older than its source | A frame calls for the picture to advance once if the count goes up by one, and otherwise not at all. Only frames and thumbnails run the cameras. In each generation, one shot is taken first, and then every camera draws once. A paused page's count goes up at most once for each Step, and the player never unpauses or takes a Step because of a change | That each step adds just the next generation's echoes to the picture, and that a redrawing stays out of sight until it's done. What a redrawing leaves on a paused page |
 | Cameras always shrink the picture | Any two places on the page are at most 96% as far apart in an echo, give or take 0.001 units | That an echo has just the size and tilt that were chosen |
-| The echoes settle | The last generation is late enough for any camera's size to take the page's diagonal under one unit, and no frame advances past it. On a model of the canvas that follows the player's orders, a settled picture has grown from nothing for just the generations that it names, with no echo from before the last change | That the page does come to settle, that the player is told of every change, and that the canvas follows its orders, so that a settled picture equals its Replay in every pixel |
-| Undo on a paused page leaves the other marks alone | Nothing | That each keeps its stand-in, and its echoes to the age that they had, in pixels and against a plain model |
+| The echoes settle | The last generation is late enough for any camera's size to take the page's diagonal under one unit, and no frame advances past it. On a model of the canvas that follows the player's orders, a settled picture has grown from nothing for just the generations that it names, with no echo from before the last change. A playing page doesn't rest until it has settled | That the page does come to settle, that the player is told of every change, and that the canvas follows its orders, so that a settled picture equals its Replay in every pixel |
+| Undo on a paused page leaves the other marks alone | Nothing | That each piece of a stroke keeps its stand-in, and its echoes to the age that they had, if no camera has moved. That's tested in pixels, and against a plain model |
 | A pin marks where each tunnel ends | The pin is its own echo, to a millionth of a unit each way | That echoes close in on it, and that it's drawn and dragged there |
 | There are up to four cameras | There are never more than four, no two share a number, and one can be added whenever there are fewer | The button that adds one |
 
@@ -37,12 +46,12 @@ Colors, the rest of Undo, saving and the controls are only tested. A saved scene
 
 These were left open by the brief:
 
-- Cameras are transparent where nothing is drawn, which is what lets a fern's fronds overlap. Original marks lie in front of echoes.
-- A camera is from 10% to 95% of the page across, and sees 20 units past each edge, so that lines aren't nicked where they cross into it.
+- Original marks lie in front of echoes.
+- A camera is from 10% to 95% of the page across.
 - A tunnel never ends, so tracing stops at the last echo that's at least 5% of the page across. Lines get thinner in the smallest echoes, so that their originals don't blot out the page, but are never under 2 units wide at the pointer. Each generation blurs a mark a little, so a fine dot deep in a 95% camera is only about a third as bright as its ink.
-- A mark that's drawn in the fifth echo takes five generations to come back to the pointer. Until then, a stand-in that the cameras can't see is shown there. The ink is the original's color, so the mark under the pointer takes on the cameras' color shifts when it arrives.
+- A mark that's drawn in the fifth echo takes five generations to come back to the pointer. Until then, a stand-in that the cameras can't see is shown there, unless a camera on its way is moved or removed. The ink is the original's color, so the mark under the pointer takes on the cameras' color shifts when it arrives.
 - Where cameras overlap, echoes too small to see add up to visible ink, which could go on thickening and changing color for ever. So "Settled" means the picture with just the generations that it names, and no older ones. After a stroke or a camera's move, the page grows that picture out of sight, at a generation a frame, and then shows it. The overlap may change shade at that moment.
-- The rainbow shift needs canvas filters. In a browser without them it's written to tint toward violet, which hasn't been tested.
+- The rainbow shift needs canvas filters. In a browser without them it tints toward violet. That was tried by hand, in Chromium with its filters taken away, and has no test.
 
 ## The code
 
