@@ -8,14 +8,6 @@ It's written in Stet, whose pages are experimental, and has only been tried in C
     stet test           # needs Node 22.15 or later, and Chromium
     stet prove
 
-## Questions for the owner
-
-1. **Should a replaced drawing outlast a reload?** *Start from* and *Clear* act at once, and only Undo brings the drawing back. After a reload, or a change in another tab, it's gone. The page could ask first, or keep a shelf of drawings.
-2. **Is about twenty minutes of drawing enough?** A minute with the pointer down takes 200 to 300 KB of the browser's 5 MB, and a browser that's killed may lose its last minute. IndexedDB would mend both, but saved drawings would have to be moved there.
-3. **Should a camera see only the page?** It sees 20 units past each edge, so that lines aren't nicked where they cross into it. So ink that's just off the page has an echo just outside the camera's frame, with no source in sight.
-4. **Should Undo leave the other echoes wholly still?** While playing, it wipes them and they grow back. While paused, it regrows them through the cameras as they are now, so they jump if one has moved. Keeping them exactly would take a stored picture for each step.
-5. **Should cameras be opaque?** They're transparent, which lets a fern's fronds overlap, but overlaps never quite settle, and may change shade as the page says "Settled". Opaque ones would hide each other's echoes.
-
 ## Using it
 
 - **Draw** anywhere. Inside an echo, the page traces the pointer back to the original and puts the mark there, so it appears in the larger echoes too. A ring shows where. Turn off *Draw inside echoes* to draw over them instead.
@@ -43,6 +35,13 @@ The page is a square of 1,000 units. The proofs are about geometry, counting, an
 | There are up to four cameras | There are never more than four, no two share a number, and one can be added whenever there are fewer | The button that adds one |
 
 Colors, the rest of Undo, saving and the controls are only tested. A saved scene's cameras are checked at run time, as it's read.
+
+The owner has settled these rules and limits:
+
+- There's room for about twenty minutes of drawing. A minute with the pointer down takes 200 to 300 KB of the browser's 5 MB. A browser that's killed may lose its last minute.
+- A camera sees 20 units past each edge of the page, so that lines aren't nicked where they cross into it. Ink that's just off the page has an echo just outside the camera's frame, with no source in sight.
+- Undo regrows the other echoes. While playing, it wipes them and they grow back. While paused, it regrows them through the cameras as they are now, so they jump if one has moved.
+- Cameras are transparent, which lets a fern's fronds overlap.
 
 These were left open by the brief:
 
