@@ -2,7 +2,7 @@ import test_tabs { css, wait }
 
 import ./camera { Camera }
 import ./helpers {
-  color_at, drag_along, gold, gold_dot, open_with, paper, pink, point_at, saved_scene,
+  color_at, drag_along, gold, gold_dot, hold_along, open_with, paper, pink, point_at, saved_scene,
 }
 
 with test_tabs
@@ -126,4 +126,21 @@ test "a new camera is ready to aim, and choosing an ink goes back to drawing" {
   tab.click("Gold ink")
   drag_along(tab, [(100.0, 100.0)])
   expect tab.value("Across") == "50" and saved_scene(tab).marks.size == 1
+}
+
+test "leaving the window ends a stroke and saves it" {
+  tab = open_with([])
+  hold_along(tab, [(0.0, 0.0), (100.0, 0.0)])
+  expect saved_scene(tab).marks == []
+
+  // A tab that's hidden loses the focus.
+  tab.hide()
+  [line] = saved_scene(tab).marks else panic("there should be one mark")
+  expect line.points.map(place => place.x.round()) == [0.0, 100.0]
+  tab.show()
+  point_at(tab, 200.0, 0.0)
+  tab.pointer_up()
+  wait(40ms)
+  expect color_at(tab, 50.0, 0.0) == pink and color_at(tab, 150.0, 0.0) == paper
+  expect saved_scene(tab).marks == [line]
 }
