@@ -1,6 +1,6 @@
 import test_tabs { BrowserTab, css, wait }
 
-import ./helpers { color_at, drag_along, gold, gold_dot, in_pixels, open_with, paper, pink }
+import ./helpers { color_at, drag_along, gold, gold_dot, in_pixels, open_with, paper, pink, settle }
 
 with test_tabs
 
@@ -179,4 +179,20 @@ test "a line along the inside of an echo's edge keeps its whole width" {
   drag_along(tab, [(249.0, -50.0), (249.0, 50.0)])
   wait(200ms)
   expect color_at(tab, 243.0, 0.0) == pink and color_at(tab, 255.0, 0.0) == pink
+}
+
+test "a camera sees 20 units past the page, and no further" {
+  dots = [(510.0, 0.0), (540.0, 200.0)].map(((x, y)) => Mark { ..gold_dot(x, y), width: 16.0 })
+  tab = open_with([Camera {}], marks: dots)
+  settle(tab)
+  expect color_at(tab, 255.0, 0.0) == gold and color_at(tab, 270.0, 100.0) == paper
+}
+
+test "a mark that runs off any edge is echoed for just those 20 units" {
+  sides = [(1.0, 0.0), (0.0, 1.0), (-1.0, 0.0), (0.0, -1.0)]
+  tab = open_with([Camera {}], marks: sides.map(((x, y)) => gold_dot(520.0 * x, 520.0 * y)))
+  wait(200ms)
+  for (x, y) in sides {
+    expect [258.5, 261.5].map(far => color_at(tab, far * x, far * y)) == [gold, paper]
+  }
 }
