@@ -50,7 +50,7 @@ These were left open by the brief:
 - A tunnel never ends, so tracing stops at the last echo that's at least 5% of the page across. Lines get thinner in the smallest echoes, so that their originals don't blot out the page, but are never under 2 units wide at the pointer. Each generation blurs a mark a little, so a fine dot deep in a 95% camera is only about a third as bright as its ink.
 - A mark that's drawn in the fifth echo takes five generations to come back to the pointer. Until then, a stand-in that the cameras can't see is shown there, unless a camera on its way is moved or removed. The ink is the original's color, so the mark under the pointer takes on the cameras' color shifts when it arrives.
 - Where cameras overlap, echoes too small to see add up to visible ink, which could go on thickening and changing color for ever. So "Settled" means the picture with just the generations that it names, and no older ones. After a stroke or a camera's move, the page grows that picture out of sight, at a generation a frame, and then shows it. The overlap may change shade at that moment.
-- The rainbow shift needs canvas filters. In a browser without them it tints toward violet. That was tried by hand, in Chromium with its filters taken away, and has no test.
+- The rainbow shift needs canvas filters. In a browser without them it tints toward violet. The tint is tested by telling the page that there are none. No test reaches the line that finds them missing, in `filters`, since Chromium has them.
 
 ## The code
 

@@ -5,6 +5,7 @@ import ./brush_panel { BrushPanel }
 import ./camera_panel { CameraPanel }
 import ./commands { press_key }
 import ./feedback { Feedback }
+import ./filters { BrowserFilters, Filters }
 import ./gallery { Gallery }
 import ./help { Help }
 import ./hint { Hint }
@@ -12,6 +13,8 @@ import ./playback
 import ./stage { Stage }
 import ./toolbar { Toolbar }
 import ./transport { Transport }
+
+with Filters = BrowserFilters {}
 
 // No handler or task can age the echoes without the player counting it.
 claim never uses Feedback.film except [playback.play_frame, gallery.grow_thumbnail]

@@ -5,6 +5,7 @@ import browser
 import ./camera { Camera }
 import ./colors { Ink, paper_color }
 import ./draft { DraftStep }
+import ./filters { Filters }
 import ./rig { Rig }
 import ./scene { Mark, Scene }
 import ./sheet { Sheet }
@@ -14,7 +15,14 @@ const pale_gray = "#c4c4c4"
 
 type Picture { marks: Sheet, echoes: Sheet }
 
-pub type Feedback { screen: Sheet, page: Picture, draft: Picture, shot: Sheet, shifted: Sheet }
+pub type Feedback {
+  screen: Sheet,
+  page: Picture,
+  draft: Picture,
+  shot: Sheet,
+  shifted: Sheet,
+  has_filters: Bool,
+}
 
 pub fn Feedback.new(canvas: HTMLCanvasElement, density: F64) -> Feedback {
   Feedback {
@@ -23,6 +31,7 @@ pub fn Feedback.new(canvas: HTMLCanvasElement, density: F64) -> Feedback {
     draft: Picture(density),
     shot: Sheet.off_screen(density),
     shifted: Sheet.off_screen(density),
+    has_filters: Filters.are_supported(),
   }
 }
 
@@ -130,7 +139,7 @@ fn Feedback.shot_for(self, camera: Camera) -> Sheet {
     @shifted.lay(@shot)
     @shifted.tint(ink.color, F64(camera.strength) / 100.0)
   } else {
-    lay_with_hue_turned(@shifted, @shot, F64(camera.strength))
+    lay_with_hue_turned(@shifted, @shot, F64(camera.strength), @has_filters)
   }
 
   @shifted
@@ -138,9 +147,8 @@ fn Feedback.shot_for(self, camera: Camera) -> Sheet {
 
 // Turning the hue again and again would leave colors dull and brown. So each turn also saturates
 // them, and then draws them a little toward one pale gray.
-fn lay_with_hue_turned(sheet: Sheet, shot: Sheet, degrees: F64) {
+fn lay_with_hue_turned(sheet: Sheet, shot: Sheet, degrees: F64, has_filters: Bool) {
   // Safari has no canvas filters, so there the color drifts toward violet instead.
-  has_filters = sheet.pen.filter is not none
   sheet.pen.save()
   if has_filters {
     sheet.pen.filter = "hue-rotate({degrees}deg) saturate({1.0 + degrees / 60.0})"

@@ -135,6 +135,20 @@ test "a rainbow turns the hue" {
   expect has_color(tab, 0.0, 200.0, 74, 233, 134)
 }
 
+type NoFilters {}
+
+NoFilters is Filters {
+  fn are_supported(self) -> Bool { false }
+}
+
+test "without canvas filters, a rainbow tints toward violet" with Filters = NoFilters {} {
+  tab = open_with([Camera { shift: :rainbow, strength: 50 }], marks: [gold_dot(400.0, 0.0)])
+  wait(200ms)
+
+  // This is three parts gold to one of violet.
+  expect has_color(tab, 200.0, 0.0, 0xe6, 0xb8, 0x6f)
+}
+
 test "where two echoes cross, the top camera's is in front" {
   cameras = [
     Camera { shift: :tint(:blue), strength: 100 },
