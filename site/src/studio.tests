@@ -1,5 +1,5 @@
 import json
-import test_tabs { BrowserTab, css, open_blank_tab, open_tab, wait }
+import test_tabs { BrowserTab, css, open_blank_tab, open_tab, role, wait }
 
 import ./camera { Camera }
 import ./helpers {
@@ -242,4 +242,21 @@ test "Undo takes back the last 100 changes, and no more" {
   expect tab.is_enabled("Undo")
   tab.press("ctrl+z")
   expect tab.is_disabled("Undo") and saved_scene(tab).rig.mounts[0].camera.is_mirrored
+}
+
+const unreadable_notice = "Your saved drawing couldn't be read. Your next change will replace it."
+
+test "an unreadable save is announced, and stays until the first change" {
+  tab = open_blank_tab()
+  tab.store(:local, "scene", `{"rig": 3`)
+  tab.visit("/")
+  expect tab.texts(role(:alert)) == [unreadable_notice] and tab.value("Size") == "91"
+  expect tab.stored(:local, "scene") == `{"rig": 3`
+  drag_along(tab, [(0.0, -450.0)])
+  expect tab.texts(role(:alert)) == [] and saved_scene(tab).marks.size == 5
+}
+
+test "a first visit opens on the spiral, with no notice" {
+  tab = open_tab("/")
+  expect tab.texts(role(:alert)) == [] and tab.value("Size") == "91"
 }
