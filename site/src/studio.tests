@@ -260,3 +260,34 @@ test "a first visit opens on the spiral, with no notice" {
   tab = open_tab("/")
   expect tab.texts(role(:alert)) == [] and tab.value("Size") == "91"
 }
+
+// Texts that are cut short, have the wrong shape, or break a rule of a camera, a mark or the rig.
+fn damaged(text: Str) -> List<Text> {
+  [0, text.size / 2, text.size - 1].map(size => Text(text.first_bytes(size))) + [
+    "null",
+    "[{text}]",
+    text.replace(`"scale":0.5`, `"scale":1.5`),
+    text.replace("gold", "mauve"),
+    text.replace(`"number":2`, `"number":1`),
+  ]
+}
+
+test "the notice shows just while the save is unreadable, whatever the damage and whenever it comes" {
+  set_time_limit(3m)
+  tab = open_with([Camera {}, Camera {}], marks: [gold_dot(400.0, 0.0)])
+  whole = json.encode(saved_scene(tab))
+  var wrong = List<Text>()
+  for text in damaged(whole) + [whole] {
+    tab.store(:local, "scene", text)
+    for is_reloaded in [false, true] {
+      if is_reloaded { tab.reload() }
+
+      // None of these is a change to the drawing.
+      for key in ["a", "p", "r", "ctrl+z"] { tab.press(key) }
+      is_announced = tab.texts(role(:alert)) == [unreadable_notice]
+      if is_announced == (text == whole) or tab.stored(:local, "scene") != text { wrong.push(text) }
+    }
+  }
+
+  expect wrong == []
+}
