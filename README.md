@@ -16,7 +16,7 @@ It's written in Stet, whose pages are experimental, and has only been tried in C
 - **Pause, Step and Replay** show the echoes one generation at a time. While the page is paused, the echoes don't follow a camera that you move. After a camera moves, or an Undo, they catch up at one generation a frame, whatever the pace, until you draw again. An Undo while it's paused leaves the other marks and their echoes in place. The undone mark's echoes go once the rest have been redrawn, which takes a frame for each generation, and uses the cameras as they are then.
 - **Start from** one of nine scenes, or shuffle the cameras. Undo takes back the last 100 changes, until you reload or change the drawing in another tab. A whole drag, or a key that's held on a slider, is one change.
 
-The drawing is kept in the browser, and can be saved as a PNG. Tabs share it: each change is made to the newest saved drawing, and another tab's save ends a drag here and keeps it. While a change is under way or couldn't be saved, the browser asks before you leave. If another tab saves after this one has failed to, this one saves no more until it's reloaded. A saved drawing that can't be read gives way to the spiral, with no notice.
+The drawing is kept in the browser, and can be saved as a PNG. Tabs share it: each change is made to the newest saved drawing, and another tab's save ends a drag here and keeps it. While a change is under way or couldn't be saved, the browser asks before you leave. If another tab saves after this one has failed to, this one saves no more until it's reloaded. A saved drawing that can't be read gives way to the spiral, under a notice that says so. The stored text is left alone until the next change replaces it.
 
 ## Its rules
 

@@ -33,3 +33,6 @@ p {
 }
 
 p.high { inset: 8px 8px auto }
+
+/* It lies over the page, so that nothing moves under the pointer when the first mark takes it away. */
+.alert { position: absolute; inset: 8px 8px auto; width: fit-content; margin: 0 auto; pointer-events: none }

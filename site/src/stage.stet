@@ -34,6 +34,11 @@ pub view Stage() {
       on.mount={await playback.run(element)}
     ></canvas>
     <Guides/>
+    if studio.is_save_unreadable {
+      <div class="alert warning" role="alert">
+        "Your saved drawing couldn't be read. Your next change will replace it."
+      </div>
+    }
     <p id="keys" class.high={hand.crosshair is some(place) and place.y > 250.0}>
       "Arrow keys move, finely with Shift. "
       if studio.is_idle { "Space presses." } else { "Space lets go." }

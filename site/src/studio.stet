@@ -36,6 +36,7 @@ pub live is_idle = @gesture is :idle
 pub live held: Grip? = if @gesture is :aiming(grip) { grip } else { none }
 pub live can_undo = @history.can_undo()
 pub live can_redo = @history.can_redo()
+pub live is_save_unreadable = @saved.is_unreadable
 
 task guard_unsaved_work {
   run while @saved.has_failed or @gesture is :drawing(_) or @adjusted is not none
