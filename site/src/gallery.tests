@@ -22,3 +22,13 @@ test "a scene replaces the drawing, and one Undo brings that back even after a d
   wait(40ms)
   expect color_at(tab, -400.0, -400.0) == pink and color_at(tab, 126.0, 133.0) == paper
 }
+
+test "a drawing that Fern or Clear replaced can be had back after a reload" {
+  tab = open_with([])
+  drag_along(tab, [(400.0, 0.0)])
+  drawing = saved_scene(tab)
+  tab.click(each("Fern", "Clear the marks"))
+  tab.reload()
+  tab.click("Open recent drawing 1")
+  expect saved_scene(tab) == drawing
+}
