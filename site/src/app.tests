@@ -1,7 +1,9 @@
-import test_tabs { becomes_true, css, open_tab, role, wait }
+import json
+import test_tabs { BrowserTab, becomes_true, css, open_tab, role, wait }
 
 import ./camera { Camera }
-import ./helpers { color_at, drag_along, gold, open_with, paper, pink }
+import ./helpers { color_at, drag_along, gold, gold_dot, open_with, paper, pink, saved_scene }
+import ./scene { Scene }
 
 with test_tabs
 
@@ -84,4 +86,35 @@ test "random clicks and keys don't break the page" {
   tab = open_tab("/")
   tab.set_frame_rate(2)
   tab.run_random_steps(40)
+}
+
+// The screen gives each button as "[Undo]", "[Draw, on]" or "[Redo, disabled]".
+fn enabled_buttons(tab: BrowserTab) -> List<Text> {
+  var labels = List<Text>()
+  for piece in tab.screen().split('[').list()[1..] {
+    (label, state) = piece.cut(']').0.cut(',')
+    if state != " disabled" { labels.push(label) }
+  }
+
+  labels
+}
+
+test "whichever button takes a drawing's marks away, another tab can get that drawing back" {
+  set_time_limit(5m)
+  (tab, other) = (open_with([Camera {}], marks: [gold_dot(400.0, 0.0)]), open_tab("/"))
+  for open in [tab, other] { open.set_frame_rate(1) }
+  start = saved_scene(tab)
+  var lost = List<Text>(), replaced = 0
+  for i, button in enabled_buttons(tab) {
+    drawing = Scene { ..start, marks: [gold_dot(400.0, F64(i))], has_border: true }
+    tab.store(:local, "scene", json.encode(drawing))
+    tab.press_in(button, "space")
+    tab.press("escape")
+    if saved_scene(tab).marks == drawing.marks { continue }
+    replaced += 1
+    if other.is_visible("Open recent drawing 1") { other.click("Open recent drawing 1") }
+    if saved_scene(other) != drawing { lost.push(button) }
+  }
+
+  expect lost == [] and replaced >= 10
 }
