@@ -9,6 +9,7 @@ import ./grip { Grip }
 import ./plane { Point }
 import ./playback
 import ./presets { Preset }
+import ./recent
 import ./rig { CameraNumber, Mount }
 import ./scene { Scene }
 import ./stroke { Stroke }
@@ -119,6 +120,7 @@ pub fn adjust_camera(number: CameraNumber, camera: Camera) {
 }
 
 pub fn clear_marks() {
+  _ = make_way(none)
   change(it => it.marks.clear())
   playback.rebuild()
 }
@@ -129,8 +131,23 @@ pub fn set_border(has_border: Bool) {
 }
 
 pub fn start_from(preset: Preset) {
+  _ = make_way(none)
   change(it => it = preset.scene())
   playback.replay()
+}
+
+pub fn reopen(drawing: Scene) {
+  _ = make_way(drawing)
+  recent.put_first(drawing)
+  change(it => it = drawing)
+  playback.replay()
+}
+
+// Puts the newest saved drawing among the recent ones, and returns whether it may be replaced.
+fn make_way(chosen: Scene?) -> Bool {
+  finish()
+  @saved.read_again()
+  recent.keep(@saved.value, chosen)
 }
 
 // A replay paints the scene's marks afresh, so a stroke that's under way has to join them first.

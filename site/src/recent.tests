@@ -1,0 +1,150 @@
+import json
+import test_tabs { BrowserTab, css, open_tab, role, wait }
+
+import ./camera { Camera }
+import ./helpers {
+  color_at, drag_along, fingerprint, gold_dot, hold_along, open_with, paper, saved_scene, settle,
+  status,
+}
+import ./presets { Preset }
+import ./rig { Rig }
+
+with test_tabs
+
+table Drawing | y: F64 {
+  a           | 0.0
+  b           | 100.0
+  c           | 200.0
+  d           | 300.0
+}
+
+fn Drawing.scene(self) -> Scene {
+  Scene { rig: Rig.of([Camera {}]), marks: [gold_dot(400.0, @y)] }
+}
+
+// The last is left on the page, and the others have each been cleared in turn.
+fn open_after(drawings: [Drawing]) -> BrowserTab {
+  tab = open_with([Camera {}])
+  tab.click("Bold")
+  for i, drawing in drawings {
+    if i > 0 { tab.click("Clear the marks") }
+    draw(tab, drawing)
+  }
+
+  tab
+}
+
+fn draw(tab: BrowserTab, drawing: Drawing) { drag_along(tab, [(400.0, drawing.y)]) }
+
+// Reads the row from its pictures, with a letter for each dot that's in each.
+fn shown(tab: BrowserTab) -> Text {
+  var pictures = List<Text>()
+  for place in 1..=tab.count(css(".recent li")) {
+    picture = css(".recent li:nth-child({place}) canvas")
+    unit = tab.bounding_box(picture).width / 1000.0
+    var dots = ""
+    for drawing in Drawing.all {
+      color = tab.color_at(picture, 900.0 * unit, (500.0 + drawing.y) * unit)
+      if color.r > 200 { dots.add(drawing.name) }
+    }
+
+    pictures.push(dots)
+  }
+
+  pictures.join(" ")
+}
+
+test "the row is hidden until a drawing is replaced, and then shows under the starting scenes" {
+  tab = open_tab("/")
+  expect not tab.is_visible("Recent drawings")
+  tab.click("Fern")
+  expect not tab.is_visible("Recent drawings")
+  draw(tab, :a)
+  tab.click("Tree")
+  expect tab.bounding_box(role(:heading, "Recent drawings")).y > tab.bounding_box("Blank").y
+}
+
+test "a drawing outlasts a tour of the starting scenes and a reload, in every pixel" {
+  set_time_limit(2m)
+  tab = open_after([:a])
+  tab.click("Border round the page")
+  settle(tab)
+  (drawing, picture) = (saved_scene(tab), fingerprint(tab))
+  tab.click("Fern")
+  tab.press_in("Across", "left")
+  expect saved_scene(tab).rig != Preset.fern.scene().rig
+  for button in ["Tree", "Clear the marks", "Blank"] { tab.click(button) }
+  tab.reload()
+  expect shown(tab) == "a"
+  tab.click("Open recent drawing 1")
+  settle(tab)
+  expect saved_scene(tab) == drawing and fingerprint(tab) == picture
+  tab.click("Undo")
+  expect saved_scene(tab) == Preset.blank.scene() and tab.is_disabled("Undo") and shown(tab) == "a"
+}
+
+test "the row keeps the newest three, and none twice" {
+  tab = open_after([:a, :b, :c, :d])
+  for button in ["Clear the marks", "Undo", "Clear the marks"] {
+    tab.click(button)
+    expect shown(tab) == "d c b"
+  }
+}
+
+test "a chosen drawing goes ahead of the one that it replaces, and stays as it was" {
+  tab = open_after([:a, :b, :c, :d])
+  expect shown(tab) == "c b a"
+  tab.click("Open recent drawing 3")
+  expect shown(tab) == "a d c"
+  draw(tab, :b)
+  tab.reload()
+  expect shown(tab) == "a d c" and saved_scene(tab).marks.size == 2
+}
+
+test "a double click opens the drawing that was clicked, though another takes its place" {
+  tab = open_after([:a, :b, :c, :d])
+  tab.double_click("Open recent drawing 3")
+  expect shown(tab) == "a d c"
+}
+
+test "a chosen drawing's echoes grow from nothing, as a starting scene's do" {
+  tab = open_after([:a, :b])
+  settle(tab)
+  tab.click("Pause")
+  tab.click("Open recent drawing 1")
+  wait(300ms)
+  expect status(tab) == "Paused at generation 0"
+  expect color_at(tab, 400.0, 0.0) != paper and color_at(tab, 200.0, 0.0) == paper
+  expect color_at(tab, 400.0, 100.0) == paper and color_at(tab, 200.0, 50.0) == paper
+}
+
+test "two tabs share the row" {
+  (first, second) = (open_after([:a]), open_tab("/"))
+  first.click("Clear the marks")
+  second.click("Bold")
+  draw(second, :b)
+  second.click("Clear the marks")
+  expect shown(first) == "b a" and shown(second) == "b a"
+}
+
+fn store_row(tab: BrowserTab, drawings: [Drawing], is_heard: Bool = true) {
+  var row = Row()
+  for drawing in reverse drawings { row.put_first(drawing.scene()) }
+  tab.store(:local, "recent", json.encode(row), is_heard: is_heard)
+}
+
+test "a tab that missed another's saves keeps the newest drawing, in the newest row" {
+  tab = open_after([:a])
+  store_row(tab, [:b], is_heard: false)
+  tab.store(:local, "scene", json.encode(Drawing.c.scene()), is_heard: false)
+  tab.click("Fern")
+  expect shown(tab) == "c b"
+}
+
+test "a stroke that's under way is kept with its drawing" {
+  tab = open_after([:a])
+  hold_along(tab, [(400.0, 100.0)])
+  tab.press_in("Fern", "enter")
+  tab.pointer_up()
+  expect shown(tab) == "ab" and saved_scene(tab) == Preset.fern.scene()
+}
