@@ -1,3 +1,4 @@
+import widgets/dialog
 import widgets/toasts
 import widgets/tooltips
 
@@ -10,7 +11,9 @@ import ./gallery { Gallery }
 import ./help { Help }
 import ./hint { Hint }
 import ./playback
+import ./recent
 import ./stage { Stage }
+import ./studio
 import ./toolbar { Toolbar }
 import ./transport { Transport }
 
@@ -18,6 +21,9 @@ with Filters = BrowserFilters {}
 
 // No handler or task can age the echoes without the player counting it.
 claim never uses Feedback.film except [playback.play_frame, gallery.grow_thumbnail]
+
+// A drawing is only replaced once the row has had it, or after a yes.
+claim before studio.replace_with(_) { recent.keep returned true or dialog.confirm returned true }
 
 view Page() {
   <main class="app dark" on.keydown={press_key(event)}>
@@ -29,6 +35,7 @@ view Page() {
     <div class="tools"><Toolbar/><BrushPanel/></div>
     <div class="gallery"><Gallery/></div>
     <div class="rig"><CameraPanel/><Help/></div>
+    <dialog.ConfirmDialog/>
     <toasts.ToastList/>
     <tooltips.Tooltips/>
   </main>

@@ -118,12 +118,26 @@ test "a chosen drawing's echoes grow from nothing, as a starting scene's do" {
   expect color_at(tab, 400.0, 100.0) == paper and color_at(tab, 200.0, 50.0) == paper
 }
 
-test "two tabs share the row" {
+test "two tabs share the row, and a drawing that can't join it is only replaced after a yes" {
+  set_time_limit(2m)
   (first, second) = (open_after([:a]), open_tab("/"))
   first.click("Clear the marks")
   second.click("Bold")
   draw(second, :b)
   second.click("Clear the marks")
+  expect shown(first) == "b a" and shown(second) == "b a"
+  draw(first, :c)
+  drawing = saved_scene(first)
+  first.set_storage_full(true)
+  first.click("Fern")
+  first.click("Cancel")
+  wait(40ms)
+  expect color_at(first, 400.0, 200.0) != paper and saved_scene(first) == drawing
+  expect shown(first) == "b a"
+  first.click("Fern")
+  first.click("Replace it")
+  wait(40ms)
+  expect color_at(first, 400.0, 200.0) == paper and first.value("Size") == "86"
   expect shown(first) == "b a" and shown(second) == "b a"
 }
 
@@ -147,4 +161,63 @@ test "a stroke that's under way is kept with its drawing" {
   tab.press_in("Fern", "enter")
   tab.pointer_up()
   expect shown(tab) == "ab" and saved_scene(tab) == Preset.fern.scene()
+}
+
+const question = "Replace this drawing without keeping it?"
+
+fn all_stored(tab: BrowserTab) -> List<Text?> {
+  tab.stored_keys(:local).map(name => tab.stored(:local, name))
+}
+
+test "each way of replacing a drawing asks, and a no changes nothing, even once there's room" {
+  tab = open_after([:a, :b])
+  stored = all_stored(tab)
+  tab.set_storage_full(true)
+  for button in ["Clear the marks", "Tree", "Open recent drawing 1"] {
+    tab.click(button)
+    expect tab.is_visible(question)
+    tab.press("escape")
+    expect shown(tab) == "a" and all_stored(tab) == stored and tab.texts(role(:alert)) == []
+  }
+
+  tab.set_storage_full(false)
+  tab.click("Undo")
+  expect saved_scene(tab).marks == []
+  draw(tab, :c)
+  tab.click("Clear the marks")
+  tab.reload()
+  expect shown(tab) == "c a" and tab.browser_messages() == []
+}
+
+test "full storage brings no question if there's nothing to lose" {
+  tab = open_after([:a])
+  for button in ["Tree", "Undo"] { tab.click(button) }
+  tab.set_storage_full(true)
+  for button in ["Fern", "Clear the marks", "Open recent drawing 1"] {
+    tab.click(button)
+    expect not tab.is_visible(question)
+  }
+
+  wait(40ms)
+  expect color_at(tab, 400.0, 0.0) != paper and shown(tab) == "a"
+}
+
+test "marks that the page failed to save are kept with their drawing" {
+  tab = open_after([:a])
+  tab.set_storage_full(true)
+  draw(tab, :b)
+  tab.set_storage_full(false)
+  tab.click("Fern")
+  tab.reload()
+  expect shown(tab) == "ab" and saved_scene(tab) == Preset.fern.scene()
+}
+
+test "a yes doesn't give up what another tab has drawn since the question" {
+  tab = open_after([:a])
+  tab.set_storage_full(true)
+  tab.click("Fern")
+  tab.set_storage_full(false)
+  tab.store(:local, "scene", json.encode(Drawing.b.scene()), is_heard: each(true, false))
+  tab.click("Replace it")
+  expect shown(tab) == "b" and saved_scene(tab) == Preset.fern.scene()
 }

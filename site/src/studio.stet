@@ -2,6 +2,7 @@
 import router
 import storage
 import extra/undo { History }
+import widgets/dialog
 
 import ./brush { Brush }
 import ./camera { Camera }
@@ -119,9 +120,11 @@ pub fn adjust_camera(number: CameraNumber, camera: Camera) {
   playback.follow_cameras()
 }
 
-pub fn clear_marks() {
-  _ = make_way(none)
-  change(it => it.marks.clear())
+pub action clear_marks() {
+  skip if running
+
+  if not await make_way(none) { return }
+  replace_with(Scene { ..@saved.value, marks: [] })
   playback.rebuild()
 }
 
@@ -130,24 +133,47 @@ pub fn set_border(has_border: Bool) {
   playback.rebuild()
 }
 
-pub fn start_from(preset: Preset) {
-  _ = make_way(none)
-  change(it => it = preset.scene())
+pub action start_from(preset: Preset) {
+  skip if running
+
+  if not await make_way(none) { return }
+  replace_with(preset.scene())
   playback.replay()
 }
 
-pub fn reopen(drawing: Scene) {
-  _ = make_way(drawing)
+pub action reopen(drawing: Scene) {
+  skip if running
+
+  if not await make_way(copy drawing) { return }
   recent.put_first(drawing)
-  change(it => it = drawing)
+  replace_with(drawing)
   playback.replay()
 }
 
-// Puts the newest saved drawing among the recent ones, and returns whether it may be replaced.
+fn replace_with(next: Scene) { change(it => it = next) }
+
+// Puts the newest drawing among the recent ones, or else asks. Returns whether it may be replaced.
 fn make_way(chosen: Scene?) -> Bool {
+  loop {
+    replaced = newest_scene()
+    if recent.keep(replaced, chosen) { return true }
+    is_agreed = await dialog.confirm(
+      "Replace this drawing without keeping it?",
+      detail: "It couldn't be saved with your recent drawings. The browser's storage may be full.",
+      accept: "Replace it",
+      is_destructive: true,
+    )
+
+    // A yes doesn't cover what another tab has drawn while the question was open.
+    if not is_agreed or newest_scene() == replaced { return is_agreed }
+  }
+}
+
+// Ends any gesture, and takes in any save that this tab hasn't heard.
+fn newest_scene() -> Scene {
   finish()
   @saved.read_again()
-  recent.keep(@saved.value, chosen)
+  @saved.value
 }
 
 // A replay paints the scene's marks afresh, so a stroke that's under way has to join them first.
