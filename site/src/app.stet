@@ -22,8 +22,10 @@ with Filters = BrowserFilters {}
 // No handler or task can age the echoes without the player counting it.
 claim never uses Feedback.film except [playback.play_frame, gallery.grow_thumbnail]
 
-// A drawing is only replaced once the row has had it, or after a yes.
+// A drawing is only replaced once the row has had it, or after a yes. It's only thrown away
+// after a yes.
 claim before studio.replace_with(_) { recent.keep returned true or dialog.confirm returned true }
+claim before recent.throw_away(_) { dialog.confirm returned true }
 
 view Page() {
   <main class="app dark" on.keydown={press_key(event)}>

@@ -1,7 +1,10 @@
 // The ready-made scenes and the recent drawings, each with a small picture that's made by its own
 // feedback loop.
 import browser
+import icons { Icon }
 import json
+import widgets/dialog
+import widgets/toasts
 
 import ./feedback { Feedback }
 import ./presets { Preset }
@@ -13,7 +16,8 @@ const thumbnail_density = 0.2
 const thumbnail_generations = 36
 
 pub view Gallery() {
-  <section class="panel">
+  // It takes the focus from a drawing that's thrown away.
+  <section class="panel" tabindex="-1">
     <h2>"Start from"</h2>
     <div class="presets">
       for preset in Preset.all {
@@ -41,9 +45,32 @@ view RecentDrawings() {
           >
             <Thumbnail scene={drawing}/>
           </button>
+          <button
+            class="ghost small"
+            aria-label="Throw away recent drawing {i + 1}"
+            data-tip="Throw away"
+            on.click={ask_to_throw_away(drawing)}
+          >
+            <Icon name={icons.trash_2}/>
+          </button>
         </li>
       }
     </ul>
+  }
+}
+
+action ask_to_throw_away(drawing: Scene) {
+  skip if running
+
+  is_agreed = await dialog.confirm(
+    "Throw away this drawing?",
+    detail: "That frees its storage, and can't be undone.",
+    accept: "Throw it away",
+    is_destructive: true,
+  )
+
+  if is_agreed and not recent.throw_away(drawing) {
+    toasts.show("The browser wouldn't let the drawing be thrown away.", kind: :error)
   }
 }
 

@@ -30,6 +30,13 @@ pub fn put_first(chosen: Scene) {
   _ = save(row)
 }
 
+// Returns false if the drawing is still there.
+pub fn throw_away(drawing: Scene) -> Bool {
+  var row = newest()
+  row.remove(drawing)
+  save(row)
+}
+
 // It may be from a tab that this one hasn't heard.
 fn newest() -> Row {
   @saved.read_again()

@@ -84,6 +84,7 @@ test "a drawing outlasts a tour of the starting scenes and a reload, in every pi
 }
 
 test "the row keeps the newest three, and none twice" {
+  set_time_limit(2m)
   tab = open_after([:a, :b, :c, :d])
   for button in ["Clear the marks", "Undo", "Clear the marks"] {
     tab.click(button)
@@ -92,6 +93,7 @@ test "the row keeps the newest three, and none twice" {
 }
 
 test "a chosen drawing goes ahead of the one that it replaces, and stays as it was" {
+  set_time_limit(2m)
   tab = open_after([:a, :b, :c, :d])
   expect shown(tab) == "c b a"
   tab.click("Open recent drawing 3")
@@ -99,6 +101,10 @@ test "a chosen drawing goes ahead of the one that it replaces, and stays as it w
   draw(tab, :b)
   tab.reload()
   expect shown(tab) == "a d c" and saved_scene(tab).marks.size == 2
+  tab.click("Throw away recent drawing 2")
+  tab.click("Throw it away")
+  tab.reload()
+  expect shown(tab) == "a c"
 }
 
 test "a double click opens the drawing that was clicked, though another takes its place" {
@@ -220,4 +226,80 @@ test "a yes doesn't give up what another tab has drawn since the question" {
   tab.store(:local, "scene", json.encode(Drawing.b.scene()), is_heard: each(true, false))
   tab.click("Replace it")
   expect shown(tab) == "b" and saved_scene(tab) == Preset.fern.scene()
+}
+
+test "a drawing is only thrown away after a yes, and then nothing is left of it in storage" {
+  tab = open_after([:a])
+  for button in ["Clear the marks", "Throw away recent drawing 1", "Cancel"] { tab.click(button) }
+  expect shown(tab) == "a" and all_stored(tab).any(text => text?.contains("pink") == true)
+  for button in ["Throw away recent drawing 1", "Throw it away"] { tab.click(button) }
+  expect not tab.is_visible("Recent drawings")
+  expect all_stored(tab).all(text => text?.contains("pink") == false)
+}
+
+test "the drawing that was asked about is thrown away, though another tab has moved it" {
+  tab = open_with([])
+  store_row(tab, [:b, :a])
+  tab.click("Throw away recent drawing 1")
+  store_row(tab, [:c, :b, :a], is_heard: each(true, false))
+  tab.click("Throw it away")
+  expect shown(tab) == "c a"
+}
+
+test "if the browser refuses to throw a drawing away, the page says so" {
+  tab = open_with([])
+  store_row(tab, [:b, :a])
+  tab.set_storage_full(true)
+  for button in ["Throw away recent drawing 1", "Throw it away"] { tab.click(button) }
+  expect shown(tab) == "b a" and tab.has_text(css(".toast"), "wouldn't let the drawing be thrown")
+}
+
+// Unlike `set_storage_full`, this fills Chromium's real 5 MB, where a save that shrinks still
+// works.
+fn leave_room(tab: BrowserTab, room: Int) {
+  used = tab.stored_keys(:local).sum(name => name.size + (tab.stored(:local, name) else "").size)
+  tab.store(:local, "filler", "x".repeat(5 * 1024 * 1024 - used - room))
+}
+
+test "when storage is really full, throwing one drawing away makes room for another" {
+  set_time_limit(2m)
+  tab = open_with([])
+  for drawing in [Drawing.a, :b, :c] {
+    tab.click("Blank")
+
+    // It takes about 5,000 characters.
+    large = Scene { ..drawing.scene(), marks: List.filled(100, gold_dot(400.0, drawing.y)) }
+    tab.store(:local, "scene", json.encode(large))
+  }
+
+  leave_room(tab, 2000)
+  for button in ["Clear the marks", "Cancel", "Throw away recent drawing 1", "Throw it away"] {
+    tab.click(button)
+  }
+
+  tab.click("Clear the marks")
+  tab.reload()
+  expect shown(tab) == "c a" and saved_scene(tab).marks == []
+}
+
+test "the row works by touch, and fits a phone" {
+  tab = open_with([])
+  tab.resize(320, 700)
+  store_row(tab, [:c, :b, :a])
+  expect not tab.overflows_horizontally(css("html"))
+  for button in ["Open recent drawing 3", "Throw away recent drawing 2", "Throw it away"] {
+    tab.tap(button)
+  }
+
+  expect shown(tab) == "a b" and saved_scene(tab) == Drawing.a.scene()
+}
+
+test "the row works by keyboard, and the focus stays with a drawing that moves" {
+  tab = open_with([])
+  store_row(tab, [:b, :a])
+  tab.focus("Blank")
+  for pressed in ["tab", "tab", "tab", "enter"] { tab.press(pressed) }
+  expect saved_scene(tab) == Drawing.a.scene() and tab.is_focused("Open recent drawing 1")
+  for pressed in ["tab", "space", "tab", "enter"] { tab.press(pressed) }
+  expect shown(tab) == "b" and tab.count(css(".gallery:focus-within")) == 1
 }

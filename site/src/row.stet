@@ -34,7 +34,13 @@ pub fn Row.put_first(edit self, drawing: Scene) {
       or (i == 2 and @drawings.size == 3 and not (old @drawings).has(drawing))
   }
 
-  @drawings.retain(other => other != drawing)
+  @remove(drawing)
   @drawings.insert(0, drawing)
   @drawings.truncate(most_drawings)
+}
+
+pub fn Row.remove(edit self, drawing: Scene) {
+  claim identical(@drawings, (old @drawings).filter(other => other != drawing))
+
+  @drawings.retain(other => other != drawing)
 }
