@@ -1,4 +1,4 @@
-.presets { display: grid; grid-template-columns: repeat(auto-fill, minmax(60px, 1fr)); gap: 8px }
+.presets { display: grid; grid-template-columns: repeat(auto-fill, minmax(60px, 1fr)); gap: 8px; margin-bottom: 6px }
 
 .presets button { display: grid; gap: 2px; height: auto; padding: 0; color: var(--muted-foreground); font-size: 12px; text-align: center }
 .presets button:hover { color: white }

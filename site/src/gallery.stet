@@ -32,7 +32,11 @@ pub view Gallery() {
 }
 
 view RecentDrawings() {
-  if not recent.drawings.is_empty() {
+  if recent.is_unreadable {
+    <div class="alert warning" role="alert">
+      "Your recent drawings couldn't be read. The next one that's kept will replace them."
+    </div>
+  } else if not recent.drawings.is_empty() {
     <h2>"Recent drawings"</h2>
     <ul class="recent">
       // With this key, a drawing takes its picture and the focus along when it moves.

@@ -11,6 +11,7 @@ const key = "recent"
 live saved = storage.slot(key, Row())
 
 pub live drawings = @saved.value.drawings
+pub live is_unreadable = @saved.is_unreadable
 
 // Keeps a drawing that's about to be replaced, and returns false if it would be lost. One that was
 // chosen from the row goes ahead of it in the same save, so that it's never pushed out.

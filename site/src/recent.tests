@@ -1,10 +1,10 @@
 import json
-import test_tabs { BrowserTab, css, open_tab, role, wait }
+import test_tabs { BrowserTab, css, open_blank_tab, open_tab, role, wait }
 
 import ./camera { Camera }
 import ./helpers {
-  color_at, drag_along, fingerprint, gold_dot, hold_along, open_with, paper, saved_scene, settle,
-  status,
+  color_at, drag_along, fingerprint, gold, gold_dot, hold_along, open_with, paper, saved_scene,
+  settle, status,
 }
 import ./presets { Preset }
 import ./rig { Rig }
@@ -302,4 +302,39 @@ test "the row works by keyboard, and the focus stays with a drawing that moves" 
   expect saved_scene(tab) == Drawing.a.scene() and tab.is_focused("Open recent drawing 1")
   for pressed in ["tab", "space", "tab", "enter"] { tab.press(pressed) }
   expect shown(tab) == "b" and tab.count(css(".gallery:focus-within")) == 1
+}
+
+test "the row is still offered when the page's own save is unreadable" {
+  tab = open_blank_tab()
+  tab.store(:local, "scene", `{"rig": 3`)
+  store_row(tab, [:a])
+  tab.visit("/")
+  expect tab.has_text(role(:alert), "Your saved drawing couldn't be read.")
+  expect shown(tab) == "a" and tab.value("Size") == "91"
+  expect tab.stored(:local, "scene") == `{"rig": 3`
+  tab.click("Open recent drawing 1")
+  expect saved_scene(tab) == Drawing.a.scene() and shown(tab) == "a"
+  expect tab.texts(role(:alert)) == []
+}
+
+test "an unreadable row is announced, and the page's drawing still opens" {
+  tab = open_blank_tab()
+  tab.store(:local, "recent", `{"drawings": [3`)
+
+  // This is how A was saved before there was a row.
+  tab.store(
+    :local,
+    "scene",
+    `{"rig":{"mounts":[{"number":1,"camera":{"x":0,"y":0,"scale":0.5,"tilt":0,`
+      + `"is_mirrored":false,"shift":"unchanged","strength":25}}]},`
+      + `"marks":[{"ink":"gold","width":80,"points":[{"x":400,"y":0}]}],"has_border":false}`,
+  )
+  tab.visit("/")
+  tab.click("Bold")
+  draw(tab, :b)
+  expect color_at(tab, 400.0, 0.0) == gold and tab.stored(:local, "recent") == `{"drawings": [3`
+  expect tab.texts(role(:alert))
+    == ["Your recent drawings couldn't be read. The next one that's kept will replace them."]
+  tab.click("Fern")
+  expect shown(tab) == "ab" and tab.texts(role(:alert)) == []
 }
