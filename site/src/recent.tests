@@ -1,4 +1,5 @@
 import json
+import random
 import test_tabs { BrowserTab, css, open_blank_tab, open_tab, role, wait }
 
 import ./camera { Camera }
@@ -337,4 +338,56 @@ test "an unreadable row is announced, and the page's drawing still opens" {
     == ["Your recent drawings couldn't be read. The next one that's kept will replace them."]
   tab.click("Fern")
   expect shown(tab) == "ab" and tab.texts(role(:alert)) == []
+}
+
+type Move = add_dot | mirror | undo | redo | clear | start_tree | choose | throw_away
+
+// The ticket's rule, on a plain list.
+fn expected_row(row: [Scene], replaced: Scene, chosen: [Scene]) -> List<Scene> {
+  var wanted = chosen.list(), once = List<Scene>()
+  if replaced.marks.any(mark => mark.ink is :pink) { wanted.push(replaced) }
+  for drawing in wanted + row {
+    if once.size < 3 and not once.has(drawing) { once.push(drawing) }
+  }
+
+  once
+}
+
+test "the row agrees with a plain list, through random moves in two tabs" {
+  set_time_limit(5m)
+  tabs = [open_with([Camera {}]), open_tab("/")]
+  for tab in tabs { tab.set_frame_rate(1) }
+  var dice = random.new(11), row = List<Scene>(), pushed_out = 0
+  for _ in 0..90 {
+    (tab, place) = (tabs[dice.below(2)], dice.below(3))
+    before = saved_scene(tab)
+    move = if dice.below(4) == 0 { Move.add_dot } else { Move.all[dice.below(Move.all.size)] }
+    if move is :choose | :throw_away and place >= row.size { continue }
+    match move {
+      :add_dot => drag_along(tab, [(490.0, F64(dice.below(400)))])
+      :mirror => tab.press_in("Mirror", "enter")
+      :undo => tab.press("ctrl+z")
+      :redo => tab.press("ctrl+shift+z")
+      :clear => if before.marks != [] { tab.press_in("Clear the marks", "enter") }
+      :start_tree => tab.press_in("Tree", "enter")
+      :choose => tab.press_in("Open recent drawing {place + 1}", "enter")
+      :throw_away => {
+        tab.press_in("Throw away recent drawing {place + 1}", "enter")
+        tab.press_in("Throw it away", "enter")
+        _ = row.remove(place)
+      }
+    }
+
+    if move is :choose { expect saved_scene(tab) == row[place] }
+    if move is :clear | :start_tree | :choose {
+      next = expected_row(row, before, if move is :choose { row[place..=place] } else { [] })
+      pushed_out += row.count(drawing => not next.has(drawing))
+      row = next
+    }
+
+    expect json.decode<Row>(tab.stored(:local, "recent") else `{"drawings":[]}`).drawings == row
+    expect tabs.all(open => open.count(css(".recent li")) == row.size)
+  }
+
+  expect pushed_out > 0
 }
