@@ -15,8 +15,13 @@ It's written in Stet, whose pages are experimental, and has only been tried in C
 - **With only a keyboard,** Tab to the page. The arrow keys move a crosshair by 10 units, or by 1 with Shift. Space or Enter presses there, and again lets go, with either tool. Escape cancels a drag on the page, though not on a slider.
 - **Pause, Step and Replay** show the echoes one generation at a time. While the page is paused, the echoes don't follow a camera that you move. After a camera moves, or an Undo, they catch up at one generation a frame, whatever the pace, until you draw again. An Undo while it's paused leaves the other marks and their echoes in place. The undone mark's echoes go once the rest have been redrawn, which takes a frame for each generation, and uses the cameras as they are then.
 - **Start from** one of nine scenes, or shuffle the cameras. Undo takes back the last 100 changes, until you reload or change the drawing in another tab. A whole drag, or a key that's held on a slider, is one change.
+- **Recent drawings** holds the last three drawings that *Start from*, *Clear* or another recent drawing replaced, newest first, each with its cameras and border. It skips one that has no marks, or just a starting scene's, and is hidden while it's empty. One that's already there moves to the front. Choosing one opens it as one step to undo, and puts it first. Drawing, Undo and Redo don't change the row. The bin under each throws it away, after a question.
 
-The drawing is kept in the browser, and can be saved as a PNG. Tabs share it: each change is made to the newest saved drawing, and another tab's save ends a drag here and keeps it. While a change is under way or couldn't be saved, the browser asks before you leave. If another tab saves after this one has failed to, this one saves no more until it's reloaded. A saved drawing that can't be read gives way to the spiral, under a notice that says so. The stored text is left alone until the next change replaces it.
+The drawing is kept in the browser, and can be saved as a PNG. Tabs share it: each change is made to the newest saved drawing, and another tab's save ends a drag here and keeps it. While a change is under way or couldn't be saved, the browser asks before you leave. If another tab saves after this one has failed to, this one saves no more until it's reloaded.
+
+The row outlasts a reload too, and tabs share it. If a drawing can't be saved at its front, the page asks before replacing that drawing, and a no changes nothing. A yes doesn't cover what another tab has drawn since the question.
+
+A saved drawing that can't be read gives way to the spiral, under a notice that says so. The stored text is left alone until the next change replaces it. A row that can't be read has its own notice, and is replaced by the next drawing that's kept. Neither keeps the other from opening.
 
 ## Its rules
 
@@ -33,12 +38,13 @@ The page is a square of 1,000 units. The proofs are about geometry, counting, an
 | Undo on a paused page leaves the other marks alone | Nothing | That each piece of a stroke keeps its stand-in, and its echoes to the age that they had, if no camera has moved. That's tested in pixels, and against a plain model |
 | A pin marks where each tunnel ends | The pin is its own echo, to a millionth of a unit each way | That echoes close in on it, and that it's drawn and dragged there |
 | There are up to four cameras | There are never more than four, no two share a number, and one can be added whenever there are fewer | The button that adds one |
+| A replaced drawing comes back, until three newer ones push it out or you agree to lose it | The row never has more than three drawings, or one twice. One that's put in goes first, and the others keep their order. That only pushes out the third, and only for one that wasn't there. Taking one out leaves the rest. The step that replaces a drawing only follows a go-ahead from the row, or a yes, and the one that throws a drawing away only follows a yes | That each button that replaces a drawing takes that step, and offers the row the newest drawing. That the row only gives its go-ahead once it has saved the drawing, or rightly skipped it. That a drawing comes back in every pixel after a reload, and unchanged in another tab. What the row shows |
 
-Colors, the rest of Undo, saving and the controls are only tested. A saved scene's cameras are checked at run time, as it's read.
+Colors, the rest of Undo, saving, the notices and the controls are only tested. A saved scene's cameras, and a saved row's limits, are checked at run time, as they're read.
 
 The owner has settled these rules and limits:
 
-- There's room for about twenty minutes of drawing. A minute with the pointer down takes 200 to 300 KB of the browser's 5 MB. A browser that's killed may lose its last minute.
+- There's room for about twenty minutes of drawing, which the page and the recent drawings share. A minute with the pointer down takes 200 to 300 KB of the browser's 5 MB. A drawing is saved in the row before it leaves the page, so it needs room twice over, and one of more than about ten minutes always gets the question. A browser that's killed may lose its last minute.
 - A camera sees 20 units past each edge of the page, so that lines aren't nicked where they cross into it. Ink that's just off the page has an echo just outside the camera's frame, with no source in sight.
 - Undo regrows the other echoes. While playing, it wipes them and they grow back. While paused, it regrows them through the cameras as they are now, so they jump if one has moved.
 - Cameras are transparent, which lets a fern's fronds overlap.
@@ -58,10 +64,10 @@ It's all in site/src.
 
 | | |
 |-|-|
-| Rules, with no vars or views | `plane`, `lens`, `camera`, `rig`, `trace`, `stroke`, `grip`, `settling`, `player`, `draft`, `ages` |
+| Rules, with no vars or views | `plane`, `lens`, `camera`, `rig`, `trace`, `stroke`, `grip`, `settling`, `player`, `draft`, `ages`, `row` |
 | Plain data | `scene`, `brush`, `colors`, `presets`, `shapes`, `suggestions` |
-| The canvas | `sheet`, and `feedback`, which is the loop itself |
-| State | `studio` (the scene and its history), `hand` (the pointer), `playback` (time), `commands` (keys) |
+| The canvas | `sheet`, `filters`, and `feedback`, which is the loop itself |
+| State | `studio` (the scene and its history), `recent` (the saved row), `hand` (the pointer), `playback` (time), `commands` (keys) |
 | Views | `app` and the rest |
 
 It uses Stet's look, icons, tabs, dialog, tooltips, toasts, shortcuts and extra/undo. It leaves out extra/gestures and extra/zoomable, which pan and zoom but can't tilt, and would take the drag that draws. It leaves out extra/panes because the page is a square that's already as large as fits.
