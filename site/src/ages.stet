@@ -12,11 +12,16 @@ pub type Ages {
   // The generations since the echoes were wiped, which is the age of any mark from before then.
   pub readonly oldest: Int = 0,
   drawn: List<Drawn> = [],
+  // A new stroke takes no lower number, so that it can't be mistaken for one that may come back.
+  pub readonly next_stroke: Int = 1,
 }
 
 pub fn Ages.new() -> Ages { Ages {} }
 
-pub fn Ages.note(edit self, dash: Dash) { @drawn.push(Drawn { dash, born: @oldest }) }
+pub fn Ages.note(edit self, dash: Dash) {
+  @drawn.push(Drawn { dash, born: @oldest })
+  if dash.original.stroke is some(number) { @next_stroke = max(@next_stroke, number + 1) }
+}
 
 pub fn Ages.pass_generation(edit self) { @oldest += 1 }
 
@@ -25,10 +30,11 @@ pub fn Ages.even_out(edit self) { @drawn.clear() }
 
 // The scene's marks, cut wherever a generation passed while they were being drawn.
 pub fn Ages.pieces(self, scene: Scene) -> List<Piece> {
+  starts = scene.stroke_starts()
   var births = Map<(Int, Int), Int>()
   for drawn in @drawn {
-    if not drawn.dash.is_in(scene) { continue }
-    for at in drawn.dash.added { births[(drawn.dash.mark, at)] = drawn.born }
+    mark = drawn.dash.mark_in(scene, starts) else continue
+    for at in drawn.dash.added { births[(mark, at)] = drawn.born }
   }
 
   var pieces = List<Piece>()
@@ -48,13 +54,11 @@ pub fn Ages.pieces(self, scene: Scene) -> List<Piece> {
 
 // The scene's dashes that are still on their way to the pointer, with the generations left to go.
 pub fn Ages.wet_ink(self, scene: Scene) -> List<Dash> {
-  lenses = scene.rig.lenses()
+  (lenses, starts) = (scene.rig.lenses(), scene.stroke_starts())
   @drawn.filter_map(drawn => {
     left = drawn.dash.generations - (@oldest - drawn.born)
-    if left <= 0 or not drawn.dash.arrives_through(lenses) or not drawn.dash.is_in(scene) {
-      return none
-    }
-
-    some(Dash { ..drawn.dash, generations: left })
+    if left <= 0 or not drawn.dash.arrives_through(lenses) { return none }
+    ink = scene.marks[try drawn.dash.mark_in(scene, starts)].ink
+    some(Dash { ..drawn.dash, echo: Mark { ..drawn.dash.echo, ink }, generations: left })
   })
 }

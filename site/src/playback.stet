@@ -19,6 +19,7 @@ live goal = generations_to_settle(studio.scene.rig)
 pub live can_step = @generation < @goal
 pub live is_redrawing = @player.is_redrawing()
 pub live is_settled = @player.is_settled(@goal)
+pub live next_stroke = @player.ages.next_stroke
 
 pub fn toggle_pause() { @player.is_paused = not @player.is_paused }
 

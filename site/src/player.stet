@@ -30,7 +30,7 @@ pub type Player {
   draft: Draft? = none,
   // Whether the draft is to get rid of a mark's echoes, and so has to be finished whatever happens.
   is_draft_needed: Bool = false,
-  ages: Ages = Ages(),
+  pub readonly ages: Ages = Ages(),
   work: Work = Work { wipes_echoes: true, repaints_marks: true, shows: true },
 }
   claim not @work.advances and @work.draft_step is none

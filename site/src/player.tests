@@ -155,7 +155,7 @@ test "whatever is done, each dot has an echo for each generation of its age, and
         var marks = List<Mark>()
         if move is :draw {
           // This is in the second echo.
-          var stroke = Stroke(Brush {}, rig, earlier_marks: scenes[current].marks.size)
+          var stroke = Stroke(Brush {}, rig, number: scenes[current].next_stroke())
           player.draw(stroke.draw_to(point(100.0, F64(number) / 256.0)))
           born[dots_in(stroke.marks)[0]] = now
           marks = scenes[current].marks + stroke.marks
@@ -227,7 +227,7 @@ test "a paused page is rebuilt as it was, however slowly its strokes were drawn"
     if motion is :cross_an_edge { place.x = 500.0 - place.x }
     if motion is :begin_again {
       finished = scene.marks
-      stroke = Stroke(Brush {}, rig, earlier_marks: finished.size)
+      stroke = Stroke(Brush {}, rig, number: scene.next_stroke())
     }
 
     player.draw(stroke.draw_to(place))

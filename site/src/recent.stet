@@ -18,7 +18,7 @@ pub live is_unreadable = @saved.is_unreadable
 pub fn keep(replaced: Scene, chosen: Scene?) -> Bool {
   if not is_worth_keeping(replaced) { return true }
   var row = newest()
-  row.put_first(replaced)
+  row.put_first(replaced.renumbered())
   if chosen is some(drawing) { row.put_first(drawing) }
   save(row)
 }

@@ -9,6 +9,7 @@ import ./helpers {
 }
 import ./presets { Preset }
 import ./rig { Rig }
+import ./scene { Mark }
 
 with test_tabs
 
@@ -91,6 +92,17 @@ test "the row keeps the newest three, and none twice" {
     tab.click(button)
     expect shown(tab) == "d c b"
   }
+}
+
+test "the same drawing isn't kept twice for having other numbers on its strokes" {
+  tab = open_with([])
+  for stroke in [1, 3] {
+    drawing = Scene { rig: Rig.of([]), marks: [Mark { ..gold_dot(400.0, 0.0), stroke }] }
+    tab.store(:local, "scene", json.encode(drawing))
+    tab.click("Clear the marks")
+  }
+
+  expect shown(tab) == "a"
 }
 
 test "a chosen drawing goes ahead of the one that it replaces, and stays as it was" {

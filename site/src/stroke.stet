@@ -14,7 +14,7 @@ const most_steps = 20_000
 pub type Stroke {
   brush: Brush,
   lenses: List<Lens>,
-  earlier_marks: Int,
+  pub readonly number: Int,
   pointer: Point? = none,
   pub readonly marks: List<Mark> = [],
 }
@@ -26,7 +26,7 @@ pub data Dash {
   generations: Int,
   // The lenses that it was traced through.
   lenses: List<Lens> = [],
-  // Which of the scene's marks it's a piece of, and which of that mark's points it starts at.
+  // Which of its stroke's marks it's a piece of, and which of that mark's points it starts at.
   mark: Int = 0,
   start: Int = 0,
   // Which of the mark's points are new with it.
@@ -36,20 +36,23 @@ pub data Dash {
 // Whether its echo will still come to where it was drawn, with these lenses on the page.
 pub fn Dash.arrives_through(self, lenses: [Lens]) -> Bool { @lenses.all(lens => lenses.has(lens)) }
 
-pub fn Dash.is_in(self, scene: Scene) -> Bool {
-  whole = scene.marks.get(@mark) else return false
+// Which of a scene's marks it's a piece of, given the scene's `stroke_starts`. Its ink may have
+// been changed since.
+pub fn Dash.mark_in(self, scene: Scene, starts: Map<Int, Int>) -> Int? {
+  index = (try starts.get(try @original.stroke)) + @mark
+  whole = try scene.marks.get(index)
   ends = [whole.points.get(@start), whole.points.get(@start + 1)]
-  whole.ink == @original.ink
+  is_same = whole.stroke == @original.stroke
     and whole.width == @original.width
     and @original.points.all(place => ends[0] == place or ends[1] == place)
+  if is_same { index } else { none }
 }
 
 // A straight part of the pointer's path that stays in one echo.
 type Run { from: Point, to: Point, first: Trace, last: Trace }
 
-// `earlier_marks` is how many marks the scene has before this stroke's.
-pub fn Stroke.new(brush: Brush, rig: Rig, earlier_marks: Int = 0) -> Stroke {
-  Stroke { brush, lenses: brush.lenses(rig), earlier_marks }
+pub fn Stroke.new(brush: Brush, rig: Rig, number: Int = 1) -> Stroke {
+  Stroke { brush, lenses: brush.lenses(rig), number }
 }
 
 // The first call makes a dot, and each later one draws a straight line on from there.
@@ -58,7 +61,7 @@ pub fn Stroke.draw_to(edit self, target: Point) -> List<Dash> {
   for run in runs_between(@lenses, @pointer else target, target) {
     if run.from != @pointer {
       width = @brush.original_width(run.first.scale)
-      @marks.push(Mark { ink: @brush.ink, width, points: [run.first.original] })
+      @marks.push(Mark { ink: @brush.ink, width, points: [run.first.original], stroke: @number })
     }
 
     dashes.push(@dash_along(run))
@@ -77,10 +80,10 @@ fn Stroke.dash_along(self, run: Run) -> Dash {
   if run.to != run.from { added.push(mark.points.size) }
   Dash {
     original: Mark { ..mark, points: [run.first.original, run.last.original] },
-    echo: Mark { ink: mark.ink, width: mark.width * run.first.scale, points: [run.from, run.to] },
+    echo: Mark { ..mark, width: mark.width * run.first.scale, points: [run.from, run.to] },
     generations: run.first.route.size,
     lenses: run.first.route.map(index => @lenses[index]),
-    mark: @earlier_marks + @marks.size - 1,
+    mark: @marks.size - 1,
     start: mark.points.size - 1,
     added,
   }

@@ -54,7 +54,8 @@ pub fn whole_scene() -> Scene {
 
 pub fn begin_stroke(brush: Brush, place: Point) {
   finish()
-  @gesture = :drawing(Stroke(brush, @scene.rig, earlier_marks: @scene.marks.size))
+  number = max(@scene.next_stroke(), playback.next_stroke)
+  @gesture = :drawing(Stroke(brush, @scene.rig, number: number))
   drag_to(place)
 }
 
@@ -72,7 +73,7 @@ pub fn drag_to(place: Point) {
 // Ends any gesture, and keeps what it has done.
 pub fn finish() {
   if replace(edit @gesture, :idle) is :drawing(stroke) {
-    save_step(it => it.marks.extend(stroke.marks))
+    save_step(it => it.add_stroke(stroke.marks, stroke.number))
   }
 
   if @adjusted.take() is some(mount) { save_step(it => it.rig.set(mount.number, mount.camera)) }

@@ -291,3 +291,13 @@ test "the notice shows just while the save is unreadable, whatever the damage an
 
   expect wrong == []
 }
+
+test "the marks of a stroke share a number, which another tab's stroke doesn't get too" {
+  tab = open_with([Camera {}])
+  hold_along(tab, [(400.0, 0.0), (200.0, 0.0)])
+  var theirs = saved_scene(tab)
+  theirs.add_stroke([gold_dot(0.0, -400.0)], 1)
+  tab.store(:local, "scene", json.encode(theirs), is_heard: each(true, false))
+  tab.pointer_up()
+  expect saved_scene(tab).marks.map(mark => mark.stroke else 0) == [1, 2, 2]
+}
