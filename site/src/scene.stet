@@ -27,8 +27,72 @@ pub fn Scene.next_stroke(self) -> Int {
 
 // The marks get a later number than `wanted` if another tab has used that meanwhile.
 pub fn Scene.add_stroke(edit self, marks: [Mark], wanted: Int) {
+  // The new marks are one stroke, and no earlier mark is part of it.
+  spec earlier = old @marks.size
+  claim @marks.size == earlier + marks.size and identical(@marks[..earlier], old @marks)
+  claim every added in earlier..@marks.size {
+    every other in 0..@marks.size { @are_one_stroke(added, other) == (other >= earlier) }
+  }
+
   number = max(wanted, @next_stroke())
   @marks.extend(marks.map(mark => Mark { ..mark, stroke: number }))
+}
+
+pub fn Scene.are_one_stroke(self, first: Size, second: Size) -> Bool {
+  require first < @marks.size and second < @marks.size
+
+  first == second
+    or (@marks[first].stroke is not none and @marks[first].stroke == @marks[second].stroke)
+}
+
+// Removes the stroke that the chosen mark is part of.
+pub fn Scene.erase(edit self, chosen: Size) {
+  require chosen < @marks.size
+
+  // All of that stroke goes, and the other marks stay as they were, in their order.
+  spec before = old @marks
+  claim if before[chosen].stroke is some(number) {
+    identical(@marks, before.filter(mark => mark.stroke != number))
+  } else {
+    identical(@marks, before[..chosen] + before[chosen + 1..])
+  }
+
+  claim identical(@rig, old @rig) and @has_border == old @has_border
+
+  // No mark of another stroke is lost.
+  claim every index, mark in before {
+    (old self).are_one_stroke(chosen, index) or any kept in @marks { identical(kept, mark) }
+  }
+
+  if @marks[chosen].stroke is some(number) {
+    @marks.retain(mark => mark.stroke != number)
+  } else {
+    _ = @marks.remove(chosen)
+  }
+}
+
+// Gives an ink to the stroke that the chosen mark is part of.
+pub fn Scene.recolor(edit self, chosen: Size, ink: Ink) {
+  require chosen < @marks.size
+
+  // All of that stroke takes the ink, and nothing else changes.
+  claim @marks.size == old @marks.size
+  claim every index, mark in old @marks {
+    if (old self).are_one_stroke(chosen, index) {
+      identical(@marks[index], Mark { ..mark, ink })
+    } else {
+      identical(@marks[index], mark)
+    }
+  }
+
+  claim identical(@rig, old @rig) and @has_border == old @has_border
+
+  stroke = copy @marks[chosen].stroke
+  for index in 0..@marks.size {
+    if index == chosen or (stroke is not none and @marks[index].stroke == stroke) {
+      @marks[index].ink = ink
+    }
+  }
 }
 
 // Where each numbered stroke's first mark is.

@@ -21,3 +21,17 @@ test "a mark that was saved with no number opens, and takes no more room when it
   expect json.decode<Mark>(text) == gold_dot(400.0, 0.0)
   expect json.encode(gold_dot(400.0, 0.0)) == text
 }
+
+test "erasing by any mark takes its whole stroke, and a mark with no number goes alone" {
+  (chosen, left) = each((0, "1102"), (1, "002"), (2, "002"), (4, "0110"))
+  var scene = scene_of([none, 1, 1, none, 2])
+  scene.erase(chosen)
+  expect scene.marks.map(mark => "{mark.stroke else 0}").join("") == left
+}
+
+test "recoloring by any mark changes its whole stroke, and a mark with no number alone" {
+  (chosen, inks) = each((0, "blue gold gold gold"), (2, "gold blue blue gold"))
+  var scene = scene_of([none, 1, 1, none])
+  scene.recolor(chosen, :blue)
+  expect scene.marks.map(mark => mark.ink.name).join(" ") == inks
+}
