@@ -1,0 +1,172 @@
+import random { Rng }
+
+import ./camera { Camera }
+import ./helpers { gold_dot }
+import ./plane { is_within }
+import ./rig { Rig }
+import ./scene { Mark, Scene }
+import ./thicket { lines_of }
+
+fn settled(scene: Scene) -> Sight {
+  var lines = List<Line>()
+  for index, mark in scene.marks { lines += lines_of(mark, index) }
+  Sight { lenses: scene.rig.lenses(), originals: Thicket.of(lines), now: 200, deepest: 200 }
+}
+
+fn sight_of(cameras: [Camera], marks: [Mark]) -> Sight {
+  settled(Scene { rig: Rig.of(cameras), marks })
+}
+
+fn found_at(sight: Sight, x: F64, y: F64, reach: F64 = 12.0) -> Text {
+  found = pick(sight, point(x, y), reach) else return "nothing"
+  "mark {found.mark}, "
+    + (if found.is_stand_in { "stand-in" } else { "generation {found.lenses.size}" })
+}
+
+test "ink that's under the pointer beats any that's near, and then the nearest in reach wins" {
+  sight = sight_of([Camera {}], [gold_dot(400.0, 0.0), gold_dot(100.0, 70.0)])
+  expect found_at(sight, 100.0, 9.0, reach: 30.0) == "mark 0, generation 2"
+  expect found_at(sight, 100.0, 19.0) == "mark 0, generation 2"
+  expect found_at(sight, 100.0, 21.0) == "mark 1, generation 0"
+  expect found_at(sight, 100.0, -22.0) == "mark 0, generation 2"
+  expect found_at(sight, 100.0, -22.1) == "nothing"
+}
+
+test "a stand-in is before an original, an original before an echo, and a later mark first" {
+  var sight =
+    sight_of([Camera {}], [gold_dot(200.0, 0.0), gold_dot(210.0, 0.0), gold_dot(400.0, 0.0)])
+  expect found_at(sight, 200.0, 0.0) == "mark 1, generation 0"
+  expect found_at(sight, 100.0, 0.0) == "mark 1, generation 1"
+  sight.stand_ins = lines_of(gold_dot(200.0, 0.0), 0)
+  expect found_at(sight, 200.0, 0.0) == "mark 0, stand-in"
+}
+
+test "a deep echo in a higher camera is before a shallow one in a lower" {
+  (lower, higher) = (Camera { x: -100.0 }, Camera {})
+  marks = [gold_dot(400.0, 0.0)]
+  expect found_at(sight_of([lower, higher], marks), 100.0, 0.0) == "mark 0, generation 2"
+  expect found_at(sight_of([higher, lower], marks), 100.0, 0.0) == "mark 0, generation 1"
+}
+
+test "an echo of just 1% can be taken, and no smaller one" {
+  for tilt in 0..90 {
+    for (scale, found) in [(0.1, "mark 0, generation 2"), (0.2, "nothing")] {
+      camera = Camera { scale, tilt: F64(tilt) }
+      var echo = point(400.0, 0.0)
+      for _ in 0..(if scale == 0.1 { 2 } else { 3 }) { echo = camera.lens().show(echo) }
+      expect found_at(sight_of([camera], [gold_dot(400.0, 0.0)]), echo.x, echo.y, reach: 1.0)
+        == found
+    }
+  }
+}
+
+test "a line has no echo that's older than itself, or deeper than those on show" {
+  young = Line { ..lines_of(gold_dot(400.0, 0.0), 1)[0], born: 4 }
+  originals = Thicket.of(lines_of(gold_dot(400.0, 0.0), 0) + [young])
+  sight = Sight { lenses: [Camera {}.lens()], originals, now: 5, deepest: 2 }
+  expect [200.0, 100.0, 50.0].map(x => found_at(sight, x, 0.0))
+    == ["mark 1, generation 1", "mark 0, generation 2", "nothing"]
+}
+
+test "a camera's ink goes 20 units past the page's edge, and what's cut off there isn't ink" {
+  sight = sight_of([Camera {}], [gold_dot(500.0, 0.0)])
+  expect found_at(sight, 259.0, 0.0, reach: 0.0) == "mark 0, generation 1"
+  expect found_at(sight, 261.0, 0.0, reach: 0.0) == "nothing"
+  expect found_at(sight, 271.0, 0.0) == "mark 0, generation 1"
+  expect found_at(sight, 273.0, 0.0) == "nothing"
+}
+
+test "a line is in reach by what shows of it, though its nearest part is off the page" {
+  line = Mark { ink: :gold, width: 2.0, points: [point(-100.0, -100.0), point(100.0, 100.0)] }
+  sight = sight_of([Camera { x: 500.0 }], [line])
+  expect found_at(sight, 499.0, 9.0) == "mark 0, generation 1"
+  expect found_at(sight, 499.0, 15.0) == "nothing"
+}
+
+// The ticket's rule, by painting forward. Each dot is a disc, which an edge may have cut.
+data Disc { mark: Int, generation: Int, center: Point, radius: F64, scale: F64, is_cut: Bool }
+
+fn Disc.seen_within(self, reach: F64) -> Disc? {
+  if not is_within(@center, reach + @radius) { return none }
+  Disc { ..self, is_cut: @is_cut or not is_within(@center, reach - @radius) }
+}
+
+// From back to front.
+fn painted(scene: Scene, generations: Int) -> List<Disc> {
+  var originals = List<Disc>()
+  for mark, dot in scene.marks {
+    originals.push(Disc {
+      mark,
+      generation: 0,
+      center: dot.points[0],
+      radius: dot.width / 2.0,
+      scale: 1.0,
+      is_cut: false,
+    })
+  }
+
+  var picture = copy originals
+  for _ in 0..generations {
+    shot = picture.filter_map(disc => disc.seen_within(520.0))
+    picture = []
+    for mount in scene.rig.mounts {
+      (lens, scale) = (mount.camera.lens(), mount.camera.scale)
+      for disc in shot {
+        if disc.scale * scale < 0.01 { continue }
+        picture.push(Disc {
+          ..disc,
+          generation: disc.generation + 1,
+          center: lens.show(disc.center),
+          radius: disc.radius * scale,
+          scale: disc.scale * scale,
+        })
+      }
+    }
+
+    picture += originals
+  }
+
+  picture.filter_map(disc => disc.seen_within(500.0))
+}
+
+fn anywhere(edit dice: Rng) -> Point {
+  point(dice.float() * 1000.0 - 500.0, dice.float() * 1000.0 - 500.0)
+}
+
+test "it finds what's in front, or nearest, in a picture that's painted forward" {
+  set_time_limit(2m)
+  var dice = random.new(5), compared = 0, echoes = 0
+  for _ in 0..150 {
+    var scene = Scene { rig: Rig.of([]) }
+    for _ in 0..=dice.below(4) {
+      camera = Camera { is_mirrored: dice.chance(0.3) }.moved_to(anywhere(edit dice) * dice.float())
+      _ = scene.rig.add(camera.scaled_to(0.1 + 0.85 * dice.float()).tilted_to(360.0 * dice.float()))
+    }
+
+    for _ in 0..=dice.below(20) {
+      scene.marks.push(Mark {
+        ink: :gold,
+        width: 120.0 * dice.float(),
+        points: [anywhere(edit dice)],
+      })
+    }
+
+    deepest = dice.below(6)
+    (discs, sight) = (painted(scene, deepest), Sight { ..settled(scene), deepest })
+    for _ in 0..30 {
+      pointer = anywhere(edit dice)
+      front = discs.reversed()
+        .filter(disc => distance(disc.center, pointer) - disc.radius <= 20.0)
+        .min_by(disc => max(distance(disc.center, pointer) - disc.radius, 0.0).ordered_bits())
+
+      // This model doesn't know what's left of a disc that's cut.
+      if front?.is_cut == true { continue }
+      expected = front.map(disc => "mark {disc.mark}, generation {disc.generation}") else "nothing"
+      expect found_at(sight, pointer.x, pointer.y, reach: 20.0) == expected
+      compared += 1
+      if (front?.generation else 0) > 1 { echoes += 1 }
+    }
+  }
+
+  expect compared > 3000 and echoes > 300
+}
