@@ -4,10 +4,12 @@ import json
 import sha256
 import test_tabs { BrowserTab, becomes_true, css, open_blank_tab, wait }
 
+import ./brush { Brush }
 import ./camera { Camera }
-import ./plane { point }
+import ./plane { Point, point }
 import ./rig { Rig }
 import ./scene { Mark, Scene }
+import ./stroke { Stroke }
 
 pub const paper = "#0b0a14"
 pub const gold = "#ffd23f"
@@ -26,6 +28,17 @@ pub fn saved_scene(tab: BrowserTab) -> Scene {
 
 // It's large, so that its third echo still has a solid middle.
 pub fn gold_dot(x: F64, y: F64) -> Mark { Mark { ink: :gold, width: 80.0, points: [point(x, y)] } }
+
+// Adds one stroke that loops round a place for a minute, at 120 moves a second.
+pub fn scribble(edit scene: Scene, center: Point, radius: F64) {
+  var stroke = Stroke(Brush { nib: :fine }, scene.rig)
+  for move in 0..7200 {
+    time = F64(move) / 120.0
+    _ = stroke.draw_to(center + point((time * 2.3).sin(), (time * 1.7).cos()) * radius)
+  }
+
+  scene.add_stroke(stroke.marks, 1)
+}
 
 pub fn in_pixels(tab: BrowserTab, coordinate: F64) -> F64 {
   (coordinate + 500.0) * tab.bounding_box(css("#page")).width / 1000.0

@@ -1,7 +1,7 @@
 // Finds the ink that's in front under the pointer. Unlike tracing, it looks through every camera,
 // since they're transparent, and so follows the pointer back along many routes at once.
 import ./lens { Lens }
-import ./plane { Point, distance, half_page, point }
+import ./plane { Point, distance, half_page, is_within, point }
 import ./sheet { overscan }
 import ./thicket { Line, Thicket, gap_to_box }
 
@@ -10,7 +10,7 @@ const smallest_echo = 0.01 - 1e-12
 
 // Where cameras overlap, the routes multiply with each generation. So a search takes the
 // generations in turn, and leaves the rest once it has taken this many steps. Trying a box or a
-// line is one step.
+// line is one step, and so is taking one through a lens.
 const most_steps = 200_000
 const steps_per_route = 10
 
@@ -33,7 +33,14 @@ pub data Pick { mark: Size, lenses: List<Lens> = [], is_stand_in: Bool = false }
 
 // A way back from the pointer to `place`. For each camera that it enters, `levels` has how far that
 // is from the top of the stack, so of two routes, the one with the lesser list is painted in front.
-type Route { place: Point, scale: F64 = 1.0, levels: List<Size> = [], is_stand_in: Bool = false }
+type Route {
+  place: Point,
+  // No edge on the way cuts off any ink that's this near the pointer.
+  clearance: F64,
+  scale: F64 = 1.0,
+  levels: List<Size> = [],
+  is_stand_in: Bool = false,
+}
 
 // `gap` is how far the ink is from the pointer.
 type Find { gap: F64, route: Route, mark: Size }
@@ -53,9 +60,10 @@ pub fn pick(sight: Sight, pointer: Point, reach: F64) -> Pick? {
 
 fn search_all(sight: Sight, pointer: Point, reach: F64) -> Search {
   var search = Search { lenses: sight.lenses.reversed(), now: sight.now, reach }
-  search.try_lines(sight.stand_ins, Route { place: pointer, is_stand_in: true })
+  direct = Route { place: pointer, clearance: half_page - pointer.max_abs_component() }
+  search.try_lines(sight.stand_ins, Route { ..direct, is_stand_in: true })
   var routes = Deque<Route>()
-  routes.push_back(Route { place: pointer })
+  routes.push_back(direct)
   while routes.pop_front() is some(route) {
     if search.could_win(gap_to_sheet(route.place) * route.scale, route) {
       search.try_thicket(sight.originals, route)
@@ -76,7 +84,8 @@ fn Search.branch(edit self, route: Route, edit routes: Deque<Route>) {
     place = @lenses[level].source_of(route.place)
     if gap_to_sheet(place) * scale > @reach { continue }
     @steps += steps_per_route
-    routes.push_back(Route { place, scale, levels: route.levels + [level] })
+    clearance = min(route.clearance, (sheet_reach - place.max_abs_component()) * scale)
+    routes.push_back(Route { place, clearance, scale, levels: route.levels + [level] })
   }
 }
 
@@ -89,7 +98,11 @@ fn Search.could_win(self, gap: F64, route: Route) -> Bool {
 
 fn Search.try_thicket(edit self, thicket: Thicket, route: Route) {
   @steps += 1
-  if not @could_win(thicket.gap_to(route.place) * route.scale, route) { return }
+  gap = thicket.gap_to(route.place) * route.scale
+  if not @could_win(gap, route) or (gap > route.clearance and @is_cut_off(thicket, route)) {
+    return
+  }
+
   @try_lines(thicket.lines, route)
   [first, second] = thicket.halves else return
 
@@ -103,16 +116,32 @@ fn Search.try_thicket(edit self, thicket: Thicket, route: Route) {
   }
 }
 
+// Whether a circle round the thicket falls wholly past the edge of some sheet on its way here.
+fn Search.is_cut_off(edit self, thicket: Thicket, route: Route) -> Bool {
+  @steps += route.levels.size
+  var center = thicket.low.mix(thicket.high, 0.5)
+  var radius = distance(center, thicket.high)
+  for level in reverse route.levels {
+    if not is_within(center, sheet_reach + radius) { return true }
+    center = @lenses[level].show(center)
+    radius *= @lenses[level].scale()
+  }
+
+  not is_within(center, half_page + radius)
+}
+
 fn Search.try_lines(edit self, lines: [Line], route: Route) {
   @steps += lines.size
   for line in lines {
     if route.levels.size > @now - line.born { continue }
     nearest = line.from.mix(line.to, line.share_nearest(route.place))
-    least_gap = max(distance(nearest, route.place) - line.radius, 0.0) * route.scale
-    if not @would_win(least_gap, route, line.mark) { continue }
-    @steps += route.levels.size
-    gap = @gap_to_shown(line, route) else continue
+    var gap = max(distance(nearest, route.place) - line.radius, 0.0) * route.scale
     if not @would_win(gap, route, line.mark) { continue }
+    if gap > route.clearance {
+      gap = @gap_to_shown(line, route) else continue
+      if not @would_win(gap, route, line.mark) { continue }
+    }
+
     @best = Find { gap, route, mark: line.mark }
     @reach = gap
   }
@@ -127,7 +156,8 @@ fn Search.would_win(self, gap: F64, route: Route, mark: Size) -> Bool {
 
 // How far the pointer is from what shows of a line's ink. Where an edge cuts off the nearest ink,
 // this can be too much, by up to about half the line's width.
-fn Search.gap_to_shown(self, line: Line, route: Route) -> F64? {
+fn Search.gap_to_shown(edit self, line: Line, route: Route) -> F64? {
+  @steps += 3 * route.levels.size
   nearest = line.share_nearest(route.place)
   var shares: List<F64> = [nearest]
   if @shown_part(line.from, line.to, route) is some((first, last))

@@ -1,8 +1,9 @@
 import random { Rng }
 
 import ./camera { Camera }
-import ./helpers { gold_dot }
+import ./helpers { gold_dot, scribble }
 import ./plane { is_within }
+import ./presets { Preset }
 import ./rig { Rig }
 import ./scene { Mark, Scene }
 import ./thicket { lines_of }
@@ -169,4 +170,44 @@ test "it finds what's in front, or nearest, in a picture that's painted forward"
   }
 
   expect compared > 3000 and echoes > 300
+}
+
+fn most_steps_in(scene: Scene) -> Int {
+  sight = settled(scene)
+  var most = 0
+  for x in -500..=500 by 20 {
+    for y in -500..=500 by 20 {
+      // This is a finger's reach on a small phone.
+      most = max(most, search_all(sight, point(F64(x), F64(y)), 61.0).steps)
+    }
+  }
+
+  most
+}
+
+test "no echo is passed over in any starting scene, with a minute's drawing or next to nothing" {
+  set_time_limit(2m)
+  for preset in Preset.all {
+    speck = Mark { ink: :gold, width: 4.0, points: [point(-499.0, -499.0)] }
+    expect most_steps_in(Scene { ..preset.scene(), marks: [speck] }) <= most_steps
+    for (center, radius) in [(0.0, 480.0), (0.0, 100.0), (470.0, 25.0), (-300.0, 150.0)] {
+      var scene = preset.scene()
+      scribble(edit scene, point(center, center), radius)
+      expect most_steps_in(scene) <= most_steps
+    }
+  }
+}
+
+test "under four of the largest cameras, the search ends, and only the deepest echoes are passed over" {
+  cameras = [0.0, 7.0, 31.0, 100.0].map(tilt => Camera { scale: 0.95, tilt })
+  sight = sight_of(cameras, [Mark { ink: :gold, width: 4.0, points: [point(480.0, 0.0)] }])
+  for x in 0..=100 by 20 {
+    expect search_all(sight, point(F64(x), 0.0), 12.0).steps < most_steps + 100
+  }
+
+  // These echoes come through the lowest camera alone, so they're the last of their generations.
+  for generation in 0..=5 {
+    x = 480.0 * 0.95.pow(F64(generation))
+    expect found_at(sight, x, 0.0) == "mark 0, generation {generation}"
+  }
 }
