@@ -5,13 +5,16 @@ import ./stroke { Dash }
 
 type Drawn { dash: Dash, born: Int }
 
+// Unlike the ages, this stays the same as generations pass.
+pub type Births { drawn: List<Drawn> = [] }
+
 // A part of a mark that has all been echoing for as many generations.
 pub data Piece { mark: Mark, age: Int }
 
 pub type Ages {
   // The generations since the echoes were wiped, which is the age of any mark from before then.
   pub readonly oldest: Int = 0,
-  drawn: List<Drawn> = [],
+  pub readonly births: Births = Births {},
   // A new stroke takes no lower number, so that it can't be mistaken for one that may come back.
   pub readonly next_stroke: Int = 1,
 }
@@ -19,17 +22,18 @@ pub type Ages {
 pub fn Ages.new() -> Ages { Ages {} }
 
 pub fn Ages.note(edit self, dash: Dash) {
-  @drawn.push(Drawn { dash, born: @oldest })
+  @births.drawn.push(Drawn { dash, born: @oldest })
   if dash.original.stroke is some(number) { @next_stroke = max(@next_stroke, number + 1) }
 }
 
 pub fn Ages.pass_generation(edit self) { @oldest += 1 }
 
 // Once every mark has all of its echoes, it doesn't matter which came first.
-pub fn Ages.even_out(edit self) { @drawn.clear() }
+pub fn Ages.even_out(edit self) { @births.drawn.clear() }
 
-// The scene's marks, cut wherever a generation passed while they were being drawn.
-pub fn Ages.pieces(self, scene: Scene) -> List<Piece> {
+// When each point was drawn, by the index of its mark and its own. Any other was there from the
+// start.
+pub fn Births.in_scene(self, scene: Scene) -> Map<(Int, Int), Int> {
   starts = scene.stroke_starts()
   var births = Map<(Int, Int), Int>()
   for drawn in @drawn {
@@ -37,6 +41,12 @@ pub fn Ages.pieces(self, scene: Scene) -> List<Piece> {
     for at in drawn.dash.added { births[(mark, at)] = drawn.born }
   }
 
+  births
+}
+
+// The scene's marks, cut wherever a generation passed while they were being drawn.
+pub fn Ages.pieces(self, scene: Scene) -> List<Piece> {
+  births = @births.in_scene(scene)
   var pieces = List<Piece>()
   for number, mark in scene.marks {
     for at, place in mark.points {
@@ -55,7 +65,7 @@ pub fn Ages.pieces(self, scene: Scene) -> List<Piece> {
 // The scene's dashes that are still on their way to the pointer, with the generations left to go.
 pub fn Ages.wet_ink(self, scene: Scene) -> List<Dash> {
   (lenses, starts) = (scene.rig.lenses(), scene.stroke_starts())
-  @drawn.filter_map(drawn => {
+  @births.drawn.filter_map(drawn => {
     left = drawn.dash.generations - (@oldest - drawn.born)
     if left <= 0 or not drawn.dash.arrives_through(lenses) { return none }
     ink = scene.marks[try drawn.dash.mark_in(scene, starts)].ink

@@ -133,7 +133,7 @@ fn Search.is_cut_off(edit self, thicket: Thicket, route: Route) -> Bool {
 fn Search.try_lines(edit self, lines: [Line], route: Route) {
   @steps += lines.size
   for line in lines {
-    if route.levels.size > @now - line.born { continue }
+    if route.levels.size > max(@now - line.born, 0) { continue }
     nearest = line.from.mix(line.to, line.share_nearest(route.place))
     var gap = max(distance(nearest, route.place) - line.radius, 0.0) * route.scale
     if not @would_win(gap, route, line.mark) { continue }

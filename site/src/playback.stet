@@ -2,13 +2,17 @@
 import browser
 
 import ./feedback { Feedback }
+import ./pick { Sight }
 import ./plane { page_size }
 import ./player { Player }
+import ./scene { Scene }
 import ./settling { generations_to_settle }
+import ./showing { Showing, original_lines, stand_in_lines }
 import ./stroke { Dash }
 import ./studio
 
 var player = Player()
+var showing = Showing()
 
 // In generations a second.
 pub var pace = 12
@@ -20,6 +24,21 @@ pub live can_step = @generation < @goal
 pub live is_redrawing = @player.is_redrawing()
 pub live is_settled = @player.is_settled(@goal)
 pub live next_stroke = @player.ages.next_stroke
+pub live has_stale_echoes = @showing.is_stale(studio.scene.rig, @goal)
+
+// Each part is a live value of its own, so that the lines aren't sorted again at every frame.
+live births = @player.ages.births
+live echoed = @showing.echoed
+live wet_ink = @player.wet_ink
+live originals = original_lines(studio.scene, @births, @echoed)
+pub live stand_ins = stand_in_lines(studio.scene, @wet_ink)
+pub live sight = Sight {
+  lenses: studio.scene.rig.lenses(),
+  originals: @originals,
+  stand_ins: @stand_ins,
+  now: @player.ages.oldest,
+  deepest: if @has_stale_echoes { 0 } else { @showing.generations },
+}
 
 pub fn toggle_pause() { @player.is_paused = not @player.is_paused }
 
@@ -35,6 +54,12 @@ pub fn follow_cameras() { @player.follow_cameras(studio.scene.rig.lenses()) }
 
 // For when marks have been taken away, since their echoes would otherwise linger.
 pub fn rebuild() { @player.rebuild(studio.scene, @goal) }
+
+// For when the marks have changed. Any that have come have no echoes until the redrawing is done.
+pub fn rebuild_from(earlier: Scene) {
+  @showing.await_echoes(earlier.marks)
+  rebuild()
+}
 
 pub fn run(canvas: HTMLCanvasElement) {
   feedback = Feedback(canvas, density_for(canvas))
@@ -59,6 +84,7 @@ fn play_frame(feedback: Feedback, elapsed_ms: F64) {
 
   if @player.needs_clean_copy(@goal) { @player.begin_clean_copy(studio.whole_scene(), @goal) }
   work = @player.frame(elapsed_ms, @pace, @goal)
+  @showing.follow(work, studio.scene.rig)
   if work.wipes_echoes { feedback.wipe_echoes() }
   if work.repaints_marks { feedback.repaint_marks(studio.whole_scene()) }
   feedback.add_marks(work.new_marks)

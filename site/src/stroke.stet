@@ -38,7 +38,7 @@ pub fn Dash.arrives_through(self, lenses: [Lens]) -> Bool { @lenses.all(lens => 
 
 // Which of a scene's marks it's a piece of, given the scene's `stroke_starts`. Its ink may have
 // been changed since.
-pub fn Dash.mark_in(self, scene: Scene, starts: Map<Int, Int>) -> Int? {
+pub fn Dash.mark_in(self, scene: Scene, starts: Map<Int, Int>) -> Size? {
   index = (try starts.get(try @original.stroke)) + @mark
   whole = try scene.marks.get(index)
   ends = [whole.points.get(@start), whole.points.get(@start + 1)]

@@ -125,8 +125,9 @@ pub action clear_marks() {
   skip if running
 
   if not await make_way(none) { return }
-  replace_with(Scene { ..@saved.value, marks: [] })
-  playback.rebuild()
+  cleared = @saved.value
+  replace_with(Scene { ..cleared, marks: [] })
+  playback.rebuild_from(cleared)
 }
 
 pub fn set_border(has_border: Bool) {
@@ -199,7 +200,7 @@ pub fn redo() {
 fn restore(wanted: Scene) {
   known = @kept
   _ = save(it => if it == known { it = wanted })
-  playback.rebuild()
+  playback.rebuild_from(known)
 }
 
 // Makes a change as its own step to undo, after any gesture that's under way.
@@ -235,8 +236,8 @@ fn follow_other_tab() {
 
 // The history goes too, or Undo would erase the other tab's work.
 fn catch_up() {
-  @kept = @saved.value
+  known = replace(edit @kept, @saved.value)
   @scene = @kept
   @history.clear()
-  playback.rebuild()
+  playback.rebuild_from(known)
 }
