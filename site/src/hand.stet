@@ -3,11 +3,13 @@ import viewport
 
 import ./brush { Brush }
 import ./grip { Grip, grip_at }
+import ./pick { Pick, pick }
 import ./plane { Point, half_page, is_on_page, page_size, point }
+import ./playback
 import ./studio
 import ./trace { trace }
 
-pub type Tool = draw | aim
+pub type Tool = draw | aim | erase
 type Holder = keys | pointer(id: Int)
 
 const key_step = 10.0
@@ -25,7 +27,7 @@ var key_place = point(0.0, 0.0)
 // Where the pointer is, while it's over the page.
 var hover: Point? = none
 
-// How near the pointer has to be to grip something, in the page's units.
+// How near the pointer has to be to grip or pick something, in the page's units.
 var reach = 0.0
 
 // The page is small on a phone, but its pins and knobs mustn't be.
@@ -37,6 +39,12 @@ pub live traced = if @tool is :draw { @hover.map(place => trace(@lenses, place))
 
 pub live within_reach: Grip? = if @tool is :aim and @hover is some(place) {
   studio.held else grip_under(place)
+} else {
+  none
+}
+
+pub live picked: Pick? = if @tool is :erase and @hover is some(place) {
+  pick(playback.sight, place, @reach)
 } else {
   none
 }
@@ -60,6 +68,7 @@ fn press_at(place: Point) {
   match @tool {
     :draw => studio.begin_stroke(@brush, place)
     :aim => if grip_under(place) is some(grip) { studio.begin_aiming(grip) }
+    :erase => studio.begin_picking()
   }
 }
 
@@ -72,7 +81,15 @@ pub fn leave() {
 }
 
 pub fn lift(event: PointerEvent) {
+  if @holder == :pointer(event.id) { let_go() }
+}
+
+pub fn interrupt(event: PointerEvent) {
   if @holder == :pointer(event.id) { studio.finish() }
+}
+
+fn let_go() {
+  if studio.is_picking and @picked is some(found) { studio.erase(found.mark) } else { studio.finish() }
 }
 
 // A button that's let go in another window may never be reported.
@@ -133,7 +150,7 @@ fn move_crosshair(across: F64, down: F64) {
 
 fn press_or_let_go() {
   place = @crosshair else return show_crosshair()
-  if studio.is_idle { press_at(place) } else { studio.finish() }
+  if studio.is_idle { press_at(place) } else { let_go() }
 }
 
 fn grip_under(place: Point) -> Grip? {

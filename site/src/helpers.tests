@@ -6,6 +6,7 @@ import test_tabs { BrowserTab, becomes_true, css, open_blank_tab, wait }
 
 import ./brush { Brush }
 import ./camera { Camera }
+import ./colors { Ink }
 import ./plane { Point, point }
 import ./rig { Rig }
 import ./scene { Mark, Scene }
@@ -28,6 +29,8 @@ pub fn saved_scene(tab: BrowserTab) -> Scene {
 
 // It's large, so that its third echo still has a solid middle.
 pub fn gold_dot(x: F64, y: F64) -> Mark { Mark { ink: :gold, width: 80.0, points: [point(x, y)] } }
+
+pub fn dot(ink: Ink, x: F64, y: F64) -> Mark { Mark { ..gold_dot(x, y), ink } }
 
 // Adds one stroke that loops round a place for a minute, at 120 moves a second.
 pub fn scribble(edit scene: Scene, center: Point, radius: F64) {
@@ -67,6 +70,8 @@ pub fn drag_along(tab: BrowserTab, path: [(F64, F64)]) {
   hold_along(tab, path)
   tab.pointer_up()
 }
+
+pub fn hint(tab: BrowserTab) -> Text { tab.texts(css("#hint")).join("") }
 
 pub fn status(tab: BrowserTab) -> Text { tab.texts(css("#generation")).join("") }
 

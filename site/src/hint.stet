@@ -1,11 +1,15 @@
 // A line under the page that says what the pointer would do there.
 import ./grip { Grip }
 import ./hand
+import ./pick { Pick }
+import ./playback
+import ./studio
 import ./trace { Trace }
 
 live hint = match hand.tool {
   :draw => drawing_hint(hand.traced)
   :aim => aiming_hint(hand.within_reach)
+  :erase => erasing_hint(hand.picked)
 }
 
 pub view Hint() { <p id="hint" class="muted">{@hint}</p> }
@@ -25,4 +29,26 @@ fn drawing_hint(traced: Trace?) -> Text {
   if found.route.is_empty() { return "You're on the original page." }
   size = (found.scale * 100.0).to_fixed(0)
   "You're inside an echo: generation {found.route.size}, at {size}% size. The ring marks the original."
+}
+
+fn erasing_hint(picked: Pick?) -> Text {
+  found = picked else return nothing_picked("erase")
+  "{@trigger} to erase this stroke and its echoes. {where_found(found)}"
+}
+
+live trigger = if studio.is_picking { "Let go" } else { "Press and let go" }
+
+fn nothing_picked(verb: Str) -> Text {
+  if playback.has_stale_echoes { return @stale_notice }
+  if studio.is_picking { return "There's no stroke here, so letting go changes nothing." }
+  "Point at a stroke, or at any of its echoes, to {verb} it."
+}
+
+live stale_notice = "A camera has changed, so only originals can be taken until the echoes catch up."
+  + (if playback.is_paused { " Press Play." } else { "" })
+
+fn where_found(found: Pick) -> Text {
+  if found.is_stand_in { return "You're on its stand-in." }
+  if found.lenses.is_empty() { return "You're on its original." }
+  "You're on an echo: generation {found.lenses.size}."
 }

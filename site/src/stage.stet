@@ -22,7 +22,7 @@ pub view Stage() {
     on.pointermove={hand.move(event)}
     on.pointerup={hand.lift(event)}
     on.pointerleave={hand.leave()}
-    on.pointercancel={hand.lift(event)}
+    on.pointercancel={hand.interrupt(event)}
     on.keydown={hand.press_key(event)}
     on.keyup={if event.key == "Tab" { hand.show_crosshair() }}
     on.blur={hand.hide_crosshair()}

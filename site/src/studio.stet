@@ -16,7 +16,8 @@ import ./scene { Scene }
 import ./stroke { Stroke }
 import ./suggestions { random_rig, spare_camera }
 
-type Gesture = idle | drawing(Stroke) | aiming(Grip)
+// Picking changes nothing by itself, so whatever finishes it also cancels it.
+type Gesture = idle | drawing(Stroke) | aiming(Grip) | picking
 
 live saved = storage.slot("scene", Preset.spiral.scene(), on.outside_change: follow_other_tab())
 
@@ -35,6 +36,7 @@ var selected_number: CameraNumber = 1
 // If the camera that was selected has gone, this is the top one.
 pub live selected = @scene.rig.mount(@selected_number) else @scene.rig.mounts.last()
 pub live is_idle = @gesture is :idle
+pub live is_picking = @gesture is :picking
 pub live held: Grip? = if @gesture is :aiming(grip) { grip } else { none }
 pub live can_undo = @history.can_undo()
 pub live can_redo = @history.can_redo()
@@ -65,6 +67,11 @@ pub fn begin_aiming(grip: Grip) {
   @gesture = :aiming(grip)
 }
 
+pub fn begin_picking() {
+  finish()
+  @gesture = :picking
+}
+
 pub fn drag_to(place: Point) {
   if @gesture is :aiming(grip) { adjust_camera(grip.mount.number, grip.dragged_to(place)) }
   if edit @gesture is :drawing(stroke) { playback.draw(stroke.draw_to(place)) }
@@ -81,10 +88,25 @@ pub fn finish() {
 
 // Ends any gesture, and takes back what it has done.
 pub fn abandon() {
+  if @is_picking { return finish() }
   @gesture = :idle
   @adjusted = none
   @scene = @kept
   playback.rebuild()
+}
+
+pub fn erase(mark: Size) { change_stroke(it => it.erase(mark)) }
+
+// A mark's index only means that mark in the scene that's on show, so the change is given up if
+// another tab has saved a different one.
+fn change_stroke(make_change: pure fn(edit Scene)) {
+  finish()
+  known = @kept
+  var wanted = copy known
+  make_change(edit wanted)
+  if wanted == known { return }
+  save_step(it => if it == known { it = copy wanted })
+  playback.rebuild_from(known)
 }
 
 pub fn select(number: CameraNumber) { @selected_number = number }
@@ -114,7 +136,7 @@ pub fn shuffle_cameras() {
 // All the adjustments to a camera until the next `finish` are one step to undo.
 pub fn adjust_camera(number: CameraNumber, camera: Camera) {
   // A stroke is traced through the cameras as they were when it began, so it can't go on.
-  if @gesture is :drawing(_) { finish() }
+  if @gesture is :drawing(_) | :picking { finish() }
   if @adjusted is some(other) and other.number != number { finish() }
   @adjusted = Mount { number, camera }
   @scene.rig.set(number, camera)

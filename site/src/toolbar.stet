@@ -13,6 +13,9 @@ pub view Toolbar() {
     <button aria-pressed={hand.tool is :aim} on.click={hand.take_tool(:aim)}>
       <Icon name={icons.video}/>"Aim"
     </button>
+    <button aria-pressed={hand.tool is :erase} on.click={hand.take_tool(:erase)}>
+      <Icon name={icons.eraser}/>"Erase"
+    </button>
   </div>
   <div class="toolbar">
     <button

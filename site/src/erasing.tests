@@ -1,0 +1,243 @@
+// Erase, as a person uses it.
+import json
+import test_tabs { BrowserTab, css, open_blank_tab, open_tab, wait }
+
+import ./camera { Camera }
+import ./helpers {
+  color_at, dot, drag_along, fingerprint, gold, gold_dot, hint, hold_along, open_with, paper, pink,
+  point_at, saved_scene, settle, status,
+}
+import ./presets { Preset }
+import ./scene { Mark, Scene }
+import ./shapes { circle }
+import ./plane { point }
+
+with test_tabs
+
+fn open_settled(cameras: [Camera], marks: [Mark]) -> BrowserTab {
+  tab = open_with(cameras, marks: marks)
+  tab.type("Pace", "60")
+  settle(tab)
+  tab
+}
+
+fn erase_at(tab: BrowserTab, x: F64, y: F64) {
+  tab.click("Erase")
+  drag_along(tab, [(x, y)])
+}
+
+fn inks(tab: BrowserTab) -> Text { saved_scene(tab).marks.map(mark => mark.ink.name).join(" ") }
+
+test "a stroke is erased by its echo, or from near that, as if it had never been drawn" {
+  set_time_limit(3m)
+  tab = open_settled([Camera {}], [dot(:pink, 0.0, 400.0)])
+  pink_alone = fingerprint(tab)
+  tab.store(:local, "scene", json.encode(Scene {
+    ..saved_scene(tab),
+    marks: [gold_dot(400.0, 0.0), dot(:pink, 0.0, 400.0)],
+  }))
+
+  settle(tab)
+  erase_at(tab, 100.0, 60.0)
+  expect inks(tab) == "gold pink" and tab.is_disabled("Undo")
+  point_at(tab, 100.0, 0.0)
+  expect hint(tab)
+    == "Press and let go to erase this stroke and its echoes. You're on an echo: generation 2."
+  erase_at(tab, 100.0, 0.0)
+  settle(tab)
+  expect fingerprint(tab) == pink_alone
+  tab.click("Undo")
+  settle(tab)
+  expect color_at(tab, 100.0, 0.0) == gold and tab.is_disabled("Undo")
+  erase_at(tab, 100.0, 15.0)
+  expect inks(tab) == "pink"
+}
+
+test "a line through four generations is still one stroke after the row, a reload and a camera's move" {
+  set_time_limit(3m)
+  tab = open_with([Camera {}])
+  drag_along(tab, [(400.0, 0.0), (60.0, 0.0)])
+  drag_along(tab, [(0.0, 400.0), (0.0, 300.0)])
+  marks = saved_scene(tab).marks
+  expect marks.size == 5
+  tab.click("Fern")
+  tab.reload()
+  tab.click("Open recent drawing 1")
+  tab.type("Across", "30")
+  settle(tab)
+  erase_at(tab, 450.0, 0.0)
+  expect saved_scene(tab).marks == marks[4..]
+}
+
+test "an original goes before echoes, and a higher camera's echo before a lower one's" {
+  set_time_limit(3m)
+  (is_first_on_top, left) = each((false, "gold"), (true, "pink"))
+  cameras = [Camera { x: -100.0 }, Camera { x: 100.0 }]
+  marks = [dot(:blue, 100.0, 200.0), dot(:pink, 0.0, 400.0), gold_dot(400.0, 400.0)]
+  tab = open_settled(if is_first_on_top { cameras.reversed() } else { cameras.list() }, marks)
+  for expected in ["pink gold", left, ""] {
+    erase_at(tab, 100.0, 200.0)
+    settle(tab)
+    expect inks(tab) == expected
+  }
+}
+
+test "on a paused page, an echo can't be erased before it appears, and what's left keeps its age" {
+  set_time_limit(2m)
+  tab = open_settled([Camera {}], [gold_dot(400.0, 0.0)])
+  for button in ["Pause", "Replay", "Step"] { tab.click(button) }
+  wait(40ms)
+  erase_at(tab, 100.0, 0.0)
+  expect inks(tab) == "gold"
+  tab.click("Bold")
+  drag_along(tab, [(0.0, 100.0)])
+  tab.click("Step")
+  wait(40ms)
+  erase_at(tab, 200.0, 0.0)
+  wait(100ms)
+  expect [400.0, 200.0, 100.0].all(x => color_at(tab, x, 0.0) == paper)
+  expect status(tab).starts_with("Paused")
+  expect [400.0, 200.0, 100.0, 50.0].map(y => color_at(tab, 0.0, y)) == [pink, pink, pink, paper]
+  point_at(tab, 0.0, 100.0)
+  expect hint(tab).ends_with("You're on its stand-in.")
+  erase_at(tab, 0.0, 100.0)
+  wait(100ms)
+  expect inks(tab) == "" and [400.0, 200.0, 100.0].all(y => color_at(tab, 0.0, y) == paper)
+
+  // Both come back as they were.
+  for _ in 0..2 { tab.click("Undo") }
+  wait(100ms)
+  expect [400.0, 200.0, 100.0, 50.0].map(y => color_at(tab, 0.0, y)) == [pink, pink, pink, paper]
+  expect [100.0, 50.0].map(x => color_at(tab, x, 0.0)) == [gold, paper]
+}
+
+test "a starting scene is one's own with a shape erased, and isn't once an added stroke is erased" {
+  set_time_limit(5m)
+  tab = open_tab("/")
+  tab.type("Pace", "60")
+  settle(tab)
+  erase_at(tab, 426.0, -12.0)
+  starless = saved_scene(tab)
+  expect starless.marks == Preset.spiral.scene().marks[1..] and tab.count(css(".recent li")) == 0
+  tab.click("Fern")
+  settle(tab)
+  (fern, row) = (fingerprint(tab), tab.stored(:local, "recent"))
+  expect row == `{"drawings":[` + json.encode(starless) + "]}"
+  tab.click("Draw")
+  drag_along(tab, circle(point(60.0, 100.0), 25.0).map(place => (place.x, place.y)))
+  tab.reload()
+  tab.type("Pace", "60")
+  marks = saved_scene(tab).marks
+  expect marks.size > 2
+  erase_at(tab, marks[2].points[0].x, marks[2].points[0].y)
+  settle(tab)
+  expect fingerprint(tab) == fern
+  tab.click("Tree")
+  expect tab.stored(:local, "recent") == row
+}
+
+// Three dots, as they were saved before strokes had numbers.
+fn open_old_drawing() -> BrowserTab {
+  tab = open_blank_tab()
+  tab.store(
+    :local,
+    "scene",
+    `{"rig":{"mounts":[{"number":1,"camera":{"x":0,"y":0,"scale":0.5,"tilt":0,`
+      + `"is_mirrored":false,"shift":"unchanged","strength":25}}]},"marks":[`
+      + `{"ink":"gold","width":80,"points":[{"x":400,"y":0}]},`
+      + `{"ink":"pink","width":80,"points":[{"x":0,"y":400}]},`
+      + `{"ink":"blue","width":80,"points":[{"x":-400,"y":0}]}],"has_border":false}`,
+  )
+  tab.visit("/")
+  tab.press("e")
+  settle(tab)
+  tab
+}
+
+test "a press can slide to another stroke, and Escape cancels it without disturbing the echoes" {
+  tab = open_old_drawing()
+  hold_along(tab, [(200.0, 0.0), (0.0, 200.0)])
+  tab.press("escape")
+  tab.pointer_up()
+  expect inks(tab) == "gold pink blue" and status(tab) == "Settled at generation 11"
+  drag_along(tab, [(200.0, 0.0), (0.0, 200.0)])
+  expect inks(tab) == "gold blue"
+}
+
+test "another tab's erasing never turns a press on a different stroke" {
+  set_time_limit(2m)
+  tab = open_old_drawing()
+  hold_along(tab, [(0.0, 200.0)])
+  is_heard = each(true, false)
+  if is_heard {
+    other = open_tab("/")
+    erase_at(other, 400.0, 0.0)
+  } else {
+    var theirs = saved_scene(tab)
+    theirs.erase(0)
+    tab.store(:local, "scene", json.encode(theirs), is_heard: false)
+  }
+
+  tab.pointer_up()
+  wait(100ms)
+  expect inks(tab) == "pink blue" and color_at(tab, 400.0, 0.0) == paper and tab.is_disabled("Undo")
+}
+
+test "a press that ends on nothing, off the page, or in any way but letting go erases nothing" {
+  set_time_limit(2m)
+  (tab, stage) = (open_with([], marks: [gold_dot(480.0, 0.0)]), css(".stage"))
+  tab.click("Erase")
+  drag_along(tab, [(480.0, 0.0), (300.0, 0.0)])
+  drag_along(tab, [(480.0, 0.0), (505.0, 0.0)])
+  hold_along(tab, [(480.0, 0.0)])
+  tab.hide()
+  tab.show()
+  tab.pointer_up()
+  box = tab.bounding_box(stage)
+  tab.finger_down(stage, 0.98 * box.width, 0.5 * box.height)
+  tab.cancel_touch()
+  expect inks(tab) == "gold" and tab.is_disabled("Undo")
+  tab.finger_down(stage, 0.5 * box.width, 0.5 * box.height)
+  tab.finger_move(stage, 0.98 * box.width, 0.5 * box.height)
+  tab.finger_up()
+  expect inks(tab) == ""
+}
+
+test "the crosshair erases when it lets go, and not when the focus leaves" {
+  tab = open_settled([Camera {}], [gold_dot(80.0, 0.0)])
+  tab.press_in("Pause", "e")
+  for key in ["shift+tab", "space", "right", "tab"] { tab.press(key) }
+  expect inks(tab) == "gold"
+  for key in ["shift+tab", "space", "right"] { tab.press(key) }
+  expect hint(tab) == "Let go to erase this stroke and its echoes. You're on an echo: generation 1."
+  tab.press("space")
+  expect inks(tab) == ""
+}
+
+test "echoes from a camera that has moved are refused, with the reason, but not for a new shift" {
+  set_time_limit(2m)
+  tab = open_settled([Camera {}], [gold_dot(400.0, 0.0), dot(:pink, 0.0, 400.0)])
+  for button in ["Pause", "Toward blue", "Erase"] { tab.click(button) }
+  point_at(tab, 200.0, 0.0)
+  expect hint(tab).ends_with("generation 1.")
+  tab.type("Across", "100")
+  for x in [200.0, 300.0] { erase_at(tab, x, 0.0) }
+  expect inks(tab) == "gold pink"
+  expect hint(tab)
+    == "A camera has changed, so only originals can be taken until the echoes catch up. Press Play."
+  erase_at(tab, 0.0, 400.0)
+  wait(300ms)
+  erase_at(tab, 300.0, 0.0)
+  expect inks(tab) == ""
+}
+
+test "under four of the largest cameras, a dot is erased by its echo in the lowest" {
+  set_time_limit(3m)
+  cameras = [0.0, 7.0, 31.0, 100.0].map(tilt => Camera { scale: 0.95, tilt })
+  tab = open_with(cameras, marks: [Mark { ink: :gold, width: 4.0, points: [point(480.0, 0.0)] }])
+  tab.press("e")
+  wait(800ms)
+  for x in [100.0, 50.0, 0.0] { point_at(tab, x, 0.0) }
+  drag_along(tab, [(456.0, 0.0)])
+  expect inks(tab) == ""
+}
