@@ -89,7 +89,11 @@ pub fn interrupt(event: PointerEvent) {
 }
 
 fn let_go() {
-  if studio.is_picking and @picked is some(found) { studio.erase(found.mark) } else { studio.finish() }
+  if studio.is_picking and @picked is some(found) {
+    studio.erase(found.mark)
+  } else {
+    studio.finish()
+  }
 }
 
 // A button that's let go in another window may never be reported.

@@ -40,12 +40,16 @@ live trigger = if studio.is_picking { "Let go" } else { "Press and let go" }
 
 fn nothing_picked(verb: Str) -> Text {
   if playback.has_stale_echoes { return @stale_notice }
-  if studio.is_picking { return "There's no stroke here, so letting go changes nothing." }
+  if studio.is_picking {
+    return "There's no stroke here, so letting go changes nothing."
+  }
+
   "Point at a stroke, or at any of its echoes, to {verb} it."
 }
 
-live stale_notice = "A camera has changed, so only originals can be taken until the echoes catch up."
-  + (if playback.is_paused { " Press Play." } else { "" })
+live stale_notice =
+  "A camera has changed, so only originals can be taken until the echoes catch up."
+    + (if playback.is_paused { " Press Play." } else { "" })
 
 fn where_found(found: Pick) -> Text {
   if found.is_stand_in { return "You're on its stand-in." }

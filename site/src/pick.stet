@@ -11,7 +11,7 @@ const smallest_echo = 0.01 - 1e-12
 // Where cameras overlap, the routes multiply with each generation. So a search takes the
 // generations in turn, and leaves the rest once it has taken this many steps. Trying a box or a
 // line is one step, and so is taking one through a lens.
-const most_steps = 200_000
+const most_steps = 100_000
 const steps_per_route = 10
 
 const sheet_reach = half_page + overscan

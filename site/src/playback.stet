@@ -5,7 +5,7 @@ import ./feedback { Feedback }
 import ./pick { Sight }
 import ./plane { page_size }
 import ./player { Player }
-import ./scene { Scene }
+import ./scene { Mark, Scene }
 import ./settling { generations_to_settle }
 import ./showing { Showing, original_lines, stand_in_lines }
 import ./stroke { Dash }
@@ -31,13 +31,18 @@ live births = @player.ages.births
 live echoed = @showing.echoed
 live wet_ink = @player.wet_ink
 live originals = original_lines(studio.scene, @births, @echoed)
-pub live stand_ins = stand_in_lines(studio.scene, @wet_ink)
+live stand_ins = stand_in_lines(studio.scene, @wet_ink)
+
 pub live sight = Sight {
   lenses: studio.scene.rig.lenses(),
   originals: @originals,
   stand_ins: @stand_ins,
   now: @player.ages.oldest,
   deepest: if @has_stale_echoes { 0 } else { @showing.generations },
+}
+
+pub fn stand_ins_of(stroke: Int?) -> List<Mark> {
+  @wet_ink.map(dash => dash.echo).filter(mark => mark.stroke == stroke)
 }
 
 pub fn toggle_pause() { @player.is_paused = not @player.is_paused }

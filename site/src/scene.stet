@@ -38,11 +38,28 @@ pub fn Scene.add_stroke(edit self, marks: [Mark], wanted: Int) {
   @marks.extend(marks.map(mark => Mark { ..mark, stroke: number }))
 }
 
-pub fn Scene.are_one_stroke(self, first: Size, second: Size) -> Bool {
+spec fn Scene.are_one_stroke(self, first: Size, second: Size) -> Bool {
   require first < @marks.size and second < @marks.size
 
   first == second
     or (@marks[first].stroke is not none and @marks[first].stroke == @marks[second].stroke)
+}
+
+// The marks of the stroke that the chosen one is part of.
+pub fn Scene.stroke_at(self, chosen: Size) -> List<Mark> {
+  require chosen < @marks.size
+  claim every index, mark in @marks {
+    if @are_one_stroke(chosen, index) {
+      any found in result { identical(found, mark) }
+    }
+  }
+
+  claim every found in result {
+    any index, mark in @marks { identical(found, mark) and @are_one_stroke(chosen, index) }
+  }
+
+  number = @marks[chosen].stroke else return [@marks[chosen]]
+  @marks.filter(mark => mark.stroke == number)
 }
 
 // Removes the stroke that the chosen mark is part of.

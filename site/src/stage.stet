@@ -3,6 +3,7 @@ import browser
 
 import ./guides { Guides }
 import ./hand
+import ./outline { Outline }
 import ./playback
 import ./studio
 
@@ -33,6 +34,7 @@ pub view Stage() {
       aria-label="The page, echoed by {@cameras}"
       on.mount={await playback.run(element)}
     ></canvas>
+    <Outline/>
     <Guides/>
     if studio.is_save_unreadable {
       <div class="alert warning" role="alert">

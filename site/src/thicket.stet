@@ -30,32 +30,32 @@ pub fn Line.share_nearest(self, place: Point) -> F64 {
 }
 
 pub fn Thicket.of(take lines: List<Line>) -> Thicket {
+  if lines.size <= lines_in_a_box { return box_of(lines) }
+  count = F64(lines.size)
+  (x, y) = (lines.sum(middle_x) / count, lines.sum(middle_y) / count)
+  is_wide = lines.sum(line => (middle_x(line) - x).abs() - (middle_y(line) - y).abs()) > 0.0
+  var before = List<Line>(), after = List<Line>()
+  for line in lines {
+    is_before = if is_wide { middle_x(line) < x } else { middle_y(line) < y }
+    if is_before { before.push(line) } else { after.push(line) }
+  }
+
+  // Lines that all have the same middle can't be parted.
+  if before.is_empty() or after.is_empty() { return box_of(lines) }
+  (first, second) = (Thicket.of(before), Thicket.of(after))
+  Thicket {
+    low: first.low.min(second.low),
+    high: first.high.max(second.high),
+    halves: [first, second],
+  }
+}
+
+fn box_of(take lines: List<Line>) -> Thicket {
   var low = lines.first()?.from else point(0.0, 0.0)
-  var high = low, total = point(0.0, 0.0)
+  var high = low
   for line in lines {
     low = low.min(line.from.min(line.to) - line.radius)
     high = high.max(line.from.max(line.to) + line.radius)
-    total += line.middle()
-  }
-
-  if lines.size > lines_in_a_box {
-    center = total / F64(lines.size)
-    var spread = point(0.0, 0.0)
-    for line in lines { spread += (line.middle() - center).abs() }
-    var before = List<Line>(), after = List<Line>()
-    for line in lines {
-      offset = line.middle() - center
-      if (if spread.x > spread.y { offset.x } else { offset.y }) < 0.0 {
-        before.push(line)
-      } else {
-        after.push(line)
-      }
-    }
-
-    // Lines that all have the same middle can't be parted.
-    if not before.is_empty() and not after.is_empty() {
-      return Thicket { low, high, halves: [Thicket.of(before), Thicket.of(after)] }
-    }
   }
 
   Thicket { low, high, lines }
@@ -70,4 +70,6 @@ pub fn gap_to_box(place: Point, low: Point, high: Point) -> F64 {
   (across * across + down * down).sqrt()
 }
 
-fn Line.middle(self) -> Point { @from.mix(@to, 0.5) }
+fn middle_x(line: Line) -> F64 { (line.from.x + line.to.x) / 2.0 }
+
+fn middle_y(line: Line) -> F64 { (line.from.y + line.to.y) / 2.0 }
