@@ -34,6 +34,18 @@ test "the page stays square, and nothing spills sideways, at any width" {
   }
 }
 
+test "the four tools fit side by side, on a phone and in the narrow column of a wide window" {
+  tab = open_with([])
+  for width in [320, 980] {
+    tab.resize(width, 800)
+    group = css("[aria-label=Tool]")
+    boxes = tab.bounding_boxes(css("[aria-label=Tool] button"))
+    expect tab.texts(css("[aria-label=Tool] button")) == ["Draw", "Aim", "Erase", "Recolor"]
+    expect boxes.all(box => box.y == boxes[0].y and box.width >= 44.0 and box.height >= 44.0)
+    expect not tab.overflows_horizontally(group) and not tab.overflows_horizontally("Recolor")
+  }
+}
+
 test "on a phone, a mark lands under the pointer" {
   tab = open_with([Camera {}])
   tab.resize(390, 800, pixel_ratio: 3.0)

@@ -13,7 +13,7 @@ pub view BrushPanel() {
           ink={ink}
           label="{ink.label} ink"
           is_chosen={hand.brush.ink == ink}
-          on.choose={hand.take_brush(Brush { ..hand.brush, ink })}
+          on.choose={hand.take_ink(ink)}
         />
       }
     </div>

@@ -5,12 +5,23 @@ import ./hand
 import ./playback
 import ./studio
 
-pub type Action = draw | aim | erase | toggle_pause | step | replay | undo | redo | abandon
+pub type Action =
+  | draw
+  | aim
+  | erase
+  | recolor
+  | toggle_pause
+  | step
+  | replay
+  | undo
+  | redo
+  | abandon
 
 pub const commands = [
   Command { id: Action.draw, label: "Draw", keys: "d" },
   Command { id: Action.aim, label: "Aim the cameras", keys: "a" },
   Command { id: Action.erase, label: "Erase a stroke", keys: "e" },
+  Command { id: Action.recolor, label: "Recolor a stroke", keys: "c" },
   Command { id: Action.toggle_pause, label: "Pause or play", keys: "p" },
   Command { id: Action.step, label: "Step one generation", keys: "s" },
   Command { id: Action.replay, label: "Replay the echoes", keys: "r" },
@@ -27,6 +38,7 @@ pub fn press_key(event: KeyEvent) {
     :draw => hand.take_tool(:draw)
     :aim => hand.take_tool(:aim)
     :erase => hand.take_tool(:erase)
+    :recolor => hand.take_tool(:recolor)
     :toggle_pause => playback.toggle_pause()
     :step => if playback.can_step { playback.step() }
     :replay => studio.replay()

@@ -42,6 +42,7 @@ test "a dialog lists the shortcuts" {
   tab = open_with([])
   tab.click("Keyboard shortcuts")
   expect tab.has_text(role(:dialog), "Step one generation")
+  expect ["Erase a stroke", "Recolor a stroke"].all(label => tab.has_text(role(:dialog), label))
   tab.press("escape")
   expect tab.count(role(:dialog)) == 0
 }

@@ -4,8 +4,8 @@ import test_tabs { BrowserTab, css, open_blank_tab, open_tab, wait }
 
 import ./camera { Camera }
 import ./helpers {
-  color_at, dot, drag_along, fingerprint, gold, gold_dot, hint, hold_along, open_with, paper, pink,
-  point_at, saved_scene, settle, status,
+  color_at, dot, drag_along, fingerprint, gold, gold_dot, hint, hold_along, open_settled, open_with,
+  paper, pink, point_at, saved_scene, settle, status,
 }
 import ./presets { Preset }
 import ./scene { Mark, Scene }
@@ -13,13 +13,6 @@ import ./shapes { circle }
 import ./plane { point }
 
 with test_tabs
-
-fn open_settled(cameras: [Camera], marks: [Mark]) -> BrowserTab {
-  tab = open_with(cameras, marks: marks)
-  tab.type("Pace", "60")
-  settle(tab)
-  tab
-}
 
 fn erase_at(tab: BrowserTab, x: F64, y: F64) {
   tab.click("Erase")

@@ -2,6 +2,7 @@
 import viewport
 
 import ./brush { Brush }
+import ./colors { Ink }
 import ./grip { Grip, grip_at }
 import ./pick { Pick, pick }
 import ./plane { Point, half_page, is_on_page, page_size, point }
@@ -9,7 +10,7 @@ import ./playback
 import ./studio
 import ./trace { trace }
 
-pub type Tool = draw | aim | erase
+pub type Tool = draw | aim | erase | recolor
 type Holder = keys | pointer(id: Int)
 
 const key_step = 10.0
@@ -43,7 +44,7 @@ pub live within_reach: Grip? = if @tool is :aim and @hover is some(place) {
   none
 }
 
-pub live picked: Pick? = if @tool is :erase and @hover is some(place) {
+pub live picked: Pick? = if @tool is :erase | :recolor and @hover is some(place) {
   pick(playback.sight, place, @reach)
 } else {
   none
@@ -59,6 +60,11 @@ pub fn take_brush(next: Brush) {
   @brush = next
 }
 
+pub fn take_ink(ink: Ink) {
+  take_tool(if @tool is :recolor { :recolor } else { :draw })
+  @brush.ink = ink
+}
+
 pub fn press(event: PointerEvent) {
   if event.button == 0 and (is_heeded(event) or @holder is :keys) { press_at(follow(event)) }
 }
@@ -68,7 +74,7 @@ fn press_at(place: Point) {
   match @tool {
     :draw => studio.begin_stroke(@brush, place)
     :aim => if grip_under(place) is some(grip) { studio.begin_aiming(grip) }
-    :erase => studio.begin_picking()
+    :erase | :recolor => studio.begin_picking()
   }
 }
 
@@ -89,11 +95,9 @@ pub fn interrupt(event: PointerEvent) {
 }
 
 fn let_go() {
-  if studio.is_picking and @picked is some(found) {
-    studio.erase(found.mark)
-  } else {
-    studio.finish()
-  }
+  if not studio.is_picking { return studio.finish() }
+  mark = @picked?.mark else return studio.finish()
+  if @tool is :erase { studio.erase(mark) } else { studio.recolor(mark, @brush.ink) }
 }
 
 // A button that's let go in another window may never be reported.

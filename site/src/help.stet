@@ -15,6 +15,9 @@ pub view Help() {
         " The page traces it back, so your mark appears in the larger ones too."
       </li>
       <li><b>"Choose Aim, and drag a pin."</b>" It marks where a camera's tunnel ends."</li>
+      <li>
+        <b>"Choose Erase, and point at any echo."</b>" The whole stroke goes, with all its echoes."
+      </li>
       <li><b>"Pause, pick Fern, then Step"</b>" to see it grow from a single line."</li>
     </ul>
     <button class="small wide-only" on.click={@shows_keys = true}>

@@ -84,6 +84,13 @@ pub fn settle(tab: BrowserTab) {
   panic("the page never settled, and says: {status(tab)}")
 }
 
+pub fn open_settled(cameras: [Camera], marks: [Mark]) -> BrowserTab {
+  tab = open_with(cameras, marks: marks)
+  tab.type("Pace", "60")
+  settle(tab)
+  tab
+}
+
 // Two of these are equal only if every pixel of the page is.
 pub fn fingerprint(tab: BrowserTab) -> Text {
   saved = tab.downloads().size

@@ -1,4 +1,5 @@
 // A line under the page that says what the pointer would do there.
+import ./colors { Ink }
 import ./grip { Grip }
 import ./hand
 import ./pick { Pick }
@@ -10,6 +11,7 @@ live hint = match hand.tool {
   :draw => drawing_hint(hand.traced)
   :aim => aiming_hint(hand.within_reach)
   :erase => erasing_hint(hand.picked)
+  :recolor => recoloring_hint(hand.picked, hand.brush.ink)
 }
 
 pub view Hint() { <p id="hint" class="muted">{@hint}</p> }
@@ -32,19 +34,28 @@ fn drawing_hint(traced: Trace?) -> Text {
 }
 
 fn erasing_hint(picked: Pick?) -> Text {
-  found = picked else return nothing_picked("erase")
+  found = picked else return nothing_picked("erase it")
   "{@trigger} to erase this stroke and its echoes. {where_found(found)}"
+}
+
+fn recoloring_hint(picked: Pick?, ink: Ink) -> Text {
+  found = picked else return nothing_picked("make it {ink.name}")
+  if studio.scene.marks[found.mark].ink == ink {
+    return "This stroke is already {ink.name}. {where_found(found)}"
+  }
+
+  "{@trigger} to make this stroke {ink.name}. {where_found(found)}"
 }
 
 live trigger = if studio.is_picking { "Let go" } else { "Press and let go" }
 
-fn nothing_picked(verb: Str) -> Text {
+fn nothing_picked(purpose: Str) -> Text {
   if playback.has_stale_echoes { return @stale_notice }
   if studio.is_picking {
     return "There's no stroke here, so letting go changes nothing."
   }
 
-  "Point at a stroke, or at any of its echoes, to {verb} it."
+  "Point at a stroke, or at any of its echoes, to {purpose}."
 }
 
 live stale_notice =

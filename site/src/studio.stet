@@ -6,6 +6,7 @@ import widgets/dialog
 
 import ./brush { Brush }
 import ./camera { Camera }
+import ./colors { Ink }
 import ./grip { Grip }
 import ./plane { Point }
 import ./playback
@@ -96,6 +97,8 @@ pub fn abandon() {
 }
 
 pub fn erase(mark: Size) { change_stroke(it => it.erase(mark)) }
+
+pub fn recolor(mark: Size, ink: Ink) { change_stroke(it => it.recolor(mark, ink)) }
 
 // A mark's index only means that mark in the scene that's on show, so the change is given up if
 // another tab has saved a different one.

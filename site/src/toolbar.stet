@@ -16,6 +16,9 @@ pub view Toolbar() {
     <button aria-pressed={hand.tool is :erase} on.click={hand.take_tool(:erase)}>
       <Icon name={icons.eraser}/>"Erase"
     </button>
+    <button aria-pressed={hand.tool is :recolor} on.click={hand.take_tool(:recolor)}>
+      <Icon name={icons.paint_bucket}/>"Recolor"
+    </button>
   </div>
   <div class="toolbar">
     <button
