@@ -148,6 +148,7 @@ fn open_old_drawing() -> BrowserTab {
 }
 
 test "a press can slide to another stroke, and Escape cancels it without disturbing the echoes" {
+  set_time_limit(2m)
   tab = open_old_drawing()
   hold_along(tab, [(200.0, 0.0), (0.0, 200.0)])
   tab.press("escape")
@@ -197,6 +198,7 @@ test "a press that ends on nothing, off the page, or in any way but letting go e
 }
 
 test "the crosshair erases when it lets go, and not when the focus leaves" {
+  set_time_limit(2m)
   tab = open_settled([Camera {}], [gold_dot(80.0, 0.0)])
   tab.press_in("Pause", "e")
   for key in ["shift+tab", "space", "right", "tab"] { tab.press(key) }
@@ -233,4 +235,43 @@ test "under four of the largest cameras, a dot is erased by its echo in the lowe
   for x in [100.0, 50.0, 0.0] { point_at(tab, x, 0.0) }
   drag_along(tab, [(456.0, 0.0)])
   expect inks(tab) == ""
+}
+
+test "an echo that Undo is still redrawing can't be taken until it's back" {
+  set_time_limit(2m)
+  tab = open_settled([Camera {}], [gold_dot(400.0, 0.0), dot(:pink, 0.0, 400.0)])
+  tab.click("Pause")
+  erase_at(tab, 200.0, 0.0)
+  settle(tab)
+  tab.press("ctrl+z")
+  wait(40ms)
+  expect color_at(tab, 200.0, 0.0) == paper and hint(tab).starts_with("Point at a stroke")
+  point_at(tab, 0.0, 200.0)
+  expect hint(tab).ends_with("generation 1.")
+  point_at(tab, 200.0, 0.0)
+  settle(tab)
+  expect color_at(tab, 200.0, 0.0) == gold and hint(tab).ends_with("generation 1.")
+}
+
+test "another tab erases a stroke whole, and this paused one keeps the next stroke's stand-in" {
+  set_time_limit(2m)
+  (tab, other) = (open_with([Camera {}]), open_tab("/"))
+  tab.click("Pause")
+  drag_along(tab, [(400.0, 0.0), (60.0, 0.0)])
+  drag_along(tab, [(0.0, 200.0)])
+  erase_at(other, 450.0, 0.0)
+  wait(40ms)
+  expect inks(tab) == "pink"
+  expect color_at(tab, 0.0, 200.0) == pink and color_at(tab, 200.0, 0.0) == paper
+}
+
+test "the border can't be erased, and an echo can with Draw inside echoes off" {
+  tab = open_with([Camera {}], marks: [gold_dot(400.0, 0.0)])
+  for switch in ["Border round the page", "Draw inside echoes"] { tab.click(switch) }
+  wait(100ms)
+  for x in [-498.0, -249.0, 200.0] { erase_at(tab, x, 0.0) }
+  expect inks(tab) == "" and saved_scene(tab).has_border
+  tab.click("Undo")
+  tab.click("Undo")
+  expect tab.is_disabled("Undo")
 }

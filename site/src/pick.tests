@@ -1,6 +1,6 @@
 import random { Rng }
 
-import ./camera { Camera }
+import ./camera { Camera, Coordinate }
 import ./helpers { gold_dot, scribble }
 import ./plane { is_within }
 import ./presets { Preset }
@@ -209,5 +209,19 @@ test "under four of the largest cameras, the search ends, and only the deepest e
   for generation in 0..=5 {
     x = 480.0 * 0.95.pow(F64(generation))
     expect found_at(sight, x, 0.0) == "mark 0, generation {generation}"
+  }
+}
+
+test "whatever the cameras, a search stops soon after its limit" (
+  cameras: List<Camera>,
+  x: Coordinate,
+  y: Coordinate,
+) {
+  // They're drawn toward the middle and enlarged, so that they overlap.
+  crowded =
+    cameras.map(camera => camera.moved_to(camera.center() / 10.0).scaled_to(camera.scale + 0.5))
+  for rig in [cameras, crowded] {
+    sight = sight_of(rig, [gold_dot(500.0, 500.0)])
+    expect search_all(sight, point(x, y), 61.0).steps < most_steps + 1000
   }
 }
