@@ -22,7 +22,7 @@ A stroke is all that was drawn from pressing to letting go, and stays one wherev
 
 Erase and Recolor take the stroke whose ink is in front under the pointer: a stand-in, an original, or an echo that has appeared and is at least 1% of the page across. Front means as it's painted, so a stand-in comes before an original, an original before echoes, a higher camera before a lower, and a later stroke before an earlier. With no ink right there, they take the nearest within Aim's reach. While the echoes on show come from cameras that have since moved, they refuse echoes, and say why.
 
-The drawing is kept in the browser, and can be saved as a PNG. Tabs share it: each change is made to the newest saved drawing, and another tab's save ends a drag here and keeps it. While a change is under way or couldn't be saved, the browser asks before you leave. A failed save waits for the next change, even if room has been made since. If another tab saves after this one has failed to, this one saves no more until it's reloaded.
+The drawing is kept in the browser, and can be saved as a PNG. Tabs share it: each change is made to the newest saved drawing, and another tab's save ends a drag here and keeps it. An erasing or a recoloring is given up instead, since the stroke may no longer be the same. While a change is under way or couldn't be saved, the browser asks before you leave. A failed save waits for the next change, even if room has been made since. If another tab saves after this one has failed to, this one saves no more until it's reloaded.
 
 The row outlasts a reload too, and tabs share it. If a drawing can't be saved at its front, the page asks before replacing that drawing, and a no changes nothing. A yes doesn't cover what another tab has drawn since the question.
 
@@ -41,6 +41,8 @@ The page is a square of 1,000 units. The proofs are about geometry, counting, an
 | Cameras always shrink the picture | Any two places on the page are at most 96% as far apart in an echo, give or take 0.001 units | That an echo has just the size and tilt that were chosen |
 | The echoes settle | The last generation is late enough for any camera's size to take the page's diagonal under one unit, and no frame advances past it. On a model of the canvas that follows the player's orders, a settled picture has grown from nothing for just the generations that it names, with no echo from before the last change. A playing page doesn't rest until it has settled | That the page does come to settle, that the player is told of every change, and that the canvas follows its orders, so that a settled picture equals its Replay in every pixel |
 | Undo on a paused page leaves the other marks alone | Nothing | That each piece of a stroke keeps its stand-in, and its echoes to the age that they had, if no camera has moved. That's tested in pixels, and against a plain model |
+| The stroke that's outlined is the one that changes, all of it, and nothing else does | The marks that are added as a stroke are one stroke, apart from every earlier mark. Given one mark, the marks to outline are just those of its stroke. Erasing removes just those, and recoloring changes just their ink. The other marks keep their order, and the cameras and the border stay as they were | That the outline and the change are given the same mark, even if another tab saves. What the outline shows, and what cancels a press. That the settled picture is in every pixel as if the stroke had never been drawn, or drawn in its new ink. That on a paused page the other strokes keep their stand-ins and ages |
+| Erase and Recolor take the ink in front, and pointing never freezes the page | Nothing | Which stroke is found, against dots that are painted forward through random cameras. That an echo can be taken just while it's on show, against a model of the canvas. That a search stops at its limit, and that no starting scene with a minute's scribbling reaches it. The times below were measured by hand |
 | A pin marks where each tunnel ends | The pin is its own echo, to a millionth of a unit each way | That echoes close in on it, and that it's drawn and dragged there |
 | There are up to four cameras | There are never more than four, no two share a number, and one can be added whenever there are fewer | The button that adds one |
 | A replaced drawing comes back, until three newer ones push it out or you agree to lose it | The row never has more than three drawings, or one twice. One that's put in goes first, and the others keep their order. That only pushes out the third, and only for one that wasn't there. Taking one out leaves the rest. The step that replaces a drawing only follows a go-ahead from the row, or a yes, and the one that throws a drawing away only follows a yes | That each button that replaces a drawing takes that step, and offers the row the newest drawing. That the row only gives its go-ahead once it has saved the drawing, or rightly skipped it. That a drawing comes back in every pixel after a reload, and unchanged in another tab. What the row shows |
@@ -53,6 +55,14 @@ The owner has settled these rules and limits:
 - A camera sees 20 units past each edge of the page, so that lines aren't nicked where they cross into it. Ink that's just off the page has an echo just outside the camera's frame, with no source in sight.
 - Undo regrows the other echoes. While playing, it wipes them and they grow back. While paused, it regrows them through the cameras as they are now, so they jump if one has moved.
 - Cameras are transparent, which lets a fern's fronds overlap.
+
+Erase and Recolor have these limits:
+
+- Where cameras overlap heavily, the deepest echoes are passed over. A search takes the generations in turn, and stops after 100,000 steps, where an echo near the pointer costs ten, and each line or group of lines that's tried in it costs about one. Four centered 95% cameras are searched through five generations, or fewer with much ink close by. Originals and stand-ins are always searched.
+- In Chromium with no GPU, pointing takes about 10 ms a move in each starting scene with a minute's drawing, and under 20 ms with those four cameras. The first move after a change sorts the lines, which takes about 30 ms, or 0.2 s with storage full.
+- A stroke of over 1,000 points has a rougher outline, which is quicker to paint. One that covers the page can still take 0.1 to 0.2 s to outline at first.
+- An echo's outline goes round the whole stroke, even any part that an edge cuts off or that hasn't appeared yet. Where an edge cuts off the nearest ink, the reach to what's left can fall short by about half the line's width.
+- A starting scene with every shape erased has no marks, so the row skips it.
 
 These were left open by the brief:
 
@@ -69,8 +79,8 @@ It's all in site/src.
 
 | | |
 |-|-|
-| Rules, with no vars or views | `plane`, `lens`, `camera`, `rig`, `trace`, `stroke`, `grip`, `settling`, `player`, `draft`, `ages`, `row` |
-| Plain data | `scene`, `brush`, `colors`, `presets`, `shapes`, `suggestions` |
+| Rules, with no vars or views | `plane`, `lens`, `camera`, `rig`, `scene`, `trace`, `stroke`, `grip`, `pick`, `thicket`, `settling`, `player`, `draft`, `ages`, `showing`, `row` |
+| Plain data | `brush`, `colors`, `presets`, `shapes`, `suggestions` |
 | The canvas | `sheet`, `filters`, and `feedback`, which is the loop itself |
 | State | `studio` (the scene and its history), `recent` (the saved row), `hand` (the pointer), `playback` (time), `commands` (keys) |
 | Views | `app` and the rest |
