@@ -12,6 +12,7 @@ It's written in Stet, whose pages are experimental, and has only been tried in C
 
 - **Draw** anywhere. Inside an echo, the page traces the pointer back to the original and puts the mark there, so it appears in the larger echoes too. A ring shows where. Turn off *Draw inside echoes* to draw over them instead.
 - **Aim** a camera by dragging its body to move it, its edge to shrink and tilt it, or its pin to choose where its tunnel ends. The panel has sliders for each camera, a mirror and a color shift.
+- **Fade,** from 0 to 50%, makes all that a camera shows that much more transparent than its source. At 50%, solid ink is half as strong in the first echo and a quarter in the second, and what's behind shows through. Each camera has its own, which works with any color shift, and a change reaches the echoes as a change of shift does. Originals never fade. It's 0 for a camera that's added or shuffled, in every starting scene, and in drawings and rows that were saved before there was a Fade.
 - **Erase** (E) removes a whole stroke with its echoes, and **Recolor** (C) gives it the brush's ink, keeping its shape, width and place in front or behind. Pointing outlines the stroke's originals and the echo under the pointer, and the line under the page says what would happen. Letting go acts on the stroke that's outlined then, as one step to undo, unless it changes nothing. Letting go on nothing or off the page, Escape, leaving the window and another tab's save all cancel the press. The echoes regrow as after Undo. Choosing an ink while in Recolor stays in Recolor.
 - **With only a keyboard,** Tab to the page. The arrow keys move a crosshair by 10 units, or by 1 with Shift. Space or Enter presses there, and again lets go, with any tool. Escape cancels a drag on the page, though not on a slider.
 - **Pause, Step and Replay** show the echoes one generation at a time. While the page is paused, the echoes don't follow a camera that you move. After a camera moves, or an Undo, they catch up at one generation a frame, whatever the pace, until you draw again. An Undo while it's paused leaves the other marks and their echoes in place. The undone mark's echoes go once the rest have been redrawn, which takes a frame for each generation, and uses the cameras as they are then.
@@ -20,7 +21,7 @@ It's written in Stet, whose pages are experimental, and has only been tried in C
 
 A stroke is all that was drawn from pressing to letting go, and stays one wherever it's saved. Each shape of a starting scene is a stroke, and so is each separate piece of a drawing that was saved before these tools. The border isn't.
 
-Erase and Recolor take the stroke whose ink is in front under the pointer: a stand-in, an original, or an echo that has appeared and is at least 1% of the page across. Front means as it's painted, so a stand-in comes before an original, an original before echoes, a higher camera before a lower, and a later stroke before an earlier. With no ink right there, they take the nearest within Aim's reach. While the echoes on show come from cameras that have since moved, they refuse echoes, and say why.
+Erase and Recolor take the stroke whose ink is in front under the pointer: a stand-in, an original, or an echo that has appeared and is at least 1% of the page across. Front means as it's painted, so a stand-in comes before an original, an original before echoes, a higher camera before a lower, and a later stroke before an earlier. With no ink right there, they take the nearest within Aim's reach. While the echoes on show come from cameras that have since moved, they refuse echoes, and say why. A change of color shift or of fade isn't a move.
 
 The drawing is kept in the browser, and can be saved as a PNG. Tabs share it: each change is made to the newest saved drawing, and another tab's save ends a drag here and keeps it. An erasing or a recoloring is given up instead, since the stroke may no longer be the same. While a change is under way or couldn't be saved, the browser asks before you leave. A failed save waits for the next change, even if room has been made since. If another tab saves after this one has failed to, this one saves no more until it's reloaded.
 
