@@ -7,6 +7,9 @@ import ./plane { Point, half_page, point }
 
 pub type Coordinate = F64 where -half_page <= it <= half_page
 
+// How much more transparent an echo is than its source, in percent.
+pub type Fade = Int where 0 <= it <= 50
+
 // A camera's middle stays on the page, so that it can't be lost.
 pub data Camera is Json {
   x: Coordinate = 0.0,
@@ -16,6 +19,7 @@ pub data Camera is Json {
   is_mirrored: Bool = false,
   shift: Shift = :unchanged,
   strength: Strength = 25,
+  fade: Fade = 0,
 }
 
 pub fn Camera.center(self) -> Point { point(@x, @y) }

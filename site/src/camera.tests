@@ -1,3 +1,5 @@
+import json
+
 import ./plane { distance }
 
 expect Camera {}.scaled_to(1.0).scale == 0.95
@@ -21,4 +23,13 @@ test "an echo has just the place, size, tilt and mirroring that were chosen" (ca
   for (x, y) in [(0.0, 0.0), (500.0, 0.0), (-200.0, 500.0)] {
     expect distance(lens.show(point(x, y)), point(camera.x, camera.y) + right * x + down * y) < 1e-6
   }
+}
+
+test "a camera that was saved with no fade has none, and one outside 0 to 50 isn't read" {
+  earlier =
+    `{"x":0,"y":0,"scale":0.5,"tilt":0,"is_mirrored":false,"shift":"unchanged","strength":25`
+  expect json.decode<Camera>(earlier + "}").fade == 0
+  expect ["-1", "0", "50", "51", "2.5"].map(
+    fade => json.try_decode<Camera>(earlier + `,"fade":` + fade + "}")?.fade
+  ) == [none, 0, 50, none, none]
 }

@@ -12,6 +12,8 @@ test "each button opens its own scene" {
   }
 }
 
+expect Preset.all.all(preset => not preset.scene().rig.has_fade())
+
 test "a scene replaces the drawing, and one Undo brings that back even after a double click" {
   tab = open_with([])
   drag_along(tab, [(-400.0, -400.0)])

@@ -51,6 +51,8 @@ fn is_on_pin(pin: Point, place: Point, reach: F64, scale: F64) -> Bool {
 }
 
 pub fn Grip.dragged_to(self, place: Point) -> Camera {
+  claim result.fade == @mount.camera.fade
+
   camera = @mount.camera
   if place == @start { return camera }
   match @part {

@@ -30,6 +30,8 @@ pub fn Rig.of(cameras: [Camera]) -> Rig {
 
 pub fn Rig.is_full(self) -> Bool { @mounts.size >= most_cameras }
 
+pub fn Rig.has_fade(self) -> Bool { @mounts.any(mount => mount.camera.fade > 0) }
+
 pub fn Rig.lenses(self) -> List<Lens> {
   // Tracing sees the cameras in the order that they're drawn in.
   claim result.size == @mounts.size
