@@ -13,7 +13,13 @@ import ./sheet { Sheet }
 const second_coat = 0.55
 const pale_gray = "#c4c4c4"
 
-type Picture { marks: Sheet, echoes: Sheet }
+type Picture {
+  marks: Sheet,
+  echoes: Sheet,
+  // While the echoes are faded, this shows how much they'd cover with no fade.
+  unfaded: Sheet,
+  is_faded: Bool = false,
+}
 
 pub type Feedback {
   screen: Sheet,
@@ -21,6 +27,7 @@ pub type Feedback {
   draft: Picture,
   shot: Sheet,
   shifted: Sheet,
+  second_coats: Sheet,
   has_filters: Bool,
 }
 
@@ -31,11 +38,12 @@ pub fn Feedback.new(canvas: HTMLCanvasElement, density: F64) -> Feedback {
     draft: Picture(density),
     shot: Sheet.off_screen(density),
     shifted: Sheet.off_screen(density),
+    second_coats: Sheet.off_screen(density),
     has_filters: Filters.are_supported(),
   }
 }
 
-pub fn Feedback.wipe_echoes(self) { @page.echoes.clear() }
+pub fn Feedback.wipe_echoes(edit self) { @page.wipe_echoes() }
 
 pub fn Feedback.repaint_marks(self, scene: Scene) {
   @page.marks.clear()
@@ -46,46 +54,74 @@ pub fn Feedback.add_marks(self, marks: [Mark]) {
   for mark in marks { @page.marks.paint(mark) }
 }
 
-pub fn Feedback.advance(self, rig: Rig) {
+pub fn Feedback.advance(edit self, rig: Rig) {
   claim Feedback.film.calls.size == 1
   claim before Feedback.film(_, _, filming) { identical(filming, rig) }
 
   @film(@page, rig)
+  @page.is_faded = rig.has_fade()
 }
 
-pub fn Feedback.advance_draft(self, step: DraftStep) {
+pub fn Feedback.advance_draft(edit self, step: DraftStep) {
   claim Feedback.film.calls.size == 1
   claim before Feedback.film(_, _, filming) { identical(filming, step.scene.rig) }
 
   if step.is_first {
     @draft.marks.clear()
-    @draft.echoes.clear()
+    @draft.wipe_echoes()
   }
 
   @draft.paint(step.scene)
   @film(@draft, step.scene.rig)
-  if step.is_last {
-    @page.echoes.clear()
-    @page.echoes.lay(@draft.echoes)
-  }
+  @draft.is_faded = step.scene.rig.has_fade()
+  if step.is_last { @page.copy_echoes(@draft) }
 }
 
 // One generation passes. All the cameras show the same shot, which is taken before any of them
 // draws, and nothing else is left of the old echoes. So each echo is exactly one generation older
 // than its source.
 fn Feedback.film(self, picture: Picture, rig: Rig) {
-  claim before Feedback.project(_, _, _) { Picture.lay_on.calls.size == 1 }
+  claim before Feedback.project(_, _, _, _) { Picture.lay_on.calls.size == 1 }
 
   // Every camera draws once, from the bottom of the stack to the top.
   claim Feedback.project.calls.size == rig.mounts.size
-  claim before Feedback.project(_, camera, _) {
+  claim before Feedback.project(_, camera, _, _) {
     rig.mounts.get(Feedback.project.calls.size) is some(mount) and identical(camera, mount.camera)
+  }
+
+  // With every fade at 0, there's no more to do.
+  claim if rig.mounts.all(mount => mount.camera.fade == 0) {
+    Feedback.film_unfaded never called and Sheet.cut_out never called and Sheet.fade never called
+  }
+
+  has_fade = rig.has_fade()
+  if has_fade {
+    @film_unfaded(picture, rig)
+    @second_coats.clear()
   }
 
   @shot.clear()
   picture.lay_on(@shot)
   picture.echoes.clear()
-  for mount in rig.mounts { @project(mount.camera, picture.echoes) }
+  for mount in rig.mounts {
+    @project(mount.camera, picture.echoes, if has_fade { @second_coats } else { picture.echoes })
+  }
+
+  // Second coats are for thin lines, but would show through faded ink too, and undo the fade. So
+  // they're taken away wherever unfaded ink would have hidden them.
+  if has_fade {
+    @second_coats.cut_out(picture.unfaded)
+    picture.echoes.lay_behind(@second_coats)
+  }
+}
+
+// Only what it covers matters, so its colors aren't shifted.
+fn Feedback.film_unfaded(self, picture: Picture, rig: Rig) {
+  @shot.clear()
+  @shot.lay(if picture.is_faded { picture.unfaded } else { picture.echoes })
+  @shot.lay(picture.marks)
+  picture.unfaded.clear()
+  for mount in rig.mounts { lay_first_coat(picture.unfaded, @shot, mount.camera) }
 }
 
 pub fn Feedback.show(self, wet_ink: [Mark] = []) {
@@ -95,7 +131,26 @@ pub fn Feedback.show(self, wet_ink: [Mark] = []) {
 }
 
 fn Picture.new(density: F64) -> Picture {
-  Picture { marks: Sheet.off_screen(density), echoes: Sheet.off_screen(density) }
+  Picture {
+    marks: Sheet.off_screen(density),
+    echoes: Sheet.off_screen(density),
+    unfaded: Sheet.off_screen(density),
+  }
+}
+
+fn Picture.wipe_echoes(edit self) {
+  @echoes.clear()
+  @is_faded = false
+}
+
+fn Picture.copy_echoes(edit self, other: Picture) {
+  @echoes.clear()
+  @echoes.lay(other.echoes)
+  @is_faded = other.is_faded
+  if @is_faded {
+    @unfaded.clear()
+    @unfaded.lay(other.unfaded)
+  }
 }
 
 fn Picture.paint(self, scene: Scene) {
@@ -108,40 +163,53 @@ fn Picture.lay_on(self, sheet: Sheet) {
   sheet.lay(@marks)
 }
 
-fn Feedback.project(self, camera: Camera, echoes: Sheet) {
+fn Feedback.project(self, camera: Camera, echoes: Sheet, second_coats: Sheet) {
   image = @shot_for(camera)
-  lens = camera.lens()
-  across = if lens.is_mirrored { -lens.axis } else { lens.axis }
-  pen = echoes.pen
-  pen.save()
-  pen.transform(across.x, across.y, -lens.axis.y, lens.axis.x, lens.center.x, lens.center.y)
-
-  // Finer smoothing keeps thin lines from breaking up in a small echo, but would blur a large one.
-  pen.image_smoothing_quality = if camera.scale < 0.45 { :medium } else { :low }
-  echoes.lay(image)
-
-  // Lines fade as they shrink to less than a pixel. A faint second coat keeps deep echoes bright.
-  // It goes behind the first, where its rounding can't change a solid color.
-  pen.global_composite_operation = :destination_over
-  pen.global_alpha = (1.0 - camera.scale) * second_coat
-
-  // With low smoothing, Chromium rounds each channel of so faint a coat up, which adds up to gray.
-  pen.image_smoothing_quality = :medium
-  echoes.lay(image)
-  pen.restore()
+  lay_first_coat(echoes, image, camera)
+  lay_second_coat(second_coats, image, camera)
 }
 
-// The shot, with its colors shifted as this camera shifts them.
+fn lay_first_coat(sheet: Sheet, image: Sheet, camera: Camera) {
+  sheet.pen.save()
+  look_through(sheet, camera)
+
+  // Finer smoothing keeps thin lines from breaking up in a small echo, but would blur a large one.
+  sheet.pen.image_smoothing_quality = if camera.scale < 0.45 { :medium } else { :low }
+  sheet.lay(image)
+  sheet.pen.restore()
+}
+
+// Lines dim as they shrink to less than a pixel. A faint second coat keeps deep echoes bright.
+// It goes behind the first, where its rounding can't change a solid color.
+fn lay_second_coat(sheet: Sheet, image: Sheet, camera: Camera) {
+  sheet.pen.save()
+  look_through(sheet, camera)
+  sheet.pen.global_alpha = (1.0 - camera.scale) * second_coat
+
+  // With low smoothing, Chromium rounds each channel of so faint a coat up, which adds up to gray.
+  sheet.pen.image_smoothing_quality = :medium
+  sheet.lay_behind(image)
+  sheet.pen.restore()
+}
+
+fn look_through(sheet: Sheet, camera: Camera) {
+  lens = camera.lens()
+  across = if lens.is_mirrored { -lens.axis } else { lens.axis }
+  sheet.pen.transform(across.x, across.y, -lens.axis.y, lens.axis.x, lens.center.x, lens.center.y)
+}
+
+// The shot, with this camera's color shift and fade.
 fn Feedback.shot_for(self, camera: Camera) -> Sheet {
-  if camera.shift is :unchanged { return @shot }
+  if camera.shift is :unchanged and camera.fade == 0 { return @shot }
   @shifted.clear()
-  if camera.shift is :tint(ink) {
-    @shifted.lay(@shot)
-    @shifted.tint(ink.color, F64(camera.strength) / 100.0)
-  } else {
+  if camera.shift is :rainbow {
     lay_with_hue_turned(@shifted, @shot, F64(camera.strength), @has_filters)
+  } else {
+    @shifted.lay(@shot)
   }
 
+  if camera.shift is :tint(ink) { @shifted.tint(ink.color, F64(camera.strength) / 100.0) }
+  if camera.fade > 0 { @shifted.fade(F64(camera.fade) / 100.0) }
   @shifted
 }
 

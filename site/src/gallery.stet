@@ -83,7 +83,7 @@ view Thumbnail(scene: Scene) {
 }
 
 fn grow_thumbnail(canvas: HTMLCanvasElement, scene: Scene) {
-  feedback = Feedback(canvas, thumbnail_density)
+  var feedback = Feedback(canvas, thumbnail_density)
   feedback.repaint_marks(scene)
   for _ in 0..thumbnail_generations {
     feedback.advance(scene.rig)

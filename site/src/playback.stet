@@ -67,19 +67,19 @@ pub fn rebuild_from(earlier: Scene) {
 }
 
 pub fn run(canvas: HTMLCanvasElement) {
-  feedback = Feedback(canvas, density_for(canvas))
+  var feedback = Feedback(canvas, density_for(canvas))
   loop {
     await until not @player.is_at_rest(@goal)
     var last_frame: F64? = none
     while not @player.is_at_rest(@goal) {
       now = await Window.next_frame()
-      play_frame(feedback, now - (last_frame else now))
+      play_frame(edit feedback, now - (last_frame else now))
       last_frame = now
     }
   }
 }
 
-fn play_frame(feedback: Feedback, elapsed_ms: F64) {
+fn play_frame(edit feedback: Feedback, elapsed_ms: F64) {
   // The picture advances just when the player counts a generation.
   claim Player.frame.calls.size == 1
   claim every Player.frame returned work {

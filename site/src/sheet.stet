@@ -45,12 +45,36 @@ pub fn Sheet.lay(self, other: Sheet) {
   @pen.draw_image(other.pen.canvas, -other.reach, -other.reach, side, side)
 }
 
+pub fn Sheet.lay_behind(self, other: Sheet) {
+  @pen.save()
+  @pen.global_composite_operation = :destination_over
+  @lay(other)
+  @pen.restore()
+}
+
+// Takes away as much as another sheet would hide.
+pub fn Sheet.cut_out(self, other: Sheet) {
+  @pen.save()
+  @pen.global_composite_operation = :destination_out
+  @lay(other)
+  @pen.restore()
+}
+
 // Mixes a share of a color into all that has been painted, and leaves the rest clear.
 pub fn Sheet.tint(self, color: Str, share: F64) {
   @pen.save()
   @pen.global_composite_operation = :source_atop
   @pen.global_alpha = share
   @fill(color)
+  @pen.restore()
+}
+
+// Makes all that has been painted more transparent, by a share of its strength.
+pub fn Sheet.fade(self, share: F64) {
+  @pen.save()
+  @pen.global_composite_operation = :destination_out
+  @pen.global_alpha = share
+  @fill("black")
   @pen.restore()
 }
 

@@ -1,0 +1,109 @@
+// Fade, as a person sees it.
+import test_tabs { BrowserTab, css }
+
+import ./camera { Camera, Fade }
+import ./helpers { color_at, dot, gold, gold_dot, in_pixels, open_settled, pink, settle }
+import ./plane { point }
+import ./scene { Mark }
+
+with test_tabs
+
+type Color = (Int, Int, Int)
+
+const half_gold: Color = (133, 110, 42)
+const quarter_gold: Color = (72, 60, 31)
+
+// The most that red, green or blue is off by. The ticket allows 3 in a first echo, and then 12.
+fn error_at(tab: BrowserTab, x: F64, y: F64, wanted: Color) -> Int {
+  color = tab.color_at(css("#page"), in_pixels(tab, x), in_pixels(tab, y))
+  max((color.r - wanted.0).abs(), max((color.g - wanted.1).abs(), (color.b - wanted.2).abs()))
+}
+
+fn gold_on_paper(strength: F64) -> Color {
+  (mixed(11.0, 255.0, strength), mixed(10.0, 210.0, strength), mixed(20.0, 63.0, strength))
+}
+
+fn mixed(from: F64, to: F64, share: F64) -> Int {
+  (from + (to - from) * share).round().to_int_clamped()
+}
+
+fn open_faded(fade: Fade) -> BrowserTab { open_settled([Camera { fade }], [gold_dot(400.0, 0.0)]) }
+
+test "each echo is fainter than its source, and the original is solid" {
+  (fade, first, second) = each((50, half_gold, quarter_gold), (20, (206, 170, 54), (167, 138, 48)))
+  tab = open_faded(fade)
+  expect color_at(tab, 400.0, 0.0) == gold
+  expect error_at(tab, 200.0, 0.0, first) <= 3 and error_at(tab, 100.0, 0.0, second) <= 12
+}
+
+test "solid ink goes on fading at the same rate, far down a tunnel" {
+  set_time_limit(3m)
+  (scale, fade, deepest) = each((0.25, 30, 2), (0.5, 10, 4), (0.8, 5, 12), (0.8, 50, 12))
+  tab = open_settled([Camera { scale, tilt: 90.0, fade }], [gold_dot(400.0, 0.0)])
+  var place = point(400.0, 0.0), strength = 1.0, wrong = List<Int>()
+  for generation in 1..=deepest {
+    place = point(-place.y, place.x) * scale
+    strength *= 1.0 - F64(fade) / 100.0
+    if error_at(tab, place.x, place.y, gold_on_paper(strength)) > 3 { wrong.push(generation) }
+  }
+
+  expect wrong == []
+}
+
+test "an echo is faded by just the cameras on its way, and one with no fade doesn't restore it" {
+  cameras = [Camera { x: -250.0 }, Camera { x: 250.0, fade: 50 }]
+  tab = open_settled(cameras, [gold_dot(0.0, 400.0)])
+
+  // From the left, a route's number in binary has a 1 for each pass through the faded camera.
+  for generation, passes in ["0", "01", "0112", "01121223"] {
+    width = 1000.0 / F64(passes.size)
+    for route, digit in passes.bytes {
+      x = width * (F64(route) + 0.5) - 500.0
+      wanted = gold_on_paper(1.0 / F64(2.pow(digit - '0')))
+      expect (generation, route, error_at(tab, x, 0.4 * width, wanted) <= 3)
+        == (generation, route, true)
+    }
+  }
+}
+
+test "a fade works together with a tint" {
+  camera = Camera { shift: :tint(:blue), strength: 100, fade: 50 }
+  tab = open_settled([camera], [gold_dot(400.0, 0.0)])
+  expect color_at(tab, 400.0, 0.0) == gold
+  expect error_at(tab, 200.0, 0.0, (36, 102, 138)) <= 3
+  expect error_at(tab, 100.0, 0.0, (24, 56, 79)) <= 12
+}
+
+test "a fade works together with a rainbow" {
+  tab = open_settled([Camera { shift: :rainbow, strength: 90, fade: 50 }], [gold_dot(400.0, 0.0)])
+
+  // With no fade it's (74, 233, 134).
+  expect error_at(tab, 200.0, 0.0, (43, 122, 77)) <= 3
+}
+
+test "what lies behind a faded echo shows through it" {
+  cameras = [Camera { x: -100.0 }, Camera { x: 100.0, fade: 50 }]
+  tab = open_settled(cameras, [dot(:pink, 0.0, 400.0), gold_dot(400.0, 400.0)])
+  expect color_at(tab, -100.0, 200.0) == pink
+  expect error_at(tab, 300.0, 200.0, half_gold) <= 3
+  expect error_at(tab, 100.0, 200.0, (255, 145, 115)) <= 3
+  tab.click("Put on top")
+  settle(tab)
+  expect color_at(tab, 100.0, 200.0) == gold
+}
+
+// How far red is above the paper's, added up across a line that runs down the page at x.
+fn light_across(tab: BrowserTab, x: F64) -> Int {
+  [x - 1.5, x - 0.5, x + 0.5, x + 1.5].sum(
+    place => tab.color_at(css("#page"), in_pixels(tab, place), in_pixels(tab, 0.0)).r - 11
+  )
+}
+
+test "the least fade leaves a line that's thinner than a pixel nearly as bright as it was" {
+  line = Mark { ink: :gold, width: 2.0, points: [point(400.0, -400.0), point(400.0, 400.0)] }
+  tab = open_settled([Camera {}], [line])
+  unfaded = light_across(tab, 25.0)
+  tab.close()
+  faded = light_across(open_settled([Camera { fade: 1 }], [line]), 25.0)
+  expect unfaded > 30 and unfaded * 3 / 4 < faded < unfaded
+}
