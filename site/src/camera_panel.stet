@@ -1,7 +1,7 @@
 import icons { Icon }
 import widgets/tabs
 
-import ./camera { Camera }
+import ./camera { Camera, Fade }
 import ./colors { Ink, Shift, Strength }
 import ./hand
 import ./plane { is_on_page, point }
@@ -48,6 +48,7 @@ pub view CameraPanel() {
       <tabs.Panel id="cameras" class="settings">
         <Placement number={mount.number} camera={mount.camera}/>
         <ColorShift number={mount.number} camera={mount.camera}/>
+        <Fading number={mount.number} camera={mount.camera}/>
         <Buttons number={mount.number} camera={mount.camera}/>
         if not is_on_page(mount.camera.lens().pin()) {
           <p class="muted">"This tunnel ends off the page, so its pin is out of sight."</p>
@@ -141,6 +142,20 @@ view ColorShift(number: CameraNumber, camera: Camera) {
       on.release={studio.finish()}
     />
   }
+}
+
+view Fading(number: CameraNumber, camera: Camera) {
+  <Slider
+    label="Fade"
+    amount={camera.fade}
+    least={0}
+    most={50}
+    unit="%"
+    on.slide={
+      if Fade.of(value) is some(fade) { studio.adjust_camera(number, Camera { ..camera, fade }) }
+    }
+    on.release={studio.finish()}
+  />
 }
 
 view Buttons(number: CameraNumber, camera: Camera) {

@@ -12,7 +12,7 @@ test "the sliders and Mirror move the echo, and leave nothing where it was" {
   }
 
   wait(60ms)
-  expect tab.texts(css(".rig .reading")) == ["25%", "90°", "-200", "50"]
+  expect tab.texts(css(".rig .reading")) == ["25%", "90°", "-200", "50", "0%"]
   expect color_at(tab, -200.0, 150.0) == gold and color_at(tab, 200.0, 0.0) == paper
   tab.click("Mirror")
   wait(60ms)
@@ -52,6 +52,33 @@ test "a color shift applies to the selected camera alone" {
   wait(60ms)
   expect tab.texts(css("#shift")) == ["Color shift: toward pink"]
   expect color_at(tab, -250.0, 200.0) == gold and color_at(tab, 250.0, 200.0) == pink
+}
+
+test "Fade goes from 0 to 50, and comes after the color shift, whatever that is" {
+  tab = open_with([Camera { fade: 20 }])
+  for (shift, amount) in [("Rainbow", "Amount "), ("Toward blue", "Amount "), ("No shift", "")] {
+    tab.click(shift)
+    expect tab.texts(css(".rig .slider > :first-child")).join(" ")
+      == "Size Tilt Across Down {amount}Fade"
+    expect tab.texts(css(".rig .reading")).last() == "20%"
+  }
+
+  expect tab.bounding_box("Fade").y > tab.bounding_box("No shift").y
+  for (key, fade) in [("right", 21), ("end", 50), ("right", 50), ("home", 0), ("left", 0)] {
+    tab.press_in("Fade", key)
+    expect saved_scene(tab).rig.mounts[0].camera == Camera { fade }
+  }
+}
+
+test "a fade applies to the selected camera alone, and outlasts its other changes" {
+  tab = open_with([Camera { x: -250.0 }, Camera { x: 250.0 }])
+  tab.set_frame_rate(2)
+  tab.type("Fade", "35")
+  for slider in ["Size", "Tilt", "Across", "Down"] { tab.press_in(slider, "right") }
+  for button in ["Mirror", "Rainbow", "Put on top", "Camera 2"] { tab.click(button) }
+  expect tab.value("Fade") == "0"
+  expect saved_scene(tab).rig.mounts.map(mount => (mount.number, mount.camera.fade))
+    == [(2, 0), (1, 35)]
 }
 
 test "four cameras can be added, each in its own place, and no more" {

@@ -1,8 +1,10 @@
 // Fade, as a person sees it.
-import test_tabs { BrowserTab, css }
+import test_tabs { BrowserTab, css, wait }
 
 import ./camera { Camera, Fade }
-import ./helpers { color_at, dot, gold, gold_dot, in_pixels, open_settled, pink, settle }
+import ./helpers {
+  color_at, dot, fingerprint, gold, gold_dot, in_pixels, open_settled, pink, saved_scene, settle,
+}
 import ./plane { point }
 import ./scene { Mark }
 
@@ -29,9 +31,16 @@ fn mixed(from: F64, to: F64, share: F64) -> Int {
 
 fn open_faded(fade: Fade) -> BrowserTab { open_settled([Camera { fade }], [gold_dot(400.0, 0.0)]) }
 
+fn set_fade(tab: BrowserTab, fade: Fade) {
+  tab.type("Fade", "{fade}")
+  tab.press("tab")
+}
+
 test "each echo is fainter than its source, and the original is solid" {
   (fade, first, second) = each((50, half_gold, quarter_gold), (20, (206, 170, 54), (167, 138, 48)))
-  tab = open_faded(fade)
+  tab = open_faded(0)
+  set_fade(tab, fade)
+  settle(tab)
   expect color_at(tab, 400.0, 0.0) == gold
   expect error_at(tab, 200.0, 0.0, first) <= 3 and error_at(tab, 100.0, 0.0, second) <= 12
 }
@@ -106,4 +115,54 @@ test "the least fade leaves a line that's thinner than a pixel nearly as bright 
   tab.close()
   faded = light_across(open_settled([Camera { fade: 1 }], [line]), 25.0)
   expect unfaded > 30 and unfaded * 3 / 4 < faded < unfaded
+}
+
+test "a whole drag of Fade is one step, and Undo gives the first picture in every pixel" {
+  set_time_limit(2m)
+  tab = open_faded(0)
+  unfaded = fingerprint(tab)
+  width = tab.bounding_box("Fade").width
+  tab.point_at("Fade", 4.0, 8.0)
+  tab.pointer_down()
+  tab.point_at("Fade", 8.0 + 0.4 * (width - 16.0), 8.0)
+  settle(tab)
+  expect tab.value("Fade") == "20" and error_at(tab, 200.0, 0.0, (206, 170, 54)) <= 3
+  tab.point_at("Fade", width, 8.0)
+  tab.pointer_up()
+  tab.click("Undo")
+  settle(tab)
+  expect fingerprint(tab) == unfaded and tab.is_disabled("Undo")
+  tab.click("Redo")
+  settle(tab)
+  expect tab.value("Fade") == "50" and error_at(tab, 200.0, 0.0, half_gold) <= 3
+}
+
+test "a fade that's put back to 0 leaves no trace in any pixel" {
+  set_time_limit(2m)
+  tab = open_faded(0)
+  unfaded = fingerprint(tab)
+  for fade in [50, 0] {
+    set_fade(tab, Fade(fade))
+    settle(tab)
+    expect (fingerprint(tab) == unfaded) == (fade == 0)
+  }
+}
+
+test "on a paused page, each step fades all the echoes once more, as it would shift them" {
+  set_time_limit(2m)
+  earlier: Fade = each(0, 20)
+  tab = open_faded(earlier)
+
+  // After a change, the settled picture is a clean copy, and so has come from the draft.
+  tab.click("Rainbow")
+  tab.click("No shift")
+  settle(tab)
+  tab.click("Pause")
+  set_fade(tab, 50)
+  left = 1.0 - F64(earlier) / 100.0
+  for strength in [left * left * left, left * left * 0.5, left * 0.25, 0.125] {
+    wait(100ms)
+    expect error_at(tab, 50.0, 0.0, gold_on_paper(strength)) <= 3
+    tab.click("Step")
+  }
 }

@@ -32,10 +32,10 @@ test "however a camera's slider is moved, that's saved when it ends, as one step
   tab.set_frame_rate(2)
   start = saved_scene(tab)
   var wrong = List<Text>()
-  for slider in ["Size", "Tilt", "Across", "Down", "Amount"] {
+  for slider in ["Size", "Tilt", "Across", "Down", "Amount", "Fade"] {
     for slide in Slide.all {
       slide.perform(tab, slider)
-      changes_nothing = slider == "Amount" and slide is :drag_and_back
+      changes_nothing = slider is "Amount" | "Fade" and slide is :drag_and_back
       if (saved_scene(tab) == start) != changes_nothing {
         wrong.push("{slider} {slide.name}: saving")
       }
