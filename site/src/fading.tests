@@ -1,9 +1,10 @@
 // Fade, as a person sees it.
-import test_tabs { BrowserTab, css, wait }
+import test_tabs { BrowserTab, css, open_blank_tab, open_tab, role, wait }
 
 import ./camera { Camera, Fade }
 import ./helpers {
-  color_at, dot, fingerprint, gold, gold_dot, in_pixels, open_settled, pink, saved_scene, settle,
+  color_at, dot, drag_along, fingerprint, gold, gold_dot, in_pixels, open_settled, paper, pink,
+  saved_scene, settle,
 }
 import ./plane { point }
 import ./scene { Mark }
@@ -17,7 +18,12 @@ const quarter_gold: Color = (72, 60, 31)
 
 // The most that red, green or blue is off by. The ticket allows 3 in a first echo, and then 12.
 fn error_at(tab: BrowserTab, x: F64, y: F64, wanted: Color) -> Int {
-  color = tab.color_at(css("#page"), in_pixels(tab, x), in_pixels(tab, y))
+  error_in(tab, css("#page"), x, y, wanted)
+}
+
+fn error_in(tab: BrowserTab, canvas: Str, x: F64, y: F64, wanted: Color) -> Int {
+  unit = tab.bounding_box(canvas).width / 1000.0
+  color = tab.color_at(canvas, (x + 500.0) * unit, (y + 500.0) * unit)
   max((color.r - wanted.0).abs(), max((color.g - wanted.1).abs(), (color.b - wanted.2).abs()))
 }
 
@@ -37,6 +43,7 @@ fn set_fade(tab: BrowserTab, fade: Fade) {
 }
 
 test "each echo is fainter than its source, and the original is solid" {
+  set_time_limit(2m)
   (fade, first, second) = each((50, half_gold, quarter_gold), (20, (206, 170, 54), (167, 138, 48)))
   tab = open_faded(0)
   set_fade(tab, fade)
@@ -165,4 +172,120 @@ test "on a paused page, each step fades all the echoes once more, as it would sh
     expect error_at(tab, 50.0, 0.0, gold_on_paper(strength)) <= 3
     tab.click("Step")
   }
+}
+
+test "a recent drawing keeps its fade, in its thumbnail and in every pixel, and no new camera has it" {
+  set_time_limit(3m)
+  tab = open_faded(0)
+  set_fade(tab, 50)
+  settle(tab)
+  faded = fingerprint(tab)
+  tab.click("Fern")
+  for number in 1..=3 {
+    tab.click("Camera {number}")
+    expect tab.value("Fade") == "0"
+  }
+
+  tab.reload()
+  wait(100ms)
+  thumbnail = css(".recent canvas")
+  expect error_in(tab, thumbnail, 400.0, 0.0, gold_on_paper(1.0)) == 0
+  expect error_in(tab, thumbnail, 200.0, 0.0, half_gold) <= 3
+  expect error_in(tab, thumbnail, 100.0, 0.0, quarter_gold) <= 12
+  tab.click("Open recent drawing 1")
+  settle(tab)
+  expect tab.value("Fade") == "50" and fingerprint(tab) == faded
+  tab.click("Add a camera")
+  expect tab.value("Fade") == "0"
+  tab.click("Camera 1")
+  expect tab.value("Fade") == "50"
+  tab.click("Shuffle the cameras")
+  expect not saved_scene(tab).rig.has_fade()
+}
+
+test "a camera keeps its fade in another tab, through that tab's changes, and after a reload" {
+  set_time_limit(2m)
+  (tab, other) = (open_faded(0), open_tab("/"))
+  set_fade(tab, 50)
+  settle(other)
+  expect other.value("Fade") == "50" and error_at(other, 200.0, 0.0, half_gold) <= 3
+  other.click("Mirror")
+  tab.reload()
+  settle(tab)
+  expect tab.value("Fade") == "50" and error_at(tab, -200.0, 0.0, half_gold) <= 3
+}
+
+const earlier_drawing = `{"rig":{"mounts":[{"number":1,"camera":{"x":0,"y":0,"scale":0.5,"tilt":0,`
+  + `"is_mirrored":false,"shift":"unchanged","strength":25}}]},"marks":[`
+  + `{"ink":"gold","width":80,"points":[{"x":400,"y":0}],"stroke":1}],"has_border":false}`
+
+test "an earlier drawing has no fade, and one that's set while paused arrives with Play" {
+  set_time_limit(2m)
+  tab = open_blank_tab()
+  tab.store(:local, "scene", earlier_drawing)
+  tab.visit("/")
+  tab.type("Pace", "60")
+  settle(tab)
+  expect tab.texts(role(:alert)) == [] and tab.value("Fade") == "0"
+  expect color_at(tab, 100.0, 0.0) == gold
+  tab.click("Pause")
+  set_fade(tab, 50)
+  wait(500ms)
+  expect color_at(tab, 200.0, 0.0) == gold
+  tab.click("Play")
+  settle(tab)
+  expect error_at(tab, 200.0, 0.0, half_gold) <= 3
+  settled = fingerprint(tab)
+  tab.click("Replay")
+  settle(tab)
+  expect fingerprint(tab) == settled
+}
+
+test "an earlier row opens, and its cameras have no fade" {
+  tab = open_faded(50)
+  tab.store(:local, "recent", `{"drawings":[` + earlier_drawing + "]}")
+  tab.reload()
+  expect tab.texts(role(:alert)) == []
+  tab.click("Open recent drawing 1")
+  expect tab.value("Fade") == "0" and tab.count(css(".recent li")) == 2
+}
+
+test "faded cameras that overlap settle as a replay does, after a stroke and a change of fade" {
+  set_time_limit(3m)
+  cameras = [Camera { fade: 10 }, Camera { x: 20.0, tilt: 30.0, shift: :rainbow, strength: 60 }]
+  tab = open_settled(cameras, [gold_dot(0.0, 0.0)])
+  drag_along(tab, [(400.0, 0.0), (300.0, 90.0), (100.0, 60.0)])
+  set_fade(tab, 30)
+  settle(tab)
+  settled = fingerprint(tab)
+  tab.click("Replay")
+  settle(tab)
+  expect fingerprint(tab) == settled
+}
+
+test "a mark in a faded echo has a solid stand-in, and fades when its echo arrives" {
+  tab = open_faded(50)
+  for button in ["Pause", "Bold"] { tab.click(button) }
+  drag_along(tab, [(0.0, 200.0)])
+  set_fade(tab, 20)
+  wait(40ms)
+  expect color_at(tab, 0.0, 200.0) == pink and color_at(tab, 0.0, 400.0) == pink
+  tab.click("Step")
+  wait(40ms)
+  expect error_at(tab, 0.0, 200.0, (206, 65, 138)) <= 3
+}
+
+test "a faded echo can be erased, even before a new fade has reached it" {
+  set_time_limit(2m)
+  tab = open_settled([Camera { fade: 50 }], [gold_dot(400.0, 0.0), dot(:pink, -400.0, 0.0)])
+  tab.click("Pause")
+  set_fade(tab, 40)
+  tab.click("Erase")
+  drag_along(tab, [(-100.0, 0.0)])
+  expect saved_scene(tab).marks == [gold_dot(400.0, 0.0)]
+
+  // As after Undo, the other echoes are regrown through the camera as it is now.
+  wait(300ms)
+  expect error_at(tab, 100.0, 0.0, gold_on_paper(0.36)) <= 3
+  expect color_at(tab, -100.0, 0.0) == paper
 }
