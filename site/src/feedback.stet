@@ -89,7 +89,10 @@ fn Feedback.film(self, picture: Picture, rig: Rig) {
     rig.mounts.get(Feedback.project.calls.size) is some(mount) and identical(camera, mount.camera)
   }
 
-  // With every fade at 0, there's no more to do.
+  // The unfaded pass borrows the shot's sheet, so it has to be over before the shot is taken.
+  claim before Feedback.film_unfaded(_, _, _) { Picture.lay_on.calls.size == 0 }
+
+  // With every fade at 0, none of the work of fading is done.
   claim if rig.mounts.all(mount => mount.camera.fade == 0) {
     Feedback.film_unfaded never called and Sheet.cut_out never called and Sheet.fade never called
   }
