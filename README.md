@@ -36,14 +36,15 @@ The page is a square of 1,000 units. The proofs are about geometry, counting, an
 | Rule | Proved | Only tested |
 |-|-|-|
 | A mark in an echo lands under the pointer | For any cameras and any place on the page, the traced original is on the page, and its echo is within 0.01 units of the pointer | Turning pointer events into places, joining them into lines, and painting them, at pixel ratios of 1, 2 and 3 |
-| It can be seen there | Tracing gives a size from 5% to 100%, which is that of each camera on its way, multiplied together. At any such size, the brush gives a width from 2 units to the nib's, with an original at most 40 wide, give or take 0.001 | That strokes use that width. That fine pink dots keep their hue and over a quarter of their brightness, with five sets of cameras. That a line a quarter of a pixel wide still shows |
+| It can be seen there | Tracing gives a size from 5% to 100%, which is that of each camera on its way, multiplied together. At any such size, the brush gives a width from 2 units to the nib's, with an original at most 40 wide, give or take 0.001 | That strokes use that width. That fine pink dots keep their hue and over a quarter of their brightness, with five sets of cameras that have no fade. That a line a quarter of a pixel wide still shows |
 | Where cameras overlap, the topmost is used | Tracing enters a camera if there's one under the pointer, and each step back takes the last listed camera that covers that place. It stops only outside every camera, or where its size would go under 5%. A camera covers just its echo of the page, to 0.001 units. Cameras are drawn in the order that tracing lists them in, and one that's added or put on top goes last | That the one that's drawn last shows in front |
-| Each echo is exactly one generation older than its source | A frame calls for the picture to advance once if the count goes up by one, and otherwise not at all. Only frames and thumbnails run the cameras. In each generation, one shot is taken first, and then every camera draws once. A paused page's count goes up at most once for each Step, and the player never unpauses or takes a Step because of a change | That each step adds just the next generation's echoes to the picture, and that a redrawing stays out of sight until it's done. What a redrawing leaves on a paused page |
+| Each echo is exactly one generation older than its source | A frame calls for the picture to advance once if the count goes up by one, and otherwise not at all. Only frames and thumbnails run the cameras. In each generation, one shot of the picture is taken first, and then every camera draws it once. A paused page's count goes up at most once for each Step, and the player never unpauses or takes a Step because of a change | That each step adds just the next generation's echoes to the picture, and that a redrawing stays out of sight until it's done. What a redrawing leaves on a paused page |
 | Cameras always shrink the picture | Any two places on the page are at most 96% as far apart in an echo, give or take 0.001 units | That an echo has just the size and tilt that were chosen |
 | The echoes settle | The last generation is late enough for any camera's size to take the page's diagonal under one unit, and no frame advances past it. On a model of the canvas that follows the player's orders, a settled picture has grown from nothing for just the generations that it names, with no echo from before the last change. A playing page doesn't rest until it has settled | That the page does come to settle, that the player is told of every change, and that the canvas follows its orders, so that a settled picture equals its Replay in every pixel |
 | Undo on a paused page leaves the other marks alone | Nothing | That each piece of a stroke keeps its stand-in, and its echoes to the age that they had, if no camera has moved. That's tested in pixels, and against a plain model |
 | The stroke that's outlined is the one that changes, all of it, and nothing else does | The marks that are added as a stroke are one stroke, apart from every earlier mark. Given one mark, the marks to outline are just those of its stroke. Erasing removes just those, and recoloring changes just their ink. The other marks keep their order, and the cameras and the border stay as they were | That the outline and the change are given the same mark, even if another tab saves. What the outline shows, and what cancels a press. That the settled picture is in every pixel as if the stroke had never been drawn, or drawn in its new ink. That on a paused page the other strokes keep their stand-ins and ages |
 | Erase and Recolor take the ink in front, and pointing never freezes the page | Nothing | Which stroke is found, against dots that are painted forward through random cameras. That an echo can be taken just while it's on show, against a model of the canvas. That a search stops at its limit, and that no starting scene with a minute's scribbling reaches it. The times below were measured by hand |
+| A camera's fade makes its echo that much more transparent | Dragging a camera on the page keeps its fade. With every fade at 0, a generation calls none of the steps that fade or mask ink | How strong each echo is, down a tunnel, by every route through two cameras, with a shift, over another echo and in a thumbnail. That a line thinner than a pixel survives the least fade. That the slider is one step to undo, and reaches the echoes as a shift does. That the fade is kept by a reload, another tab and the row, and is 0 in new cameras and earlier saves. That a saved picture changes with it. That with no fade, eight starting scenes are in every pixel as they were before, which was compared once, by hand |
 | A pin marks where each tunnel ends | The pin is its own echo, to a millionth of a unit each way | That echoes close in on it, and that it's drawn and dragged there |
 | There are up to four cameras | There are never more than four, no two share a number, and one can be added whenever there are fewer | The button that adds one |
 | A replaced drawing comes back, until three newer ones push it out or you agree to lose it | The row never has more than three drawings, or one twice. One that's put in goes first, and the others keep their order. That only pushes out the third, and only for one that wasn't there. Taking one out leaves the rest. The step that replaces a drawing only follows a go-ahead from the row, or a yes, and the one that throws a drawing away only follows a yes | That each button that replaces a drawing takes that step, and offers the row the newest drawing. That the row only gives its go-ahead once it has saved the drawing, or rightly skipped it. That a drawing comes back in every pixel after a reload, and unchanged in another tab. What the row shows |
@@ -65,12 +66,20 @@ Erase and Recolor have these limits:
 - An echo's outline goes round the whole stroke, even any part that an edge cuts off or that hasn't appeared yet. Where an edge cuts off the nearest ink, the reach to what's left can fall short by about half the line's width.
 - A starting scene with every shape erased has no marks, so the row skips it.
 
+Fade has these limits:
+
+- Drawing, Erase and Recolor go by where an echo is, however faint it has become. So a mark that's drawn deep in a faded tunnel has a solid stand-in, and then fades, perhaps to nothing, when its echo arrives. Erase and Recolor can take an echo that's too faint to see, even in front of a brighter one, and the outline shows which stroke that is.
+- Faded echoes that overlap add up, so cameras that overlap heavily can still fill an area with solid ink.
+- Colors are rounded in each generation. At a Fade of 1%, the fortieth echo's red, green or blue can be off by about 11 in 255.
+- Thin lines get a second coat to keep them bright, which would undo a fade. So while any camera has one, the page also works out what unfaded ink would cover, and keeps that coat out of there. In Chromium with no GPU, a generation then takes 1.3 to 2 times as long, and the finest detail in every camera is about a tenth dimmer than its fade alone would make it.
+- A tab that's still running a page from before Fade sets every fade to 0 when it saves.
+
 These were left open by the brief:
 
 - Original marks lie in front of echoes.
 - A camera is from 10% to 95% of the page across.
 - A tunnel never ends, so tracing stops at the last echo that's at least 5% of the page across. Lines get thinner in the smallest echoes, so that their originals don't blot out the page, but are never under 2 units wide at the pointer. Each generation blurs a mark a little, so a fine dot deep in a 95% camera is only about a third as bright as its ink.
-- A mark that's drawn in the fifth echo takes five generations to come back to the pointer. Until then, a stand-in that the cameras can't see is shown there, unless a camera on its way is moved or removed. The ink is the original's color, so the mark under the pointer takes on the cameras' color shifts when it arrives.
+- A mark that's drawn in the fifth echo takes five generations to come back to the pointer. Until then, a stand-in that the cameras can't see is shown there, unless a camera on its way is moved or removed. The ink is the original's color, so the mark under the pointer takes on the cameras' color shifts and fades when it arrives.
 - Where cameras overlap, echoes too small to see add up to visible ink, which could go on thickening and changing color for ever. So "Settled" means the picture with just the generations that it names, and no older ones. After a stroke or a camera's move, the page grows that picture out of sight, at a generation a frame, and then shows it. The overlap may change shade at that moment.
 - The rainbow shift needs canvas filters. In a browser without them it tints toward violet. The tint is tested by telling the page that there are none. No test reaches the line that finds them missing, in `filters`, since Chromium has them.
 
