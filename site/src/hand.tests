@@ -65,10 +65,10 @@ test "aiming moves a camera by its body, and shrinks and tilts it by its edge, w
   tab.click("Aim")
   drag_along(tab, [(100.0, 100.0), (50.0, 120.0), (0.0, 150.0)])
   drag_along(tab, [(150.0, 50.0), (50.0, 150.0), (-100.0, 175.0)])
-  expect tab.texts(css(".rig .reading")) == ["25%", "90°", "-100", "50"]
+  expect tab.texts(css(".rig .reading")) == ["25%", "90°", "-100", "50", "0%"]
   expect color_at(tab, -100.0, 150.0) == gold and saved_scene(tab).marks.size == 1
   tab.click("Undo")
-  expect tab.texts(css(".rig .reading")) == ["50%", "0°", "-100", "50"]
+  expect tab.texts(css(".rig .reading")) == ["50%", "0°", "-100", "50", "0%"]
 }
 
 test "dragging a pin selects its camera, and steers its tunnel" {
