@@ -31,23 +31,23 @@ A saved drawing that can't be read gives way to the spiral, under a notice that 
 
 ## Its rules
 
-The page is a square of 1,000 units. The proofs are about geometry, counting, and which drawing steps are called. They stop at the canvas: what those steps paint is only tested, by reading pixels in Chromium with no GPU. The proofs about calls rest on Stet's experimental model of a page.
+The page is a square of 1,000 units. The proofs cover geometry, counting, and which drawing steps are called. Two things are only tested, for every rule: that the controls hand the proved code the right values, and what ends up on the screen. The tests read pixels in Chromium with no GPU. The proofs about which steps are called rest on Stet's experimental model of a page.
 
 | Rule | Proved | Only tested |
 |-|-|-|
 | A mark in an echo lands under the pointer | For any cameras and any place on the page, the traced original is on the page, and its echo is within 0.01 units of the pointer | Turning pointer events into places, joining them into lines, and painting them, at pixel ratios of 1, 2 and 3 |
-| It can be seen there | Tracing gives a size from 5% to 100%, which is that of each camera on its way, multiplied together. At any such size, the brush gives a width from 2 units to the nib's, with an original at most 40 wide, give or take 0.001 | That strokes use that width. That fine pink dots keep their hue and over a quarter of their brightness, with five sets of cameras that have no fade. That a line a quarter of a pixel wide still shows |
+| It can be seen there, unless a fade dims it or other ink lies in front | Only its width. The echo that's drawn in is from 5% to 100% of the page across. At any such size, the brush makes the mark at least 2 units wide, no wider than the nib, and its original at most 40 wide, give or take 0.001 | That strokes use that width. That fine pink dots keep their hue and over a quarter of their brightness, with five sets of cameras that have no fade. That a line a quarter of a pixel wide still shows |
 | Where cameras overlap, the topmost is used | Tracing enters a camera if there's one under the pointer, and each step back takes the last listed camera that covers that place. It stops only outside every camera, or where its size would go under 5%. A camera covers just its echo of the page, to 0.001 units. Cameras are drawn in the order that tracing lists them in, and one that's added or put on top goes last | That the one that's drawn last shows in front |
-| Each echo is exactly one generation older than its source | A frame calls for the picture to advance once if the count goes up by one, and otherwise not at all. Only frames and thumbnails run the cameras. In each generation, one shot of the picture is taken first, and then every camera draws it once. A paused page's count goes up at most once for each Step, and the player never unpauses or takes a Step because of a change | That each step adds just the next generation's echoes to the picture, and that a redrawing stays out of sight until it's done. What a redrawing leaves on a paused page |
+| Each echo is exactly one generation older than its source | A frame advances the picture once if it counts a generation, and otherwise not at all. Only frames and thumbnails run the cameras. In each generation, one shot of the picture is taken, and then each camera draws once. A paused picture advances at most once for each Step, and a change to the drawing neither unpauses it nor asks for a Step | That every camera draws that shot, so that a Step adds just the next generation's echoes. That a redrawing stays out of sight until it's done. How many generations a paused page has after one, as after an Undo |
 | Cameras always shrink the picture | Any two places on the page are at most 96% as far apart in an echo, give or take 0.001 units | That an echo has just the size and tilt that were chosen |
-| The echoes settle | The last generation is late enough for any camera's size to take the page's diagonal under one unit, and no frame advances past it. On a model of the canvas that follows the player's orders, a settled picture has grown from nothing for just the generations that it names, with no echo from before the last change. A playing page doesn't rest until it has settled | That the page does come to settle, that the player is told of every change, and that the canvas follows its orders, so that a settled picture equals its Replay in every pixel |
+| The echoes settle | By the last generation, even the largest camera has shrunk the page to under one unit across, and no frame goes further. A playing page doesn't stop before it has settled. On a model of the canvas that only counts generations, "Settled at generation 11" means that the echoes have grown from nothing for just 11, all since the last change | That the page does come to settle, and that every change starts the count again. That the settled picture has the right marks and cameras, and equals its Replay in every pixel |
 | Undo on a paused page leaves the other marks alone | Nothing | That each piece of a stroke keeps its stand-in, and its echoes to the age that they had, if no camera has moved. That's tested in pixels, and against a plain model |
-| The stroke that's outlined is the one that changes, all of it, and nothing else does | The marks that are added as a stroke are one stroke, apart from every earlier mark. Given one mark, the marks to outline are just those of its stroke. Erasing removes just those, and recoloring changes just their ink. The other marks keep their order, and the cameras and the border stay as they were | That the outline and the change are given the same mark, even if another tab saves. What the outline shows, and what cancels a press. That the settled picture is in every pixel as if the stroke had never been drawn, or drawn in its new ink. That on a paused page the other strokes keep their stand-ins and ages |
+| The stroke that's outlined is the one that changes, all of it, and nothing else does | A new stroke's pieces all belong together, and to no earlier stroke. Given any piece, the outline is of just that stroke, erasing removes just that stroke, and recoloring changes just its ink. The other strokes keep their order, and the cameras and the border stay as they were | That the outline and the change are given the same piece, even if another tab saves. What the outline shows, and what cancels a press. That the settled picture is in every pixel as if the stroke had never been drawn, or drawn in its new ink. That on a paused page the other strokes keep their stand-ins and ages |
 | Erase and Recolor take the ink in front, and pointing never freezes the page | Nothing | Which stroke is found, against dots that are painted forward through random cameras. That an echo can be taken just while it's on show, against a model of the canvas. That a search stops at its limit, and that no starting scene with a minute's scribbling reaches it. The times below were measured by hand |
-| A camera's fade makes its echo that much more transparent | Dragging a camera on the page keeps its fade. With every fade at 0, a generation calls none of the steps that fade or mask ink | How strong each echo is, down a tunnel, by every route through two cameras, with a shift, over another echo and in a thumbnail. That a line thinner than a pixel survives the least fade. That the slider is one step to undo, and reaches the echoes as a shift does. That the fade is kept by a reload, another tab and the row, and is 0 in new cameras and earlier saves. That a saved picture changes with it. That with no fade, eight starting scenes are in every pixel as they were before, which was compared once, by hand |
+| A camera's fade makes its echo that much more transparent | Nothing about how faint an echo is. Only that dragging a camera on the page keeps its fade, and that with every fade at 0, none of the fading steps run | How strong each echo is, down a tunnel, by every route through two cameras, with a shift, over another echo and in a thumbnail. That a line thinner than a pixel survives the least fade. That the slider is one step to undo, and reaches the echoes as a shift does. That the fade is kept by a reload, another tab and the row, and is 0 in new cameras and earlier saves. That a saved picture changes with it. That with no fade, eight starting scenes are in every pixel as they were before, which was compared once, by hand |
 | A pin marks where each tunnel ends | The pin is its own echo, to a millionth of a unit each way | That echoes close in on it, and that it's drawn and dragged there |
 | There are up to four cameras | There are never more than four, no two share a number, and one can be added whenever there are fewer | The button that adds one |
-| A replaced drawing comes back, until three newer ones push it out or you agree to lose it | The row never has more than three drawings, or one twice. One that's put in goes first, and the others keep their order. That only pushes out the third, and only for one that wasn't there. Taking one out leaves the rest. The step that replaces a drawing only follows a go-ahead from the row, or a yes, and the one that throws a drawing away only follows a yes | That each button that replaces a drawing takes that step, and offers the row the newest drawing. That the row only gives its go-ahead once it has saved the drawing, or rightly skipped it. That a drawing comes back in every pixel after a reload, and unchanged in another tab. What the row shows |
+| A replaced drawing with marks of your own comes back, until three others push it out or you agree to lose it. Changes to a starting scene's cameras alone aren't kept | The row never has more than three drawings, or one twice. One that's put in goes first, and the others keep their order. Only the third is ever pushed out, and only by one that wasn't there. Taking one out leaves the rest. The step that replaces a drawing waits for the row's go-ahead or your yes, and the step that throws one away waits for your yes | That the drawing is really saved: each button that replaces it takes that step, the row is offered its newest version, and the go-ahead only comes once that's saved or rightly skipped. That a drawing comes back in every pixel after a reload, and unchanged in another tab. What the row shows |
 
 Colors, the rest of Undo, saving, the notices and the controls are only tested. A saved scene's cameras, and a saved row's limits, are checked at run time, as they're read.
 
