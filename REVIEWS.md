@@ -41,3 +41,50 @@ README.md names each of these gaps. I tried them, and each could hurt someone.
 - **Work on the cameras alone isn't kept.** Click Fern, change its Tilt and Fade, and click Tree. There's no question and no recent drawing, so a reload loses those settings. Should a starting scene whose cameras were changed join the row?
 - **Erase misses solid echoes under as few as two cameras.** With two centered 95% cameras tilted 137.5°, and a gold dot 30 wide at (450, 0), the thirteenth echo is solid and 15 units wide. There and deeper, the hint says "Point at a stroke, or at any of its echoes". With four cameras that starts at the seventh. Should it say that the echo is too deep?
 - **A tab can stop saving for good, under a notice that doesn't say why.** Let a save fail in one tab, erase a stroke in another, and free the storage. The first tab still saves no change to the page, and only says "Your changes couldn't be saved on this device." Start from does put its drawing in the row, but nothing suggests that. Should the notice say what to do?
+
+## 2027-01-08, of c579ce8
+
+This second review looked where the first didn't: at the pointer in real time, the paused page, the browser's settings, and large unreadable saves. I drove the built page in headless Chromium with no GPU, in a window of 1440 by 900 unless I say otherwise. The code hasn't changed since the first review, so its bugs are still open, and mine are numbered after them.
+
+These held up:
+
+- 48 random runs of 120 moves in two tabs, with Pause, Step, keys and buttons in the middle of drags. Nothing panicked, and both tabs settled as a reloaded one does, in every pixel.
+- Blocked storage, Back with and without the browser's page cache, the limit of 100 Undos, and saving a picture.
+- Shortcuts after their button has gone, behind a dialog, with Caps Lock, and with a Russian layout. Ten window sizes, from 320 by 568 up.
+- Fades of 1% and 50% on thin lines, a faded camera's effect on the others (3% to 7% dimmer), and a drag of Fade by touch.
+
+An old tab didn't set the fades to 0, as README.md says it does. With 9d2bb39 open first and this page second, the old tab refused to save its stroke, and said so.
+
+### Bugs, worst first
+
+**4. When frames are slow, most of the pointer's path is lost, and a circle is saved as a polygon.**
+
+- Input: at a pixel ratio of 2, click Fern, let it settle, and turn off *Draw inside echoes*. Draw a circle of radius 200 round (0, 0) in one second, with a mouse that reports 125 times a second. Send the moves by the clock, without waiting for the page to answer each.
+- Right: a circle. SPEC.md has the mark land under the pointer, and the browser gave the page all 125 places, as `getCoalescedEvents` shows. The line may show late, but its shape shouldn't depend on how long the echoes take.
+- Seen: three circles kept 10 to 17 points each, joined by straight lines up to 54 units from where the pointer went. With camera 1's Fade at 10, they kept 6 to 14, up to 80 units off, and another came out as a hexagon. That's what is saved. At a pixel ratio of 1 they were up to 18 units off, and with no cameras, 3.
+- A paused page gets slower too, the longer one draws. On Spiral, with bug 2's scribble, it took 596 of 600 moves in the first ten seconds, and 192 of 600 after two minutes. A GPU may lessen all of this, and I had none to try.
+
+**5. After a large save becomes unreadable, no change to the page is ever saved again.**
+
+- Input: store a drawing of 3 MB under "scene", with its last five characters cut off. That's about twelve minutes' drawing, and nothing else is in storage. Open the page, and draw a dot. Click Clear, Fern and Blank, draw another dot, and reload.
+- Right: the first dot replaces the unreadable text, as README.md and the notice say. If there's no room for its copy, the page at least offers some way to save again.
+- Seen: the page shows both "Your next change will replace it" and "Your changes couldn't be saved on this device." Every change fails to save, even Blank with one dot. A reload, after the browser's question, brings back the spiral and the same promise. None of those buttons frees the text, and the page doesn't say what would. With 2.3 MB, the first dot is saved as it should be.
+
+**6. On a paused page whose camera was replaced, Erase, Recolor and Undo give the other strokes echoes that they never had.**
+
+- Input: there's one centered 50% camera, and dots 80 wide, gold at (450, 0) and pink at (0, 450). Let it settle, and Pause. Click Remove, which takes all the echoes away, then Add, then Step once. Each dot has one echo. Erase the pink dot.
+- Right: gold keeps its one echo, at (352, 75), and (263, 117) stays bare. README.md says that on a paused page the other strokes keep their ages, and no camera has moved since that echo was made. It does so if Replay is clicked before the Step.
+- Seen: gold jumps to twelve echoes, with (263, 117) solid green, while the status still says "Paused at generation 1". Recoloring pink does the same, and so does drawing a dot and undoing it.
+
+**7. In a high-contrast theme, the color buttons are blank.**
+
+- Input: turn on forced colors, as Windows' contrast themes do. I used DevTools' `Emulation.setEmulatedMedia`, with `forced-colors: active`, both light and dark.
+- Right: each swatch shows its color, since that's its only visible label, and the drawing keeps its colors.
+- Seen: only the chosen swatch in each row has a color. The other six inks and eight shifts are identical empty circles, including No shift and Rainbow. One has to point at each for its tip, or try it.
+
+### For the owner to decide
+
+README.md names neither of these.
+
+- **A pin can stop far from where it's dragged.** On Bloom, drag the pin to (450, 450), and it ends at (165, 342). Dragged to (400, 0), it ends at (307, -35). A camera's middle has to stay on the page, but nothing says so. Should the hint explain that, or the camera go further?
+- **Scrolling on a phone can change a camera.** At 390 by 800, a swipe straight up that began on the track of Size scrolled the panel, and also changed Size from 50% to 83% and saved that. A plain slider does the same in Chromium's touch emulation, but here five or six of them fill much of the area that scrolls. Undo takes it back. Should a swipe that scrolls leave them alone?
