@@ -172,6 +172,9 @@ test "it finds what's in front, or nearest, in a picture that's painted forward"
   expect compared > 3000 and echoes > 300
 }
 
+// README.md gives this figure. It's written out here, so that the tests don't follow the code's.
+const step_limit = 100_000
+
 fn most_steps_in(scene: Scene) -> Int {
   sight = settled(scene)
   var most = 0
@@ -189,11 +192,11 @@ test "no echo is passed over in any starting scene, with a minute's drawing or n
   set_time_limit(2m)
   for preset in Preset.all {
     speck = Mark { ink: :gold, width: 4.0, points: [point(-499.0, -499.0)] }
-    expect most_steps_in(Scene { ..preset.scene(), marks: [speck] }) <= most_steps
+    expect most_steps_in(Scene { ..preset.scene(), marks: [speck] }) <= step_limit
     for (center, radius) in [(0.0, 480.0), (0.0, 100.0), (470.0, 25.0), (-300.0, 150.0)] {
       var scene = preset.scene()
       scribble(edit scene, point(center, center), radius)
-      expect most_steps_in(scene) <= most_steps
+      expect most_steps_in(scene) <= step_limit
     }
   }
 }
@@ -202,7 +205,7 @@ test "under four of the largest cameras, the search ends, and only the deepest e
   cameras = [0.0, 7.0, 31.0, 100.0].map(tilt => Camera { scale: 0.95, tilt })
   sight = sight_of(cameras, [Mark { ink: :gold, width: 4.0, points: [point(480.0, 0.0)] }])
   for x in 0..=100 by 20 {
-    expect search_all(sight, point(F64(x), 0.0), 12.0).steps < most_steps + 100
+    expect step_limit < search_all(sight, point(F64(x), 0.0), 12.0).steps < step_limit + 100
   }
 
   // These echoes come through the lowest camera alone, so they're the last of their generations.
@@ -210,6 +213,8 @@ test "under four of the largest cameras, the search ends, and only the deepest e
     x = 480.0 * 0.95.pow(F64(generation))
     expect found_at(sight, x, 0.0) == "mark 0, generation {generation}"
   }
+
+  expect found_at(sight, 480.0 * 0.95.pow(7.0), 0.0, reach: 1.0) == "nothing"
 }
 
 test "whatever the cameras, a search stops soon after its limit" (
@@ -222,6 +227,6 @@ test "whatever the cameras, a search stops soon after its limit" (
     cameras.map(camera => camera.moved_to(camera.center() / 10.0).scaled_to(camera.scale + 0.5))
   for rig in [cameras, crowded] {
     sight = sight_of(rig, [gold_dot(500.0, 500.0)])
-    expect search_all(sight, point(x, y), 61.0).steps < most_steps + 1000
+    expect search_all(sight, point(x, y), 61.0).steps < step_limit + 1000
   }
 }
