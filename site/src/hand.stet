@@ -1,4 +1,5 @@
 // Turns the pointer's events on the stage, and the keys that stand in for it, into gestures.
+import browser
 import viewport
 
 import ./brush { Brush }
@@ -9,6 +10,7 @@ import ./plane { Point, half_page, is_on_page, page_size, point }
 import ./playback
 import ./studio
 import ./trace { trace }
+import ./trail { Report }
 
 pub type Tool = draw | aim | erase | recolor
 type Holder = keys | pointer(id: Int)
@@ -79,7 +81,29 @@ fn press_at(place: Point) {
 }
 
 pub fn move(event: PointerEvent) {
-  if is_heeded(event) { studio.drag_to(follow(event)) }
+  if is_heeded(event) { studio.follow_path(path_of(event, follow(event))) }
+}
+
+// All the places that the pointer has been since its last event. This one has put it at `end`.
+fn path_of(event: PointerEvent, end: Point) -> List<Report> {
+  pixel = page_size / event.width
+  last = point(event.client_x, event.client_y)
+  var moves = merged_moves(event)
+  if moves.is_empty() { moves.push((last, event.time_stamp)) }
+  moves.map(((spot, ms)) => Report {
+    place: end + (spot - last) * pixel,
+    ms,
+    pixel,
+    is_rounded: spot == point(spot.x.round(), spot.y.round()),
+  })
+}
+
+// The browser sends one event a frame, however many moves there were. This is where in the window
+// each one went, and when. Older browsers don't tell, nor any to a page that isn't served securely.
+fn merged_moves(event: PointerEvent) -> List<(Point, F64)> {
+  whole = browser.event_of(event.handle)?.as<browser.PointerEvent>() else return []
+  if not whole.supports("getCoalescedEvents") { return [] }
+  whole.get_coalesced_events().map(part => (point(part.client_x, part.client_y), part.time_stamp))
 }
 
 pub fn leave() {

@@ -144,3 +144,12 @@ test "leaving the window ends a stroke and saves it" {
   expect color_at(tab, 50.0, 0.0) == pink and color_at(tab, 150.0, 0.0) == paper
   expect saved_scene(tab).marks == [line]
 }
+
+test "a line gets to the end of a quick move, whether the pointer rests there or lets go at once" {
+  tab = open_with([])
+  hold_along(tab, [(0.0, 0.0), (100.0, 0.0), (200.0, 0.0)])
+  expect color_at(tab, 200.0, 0.0) == pink
+  for x in [300.0, 400.0] { point_at(tab, x, 0.0) }
+  tab.pointer_up()
+  expect saved_scene(tab).marks.map(mark => mark.points.last()?.x.round()) == [some(400.0)]
+}

@@ -1,7 +1,7 @@
 // Finds the ink that's in front under the pointer. Unlike tracing, it looks through every camera,
 // since they're transparent, and so follows the pointer back along many routes at once.
 import ./lens { Lens }
-import ./plane { Point, distance, half_page, is_within, point }
+import ./plane { Point, distance, half_page, is_within, point, share_nearest }
 import ./sheet { overscan }
 import ./thicket { Line, Thicket, gap_to_box }
 
@@ -134,7 +134,7 @@ fn Search.try_lines(edit self, lines: [Line], route: Route) {
   @steps += lines.size
   for line in lines {
     if route.levels.size > max(@now - line.born, 0) { continue }
-    nearest = line.from.mix(line.to, line.share_nearest(route.place))
+    nearest = line.from.mix(line.to, share_nearest(route.place, line.from, line.to))
     var gap = max(distance(nearest, route.place) - line.radius, 0.0) * route.scale
     if not @would_win(gap, route, line.mark) { continue }
     if gap > route.clearance {
@@ -158,7 +158,7 @@ fn Search.would_win(self, gap: F64, route: Route, mark: Size) -> Bool {
 // this can be too much, by up to about half the line's width.
 fn Search.gap_to_shown(edit self, line: Line, route: Route) -> F64? {
   @steps += 3 * route.levels.size
-  nearest = line.share_nearest(route.place)
+  nearest = share_nearest(route.place, line.from, line.to)
   var shares: List<F64> = [nearest]
   if @shown_part(line.from, line.to, route) is some((first, last))
       and not (first <= nearest <= last) {

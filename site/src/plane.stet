@@ -27,3 +27,10 @@ pub fn distance_squared(a: Point, b: Point) -> F64 {
 }
 
 pub fn distance(a: Point, b: Point) -> F64 { distance_squared(a, b).sqrt() }
+
+// How far along a straight line it comes nearest to a place, from 0 to 1.
+pub fn share_nearest(place: Point, from: Point, to: Point) -> F64 {
+  step = to - from
+  along = (place - from).dot(step)
+  if along <= 0.0 { 0.0 } else { min(along / step.length_squared(), 1.0) }
+}

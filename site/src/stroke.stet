@@ -6,6 +6,7 @@ import ./plane { Point, distance, is_on_page }
 import ./rig { Rig }
 import ./scene { Mark, Scene }
 import ./trace { Trace, trace }
+import ./trail { Report, Trail }
 
 // The pointer's path is traced at steps this long, so a gap between two marks is too small to see.
 const step_length = 0.5
@@ -16,6 +17,7 @@ pub type Stroke {
   lenses: List<Lens>,
   pub readonly number: Int,
   pointer: Point? = none,
+  trail: Trail = Trail(),
   pub readonly marks: List<Mark> = [],
 }
 
@@ -53,6 +55,21 @@ type Run { from: Point, to: Point, first: Trace, last: Trace }
 
 pub fn Stroke.new(brush: Brush, rig: Rig, number: Int = 1) -> Stroke {
   Stroke { brush, lenses: brush.lenses(rig), number }
+}
+
+// Draws along the pointer's path. The last of it may wait for more, or for `catch_up`.
+pub fn Stroke.follow(edit self, path: [Report]) -> List<Dash> {
+  var dashes = List<Dash>()
+  for report in path {
+    for place in @trail.add(report) { dashes += @draw_to(place) }
+  }
+
+  dashes
+}
+
+pub fn Stroke.catch_up(edit self) -> List<Dash> {
+  place = @trail.catch_up() else return []
+  @draw_to(place)
 }
 
 // The first call makes a dot, and each later one draws a straight line on from there.

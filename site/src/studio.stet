@@ -16,6 +16,7 @@ import ./rig { CameraNumber, Mount }
 import ./scene { Scene }
 import ./stroke { Stroke }
 import ./suggestions { random_rig, spare_camera }
+import ./trail { Report }
 
 // Picking changes nothing by itself, so whatever finishes it also cancels it.
 type Gesture = idle | drawing(Stroke) | aiming(Grip) | picking
@@ -78,8 +79,31 @@ pub fn drag_to(place: Point) {
   if edit @gesture is :drawing(stroke) { playback.draw(stroke.draw_to(place)) }
 }
 
+// A stroke follows the whole path, and any other gesture goes straight to its end.
+pub fn follow_path(path: [Report]) {
+  if edit @gesture is :drawing(stroke) {
+    playback.draw(stroke.follow(path))
+    end_line_at_rest()
+  } else if path.last() is some(end) {
+    drag_to(end.place)
+  }
+}
+
+// The wait is just over a frame, so that it seldom runs out while the pointer is moving.
+action end_line_at_rest() {
+  restart if running
+
+  await sleep(20ms)
+  end_line_at_pointer()
+}
+
+fn end_line_at_pointer() {
+  if edit @gesture is :drawing(stroke) { playback.draw(stroke.catch_up()) }
+}
+
 // Ends any gesture, and keeps what it has done.
 pub fn finish() {
+  end_line_at_pointer()
   if replace(edit @gesture, :idle) is :drawing(stroke) {
     save_step(it => it.add_stroke(stroke.marks, stroke.number))
   }

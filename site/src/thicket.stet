@@ -22,13 +22,6 @@ pub fn lines_of(mark: Mark, index: Size) -> List<Line> {
   })
 }
 
-// How far along the line it comes nearest to a place, from 0 to 1.
-pub fn Line.share_nearest(self, place: Point) -> F64 {
-  step = @to - @from
-  along = (place - @from).dot(step)
-  if along <= 0.0 { 0.0 } else { min(along / step.length_squared(), 1.0) }
-}
-
 pub fn Thicket.of(take lines: List<Line>) -> Thicket {
   if lines.size <= lines_in_a_box { return box_of(lines) }
   count = F64(lines.size)

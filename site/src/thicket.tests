@@ -1,5 +1,5 @@
 import ./camera { Coordinate }
-import ./plane { distance }
+import ./plane { distance, share_nearest }
 
 // Its lines, after checking that each box holds all the ink of those in it.
 fn checked_lines(thicket: Thicket) -> List<Line> {
@@ -50,7 +50,7 @@ test "no part of a line is nearer to a place than the one that's found" (
   y: Coordinate,
 ) {
   line = Line { from: point(from.0, from.1), to: point(to.0, to.1), radius: 1.0, mark: 0 }
-  share = line.share_nearest(point(x, y))
+  share = share_nearest(point(x, y), line.from, line.to)
   least = distance(line.from.mix(line.to, share), point(x, y))
   expect 0.0 <= share <= 1.0
   for step in 0..=50 {
