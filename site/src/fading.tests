@@ -3,10 +3,10 @@ import test_tabs { BrowserTab, css, open_blank_tab, open_tab, role, wait }
 
 import ./camera { Camera, Fade }
 import ./helpers {
-  color_at, dot, drag_along, fingerprint, gold, gold_dot, in_pixels, open_settled, paper, pink,
-  saved_scene, settle,
+  color_at, dot, drag_along, fingerprint, gold, gold_dot, hint, in_pixels, open_settled, open_with,
+  paper, pink, point_at, saved_scene, settle,
 }
-import ./plane { point }
+import ./plane { distance, point }
 import ./scene { Mark }
 
 with test_tabs
@@ -288,4 +288,28 @@ test "a faded echo can be erased, even before a new fade has reached it" {
   wait(300ms)
   expect error_at(tab, 100.0, 0.0, gold_on_paper(0.36)) <= 3
   expect color_at(tab, -100.0, 0.0) == paper
+}
+
+test "a dot in a faded tunnel is traced no further than a quarter of its strength, and shows" {
+  set_time_limit(3m)
+  (fade, x, echo, original, width, color) = each(
+    (50, 250.0, "generation 2, at 83%", point(238.0, -186.0), 21.7, quarter_gold),
+    (20, 60.0, "generation 6, at 57%", point(-43.0, -97.0), 31.7, (75, 62, 31)),
+    (0, 250.0, "generation 8, at 47%", point(-469.0, -250.0), 38.3, (255, 210, 63)),
+  )
+  tab = open_with([Camera { scale: 0.91, tilt: 19.0, fade: Fade(fade) }])
+  for button in ["Bold", "Gold ink"] { tab.click(button) }
+  drag_along(tab, [(x, 0.0)])
+  expect hint(tab) == "You're inside an echo: {echo} size. The ring marks the original."
+  [mark] = saved_scene(tab).marks else panic("there should be one mark")
+  expect distance(mark.points[0], original) < 1.0 and mark.width.is_near(width, 0.1)
+  ring =
+    ["cx", "cy"].map(name => tab.attribute(css(".way-back .original"), name)?.to_float() else 0.0)
+  expect distance(point(ring[0], ring[1]), original) < 1.0
+  tab.type("Pace", "60")
+  settle(tab)
+  expect error_at(tab, x, 0.0, color) <= 12
+  tab.click("Erase")
+  drag_along(tab, [(x, 0.0)])
+  expect saved_scene(tab).marks == []
 }
