@@ -2,13 +2,10 @@
 import json { Json }
 
 import ./colors { Shift, Strength }
-import ./lens { Lens, Scale, Tilt, least_scale, most_scale }
+import ./lens { Fade, Lens, Scale, Tilt, least_scale, most_scale }
 import ./plane { Point, half_page, point }
 
 pub type Coordinate = F64 where -half_page <= it <= half_page
-
-// How much more transparent an echo is than its source, in percent.
-pub type Fade = Int where 0 <= it <= 50
 
 // A camera's middle stays on the page, so that it can't be lost.
 pub data Camera is Json {
@@ -25,7 +22,9 @@ pub data Camera is Json {
 pub fn Camera.center(self) -> Point { point(@x, @y) }
 
 pub fn Camera.lens(self) -> Lens {
-  Lens(@center(), @scale, tilt: @tilt, is_mirrored: @is_mirrored)
+  claim result.fade == @fade
+
+  Lens(@center(), @scale, tilt: @tilt, is_mirrored: @is_mirrored, fade: @fade)
 }
 
 pub fn Camera.moved_to(self, center: Point) -> Camera {

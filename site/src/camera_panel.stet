@@ -1,7 +1,7 @@
 import icons { Icon }
 import widgets/tabs
 
-import ./camera { Camera, Fade }
+import ./camera { Camera }
 import ./colors { Ink, Shift, Strength }
 import ./hand
 import ./plane { is_on_page, point }
@@ -9,6 +9,7 @@ import ./rig { CameraNumber }
 import ./slider { Slider }
 import ./studio
 import ./swatch { Swatch }
+import ./lens
 
 pub view CameraPanel() {
   live numbers = studio.scene.rig.mounts.map(mount => mount.number).sorted()
@@ -152,7 +153,9 @@ view Fading(number: CameraNumber, camera: Camera) {
     most={50}
     unit="%"
     on.slide={
-      if Fade.of(value) is some(fade) { studio.adjust_camera(number, Camera { ..camera, fade }) }
+      if lens.Fade.of(value) is some(fade) {
+        studio.adjust_camera(number, Camera { ..camera, fade })
+      }
     }
     on.release={studio.finish()}
   />

@@ -1,13 +1,16 @@
 // Fade, as a person sees it.
+import json
 import test_tabs { BrowserTab, css, open_blank_tab, open_tab, role, wait }
 
-import ./camera { Camera, Fade }
+import ./camera { Camera }
 import ./helpers {
   color_at, dot, drag_along, fingerprint, gold, gold_dot, hint, in_pixels, open_settled, open_with,
   paper, pink, point_at, saved_scene, settle,
 }
+import ./lens { Fade }
 import ./plane { distance, point }
-import ./scene { Mark }
+import ./rig { Rig }
+import ./scene { Mark, Scene }
 
 with test_tabs
 
@@ -312,4 +315,34 @@ test "a dot in a faded tunnel is traced no further than a quarter of its strengt
   tab.click("Erase")
   drag_along(tab, [(x, 0.0)])
   expect saved_scene(tab).marks == []
+}
+
+test "whatever the fade, a dot comes back to the pointer, however deep in a tunnel it's drawn" {
+  set_time_limit(5m)
+  tab = open_with([])
+  for button in ["Gold ink", "Pause"] { tab.click(button) }
+  var faint = List<Text>()
+  for (scale, fade) in [(0.95, 2), (0.95, 13), (0.9, 5), (0.8, 37), (0.6, 24), (0.3, 50)] {
+    camera = Camera { scale, tilt: 19.0, fade: Fade(fade) }
+    tab.store(:local, "scene", json.encode(Scene { rig: Rig.of([camera]) }))
+    dots = [("Fine", 20.0, 0.0), ("Medium", -60.0, 0.0), ("Bold", 0.0, 110.0)]
+    for (nib, x, y) in dots {
+      tab.click(nib)
+      drag_along(tab, [(x, y)])
+    }
+
+    // After a replay there's no stand-in, so only the camera can put ink there.
+    for key in ["r", "p"] { tab.press(key) }
+    tab.type("Pace", "60")
+    wait(1100ms)
+    tab.click("Pause")
+
+    // A small dot blurs as well as fading, so it may have well under a quarter of its strength.
+    for (nib, x, y) in dots {
+      red = tab.color_at(css("#page"), in_pixels(tab, x), in_pixels(tab, y)).r
+      if red < gold_on_paper(0.1).0 { faint.push("{scale}, {fade}, {nib}: {red}") }
+    }
+  }
+
+  expect faint == []
 }

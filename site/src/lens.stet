@@ -1,4 +1,4 @@
-// A lens is the geometry of a camera: where it shows each place on the page, and the way back.
+// A lens is where a camera shows each place on the page, how faintly, and the way back.
 import ./plane { Point, distance_squared, is_on_page, is_within, point }
 
 pub const least_scale = 0.1
@@ -9,21 +9,31 @@ pub type Scale = F64 where least_scale <= it <= most_scale
 // In degrees, clockwise.
 pub type Tilt = F64 where -180.0 <= it <= 180.0
 
+// How much more transparent an echo is than its source, in percent.
+pub type Fade = Int where 0 <= it <= 50
+
 // The page's middle is shown at `center`, and a step of one unit to the right is shown as `axis`.
 // So the length of the axis is how much the lens scales by, and no lens can have one as long as 1.
 pub type Lens {
   pub readonly center: Point,
   pub readonly axis: Point,
   pub readonly is_mirrored: Bool,
+  pub readonly fade: Fade,
 }
   claim is_on_page(@center) and is_within(@axis, 1.0)
   claim 0.009 <= @axis.x * @axis.x + @axis.y * @axis.y <= 0.903
 
-pub fn Lens.new(center: Point, scale: Scale, tilt: Tilt = 0.0, is_mirrored: Bool = false) -> Lens {
+pub fn Lens.new(
+  center: Point,
+  scale: Scale,
+  tilt: Tilt = 0.0,
+  is_mirrored: Bool = false,
+  fade: Fade = 0,
+) -> Lens {
   require is_on_page(center)
 
   angle = tilt.to_radians()
-  Lens { center, axis: axis_along(angle.cos(), angle.sin(), scale), is_mirrored }
+  Lens { center, axis: axis_along(angle.cos(), angle.sin(), scale), is_mirrored, fade }
 }
 
 // The prover can't tell that a cosine and a sine make a step of length 1. Dividing by their length
@@ -39,6 +49,17 @@ fn axis_along(x: F64, y: F64, scale: Scale) -> Point {
 }
 
 pub fn Lens.scale(self) -> F64 { @axis.length() }
+
+// The share of its source's strength that an echo keeps.
+pub fn Lens.strength(self) -> F64 {
+  claim (result - (1.0 - 0.01 * F64(@fade))).abs() <= 1e-12
+  claim if @fade == 0 { result == 1.0 }
+
+  F64(100 - @fade) / 100.0
+}
+
+// Two of these are equal if the cameras are in the same place, since a change of fade isn't a move.
+pub fn Lens.unfaded(self) -> Lens { Lens { ..self, fade: 0 } }
 
 // Where the echo of a place appears.
 pub fn Lens.show(self, place: Point) -> Point {

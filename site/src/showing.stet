@@ -23,7 +23,7 @@ pub fn Showing.new() -> Showing { Showing {} }
 pub fn Showing.follow(edit self, work: Work, rig: Rig) {
   if work.wipes_echoes { self = Showing {} }
   if work.advances {
-    lenses = rig.lenses()
+    lenses = aim_of(rig)
     steady = if lenses == @lenses { @steady + 1 } else { 1 }
     self = Showing { generations: @generations + 1, lenses, steady }
   }
@@ -31,7 +31,7 @@ pub fn Showing.follow(edit self, work: Work, rig: Rig) {
   next = work.draft_step else return
   @drafted = if next.is_first { 1 } else { @drafted + 1 }
   if next.is_last {
-    self = Showing { generations: @drafted, lenses: next.scene.rig.lenses(), steady: @drafted }
+    self = Showing { generations: @drafted, lenses: aim_of(next.scene.rig), steady: @drafted }
   }
 }
 
@@ -43,8 +43,10 @@ pub fn Showing.await_echoes(edit self, earlier: [Mark]) {
 // Whether some echoes come from cameras that have since moved. Those that are past `goal` are too
 // small to see.
 pub fn Showing.is_stale(self, rig: Rig, goal: Int) -> Bool {
-  @generations > 0 and (@lenses != rig.lenses() or @steady < min(@generations, goal))
+  @generations > 0 and (@lenses != aim_of(rig) or @steady < min(@generations, goal))
 }
+
+fn aim_of(rig: Rig) -> List<Lens> { rig.lenses().map(lens => lens.unfaded()) }
 
 pub fn original_lines(scene: Scene, births: Births, echoed: List<Mark>?) -> Thicket {
   born_at = births.in_scene(scene)

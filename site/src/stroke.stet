@@ -36,7 +36,9 @@ pub data Dash {
 }
 
 // Whether its echo will still come to where it was drawn, with these lenses on the page.
-pub fn Dash.arrives_through(self, lenses: [Lens]) -> Bool { @lenses.all(lens => lenses.has(lens)) }
+pub fn Dash.arrives_through(self, lenses: [Lens]) -> Bool {
+  @lenses.all(lens => lenses.any(other => other.unfaded() == lens.unfaded()))
+}
 
 // Which of a scene's marks it's a piece of, given the scene's `stroke_starts`. Its ink may have
 // been changed since.

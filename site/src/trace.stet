@@ -43,6 +43,9 @@ pub fn trace(lenses: [Lens], pointer: Point) -> Trace {
   // It's never put off the page, where no camera would see it.
   claim is_on_page(result.original)
 
+  // However the cameras fade it, it comes back with at least a quarter of its strength.
+  claim strength_of_echo(lenses, result.route) >= 0.25
+
   // It's never traced through an echo that's too small for the brush, and stops for nothing else.
   claim 0.05 <= result.scale <= 1.0
   claim result.scale == size_of_echo(lenses, result.route)
@@ -97,6 +100,20 @@ spec fn shrunk_by(lenses: [Lens], route: [Size], size: F64) -> F64 {
   last = route.last() else return size
   lens = lenses.get(last) else return size
   shrunk_by(lenses, route[..route.size - 1], size * lens.scale())
+}
+
+// What the fades of a route's lenses leave of the ink, multiplied together.
+spec fn strength_of_echo(lenses: [Lens], route: [Size]) -> F64 {
+  last = route.last() else return 1.0
+  lens = lenses.get(last) else return 1.0
+  faded_by(lenses, route[..route.size - 1], lens.strength())
+}
+
+// A strength, once it has been through each lens of a route.
+spec fn faded_by(lenses: [Lens], route: [Size], strength: F64) -> F64 {
+  last = route.last() else return strength
+  lens = lenses.get(last) else return strength
+  faded_by(lenses, route[..route.size - 1], strength * lens.strength())
 }
 
 // Whether each step back along a route goes through the topmost lens at that step's place.

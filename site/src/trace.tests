@@ -1,4 +1,4 @@
-import ./lens { Scale, Tilt }
+import ./lens { Fade, Scale, Tilt }
 import ./plane { distance, point }
 
 fn is_at(found: Trace, x: F64, y: F64) -> Bool { distance(found.original, point(x, y)) < 1e-6 }
@@ -31,4 +31,24 @@ test "tracing the pin stops at the smallest echo that can be drawn in" (scale: S
   found = trace([lens], lens.pin())
   expect found.scale >= 0.05 and found.scale * lens.scale() < 0.05
   expect found.scale.is_near(scale.powi(found.route.size), 1e-9)
+}
+
+test "tracing goes as far as an echo that keeps just a quarter, by the fades of all on its way" {
+  (outer, inner, generations) = each(
+    (50, 50, 2),
+    (50, 0, 4),
+    (0, 50, 3),
+    (50, 30, 2),
+    (50, 29, 3),
+    (49, 49, 2),
+    (30, 30, 3),
+    (29, 29, 4),
+  )
+
+  // The way back from here is through the left camera, and then the right one three times.
+  lenses = [
+    Lens(point(-250.0, 0.0), 0.5, fade: Fade(outer)),
+    Lens(point(250.0, 0.0), 0.5, fade: Fade(inner)),
+  ]
+  expect trace(lenses, point(-10.0, 0.0)).route.size == generations
 }
