@@ -6,9 +6,14 @@ import ./plane { Point, distance_squared, is_on_page, is_within, page_corners }
 // In one that small, a twitch of the hand would be a line across the whole original.
 pub const smallest_echo = 0.05
 
+// It also stops before one that keeps less of the ink's strength than this, where a mark would
+// hardly show.
+const faintest_echo = 0.25
+
 // A mark at `original` has an echo under the pointer. `route` has the indexes of the lenses that
-// it passes through on its way there, one for each generation, and `scale` is how much it shrinks.
-pub data Trace { original: Point, route: List<Size> = [], scale: F64 = 1.0 }
+// it passes through on its way there, one for each generation. `scale` is how much it shrinks, and
+// `strength` is what their fades leave of it.
+pub data Trace { original: Point, route: List<Size> = [], scale: F64 = 1.0, strength: F64 = 1.0 }
 
 // A place on the original page, and then each of its echoes along the route.
 pub fn Trace.hops(self, lenses: [Lens], place: Point) -> List<Point> {
@@ -45,8 +50,13 @@ pub fn trace(lenses: [Lens], pointer: Point) -> Trace {
 
   // However the cameras fade it, it comes back with at least a quarter of its strength.
   claim strength_of_echo(lenses, result.route) >= 0.25
+  claim result.strength == strength_of_echo(lenses, result.route)
 
-  // It's never traced through an echo that's too small for the brush, and stops for nothing else.
+  // With no fades, only its size can stop it.
+  claim if lenses.all(lens => lens.fade == 0) { result.strength == 1.0 }
+
+  // It's never traced through an echo that's too small for the brush. It stops for nothing but that
+  // and faintness.
   claim 0.05 <= result.scale <= 1.0
   claim result.scale == size_of_echo(lenses, result.route)
   claim goes_no_further(lenses, result)
@@ -56,24 +66,29 @@ pub fn trace(lenses: [Lens], pointer: Point) -> Trace {
   claim keeps_to_the_top(lenses, result.route, pointer)
 
   index = topmost(lenses, pointer) else return Trace { original: pointer }
-  trace_through(lenses, index, pointer, lenses[index].scale())
+  trace_through(lenses, index, pointer, lenses[index].scale(), lenses[index].strength())
 }
 
 // Steps back through one lens, and on through the topmost one at each place that it comes to.
-fn trace_through(lenses: [Lens], index: Size, place: Point, scale: F64) -> Trace {
+fn trace_through(lenses: [Lens], index: Size, place: Point, scale: F64, strength: F64) -> Trace {
   proved require is_on_page(place) and topmost(lenses, place) == index
-  proved require 0.05 <= scale <= 1.0
-  claim 0.05 <= result.scale <= 1.0
+  proved require 0.05 <= scale <= 1.0 and 0.25 <= strength <= 1.0
+  claim 0.05 <= result.scale <= 1.0 and result.strength >= 0.25
   claim result.scale == shrunk_by(lenses, result.route[..max(result.route.size - 1, 0)], scale)
+  claim result.strength == faded_by(lenses, result.route[..max(result.route.size - 1, 0)], strength)
+  claim if lenses.all(lens => lens.fade == 0) and strength == 1.0 { result.strength == 1.0 }
   claim goes_no_further(lenses, result)
   claim is_on_page(result.original) and result.route.last() == index
   claim is_near(echo_of(lenses, result.route, result.original), place)
   claim keeps_to_the_top(lenses, result.route, place)
 
   source = lenses[index].source_of(place)
-  var found = Trace { original: source, scale }
-  if topmost(lenses, source) is some(next) and scale * lenses[next].scale() >= smallest_echo {
-    found = trace_through(lenses, next, source, scale * lenses[next].scale())
+  var found = Trace { original: source, scale, strength }
+  if topmost(lenses, source) is some(next) {
+    (smaller, fainter) = (scale * lenses[next].scale(), strength * lenses[next].strength())
+    if smaller >= smallest_echo and fainter >= faintest_echo {
+      found = trace_through(lenses, next, source, smaller, fainter)
+    }
   }
 
   proof stays_near(lenses[index], echo_of(lenses, found.route, found.original), source, place)
@@ -124,10 +139,11 @@ spec fn keeps_to_the_top(lenses: [Lens], route: [Size], place: Point) -> Bool {
     and keeps_to_the_top(lenses, route[..route.size - 1], lens.source_of(place))
 }
 
-// Whether the original is outside every camera, or one more step back would be too small an echo.
+// Whether the original is outside every camera, or one more step back would be too small or too
+// faint.
 spec fn goes_no_further(lenses: [Lens], found: Trace) -> Bool {
   next = topmost(lenses, found.original) else return true
-  found.scale * lenses[next].scale() < 0.05
+  found.scale * lenses[next].scale() < 0.05 or found.strength * lenses[next].strength() < 0.25
 }
 
 spec fn is_near(a: Point, b: Point) -> Bool {
