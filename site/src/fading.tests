@@ -4,8 +4,8 @@ import test_tabs { BrowserTab, css, open_blank_tab, open_tab, role, wait }
 
 import ./camera { Camera }
 import ./helpers {
-  color_at, dot, drag_along, fingerprint, gold, gold_dot, hint, in_pixels, open_settled, open_with,
-  paper, pink, point_at, saved_scene, settle,
+  color_at, dot, drag_along, fingerprint, gold, gold_dot, hint, hold_along, in_pixels, open_settled,
+  open_with, paper, pink, point_at, saved_scene, settle,
 }
 import ./lens { Fade }
 import ./plane { distance, point }
@@ -345,4 +345,44 @@ test "whatever the fade, a dot comes back to the pointer, however deep in a tunn
   }
 
   expect faint == []
+}
+
+test "Erase and Recolor take the pink that shows, and not the gold that has faded away in front" {
+  set_time_limit(3m)
+  cameras = [Camera { x: -211.0, y: -322.0 }, Camera { scale: 0.95, tilt: 137.5, fade: 50 }]
+  tab = open_settled(cameras, [gold_dot(450.0, 0.0), dot(:pink, 0.0, 400.0)])
+  expect error_at(tab, -211.0, -122.0, (255, 79, 167)) <= 12
+  (tool, inks) = each(("Erase", "gold"), ("Recolor", "gold blue"))
+  for button in ["Blue ink", tool] { tab.click(button) }
+  point_at(tab, -211.0, -122.0)
+  expect hint(tab).ends_with("You're on an echo: generation 1.")
+  drag_along(tab, [(-211.0, -122.0)])
+  expect saved_scene(tab).marks.map(mark => mark.ink.name).join(" ") == inks
+}
+
+test "Erase takes an echo that keeps an eighth of its strength, and none that's fainter" {
+  set_time_limit(2m)
+  tab = open_settled([Camera { scale: 0.8, fade: 50 }], [gold_dot(450.0, 0.0)])
+  tab.click("Erase")
+  for x in [175.0, 60.0] {
+    hold_along(tab, [(x, 0.0)])
+    expect tab.count(css(".outline")) == 0
+    tab.pointer_up()
+    expect saved_scene(tab).marks.size == 1 and tab.is_disabled("Undo")
+  }
+
+  hold_along(tab, [(230.0, 0.0)])
+  expect tab.count(css(".outline")) == 2 and hint(tab).ends_with("generation 3.")
+  tab.pointer_up()
+  expect saved_scene(tab).marks == []
+}
+
+test "on a paused page, Erase goes by the fade as it's set, before that has reached the echoes" {
+  tab = open_faded(0)
+  for button in ["Pause", "Erase"] { tab.click(button) }
+  for (fade, outlines) in [(50, 0), (40, 2)] {
+    set_fade(tab, Fade(fade))
+    point_at(tab, 25.0, 0.0)
+    expect tab.count(css(".outline")) == outlines
+  }
 }
