@@ -2,6 +2,7 @@ import random { Rng }
 
 import ./camera { Camera, Coordinate }
 import ./helpers { gold_dot, scribble }
+import ./lens { Fade }
 import ./plane { is_within }
 import ./presets { Preset }
 import ./rig { Rig }
@@ -61,6 +62,15 @@ test "an echo of just 1% can be taken, and no smaller one" {
   }
 }
 
+test "an echo with just a tenth of its strength can be taken, and no fainter one" {
+  (fade, found) = each((20, "mark 0, generation 4"), (21, "nothing"))
+
+  // The dot's echo goes through the left camera once, at any turn, and the right one three times.
+  cameras = [Camera { x: -250.0, fade: Fade(fade) }, Camera { x: 250.0, fade: 50 }]
+  sight = sight_of(cameras, [gold_dot(0.0, 400.0)])
+  for x in [406.25, 343.75, 218.75, -31.25] { expect found_at(sight, x, 25.0) == found }
+}
+
 test "a line has no echo that's older than itself, or deeper than those on show" {
   young = Line { ..lines_of(gold_dot(400.0, 0.0), 1)[0], born: 4 }
   originals = Thicket.of(lines_of(gold_dot(400.0, 0.0), 0) + [young])
@@ -85,7 +95,18 @@ test "a line is in reach by what shows of it, though its nearest part is off the
 }
 
 // The ticket's rule, by painting forward. Each dot is a disc, which an edge may have cut.
-data Disc { mark: Int, generation: Int, center: Point, radius: F64, scale: F64, is_cut: Bool }
+data Disc {
+  mark: Int,
+  generation: Int,
+  center: Point,
+  radius: F64,
+  scale: F64,
+  is_cut: Bool,
+  // Its strength is this, over 100 for each generation, so that nothing is rounded.
+  kept: Int = 1,
+}
+
+fn Disc.is_too_faint(self) -> Bool { 10 * @kept < 100.pow(@generation) }
 
 fn Disc.seen_within(self, reach: F64) -> Disc? {
   if not is_within(@center, reach + @radius) { return none }
@@ -120,6 +141,7 @@ fn painted(scene: Scene, generations: Int) -> List<Disc> {
           center: lens.show(disc.center),
           radius: disc.radius * scale,
           scale: disc.scale * scale,
+          kept: disc.kept * (100 - mount.camera.fade),
         })
       }
     }
@@ -136,11 +158,14 @@ fn anywhere(edit dice: Rng) -> Point {
 
 test "it finds what's in front, or nearest, in a picture that's painted forward" {
   set_time_limit(2m)
-  var dice = random.new(5), compared = 0, echoes = 0
+  is_faded = each(false, true)
+  var dice = random.new(5), compared = 0, echoes = 0, passed_over = 0
   for _ in 0..150 {
     var scene = Scene { rig: Rig.of([]) }
     for _ in 0..=dice.below(4) {
-      camera = Camera { is_mirrored: dice.chance(0.3) }.moved_to(anywhere(edit dice) * dice.float())
+      fade = Fade(if is_faded { [0, 20, 37, 50, 50, 50, 50][dice.below(7)] } else { 0 })
+      camera =
+        Camera { is_mirrored: dice.chance(0.3), fade }.moved_to(anywhere(edit dice) * dice.float())
       _ = scene.rig.add(camera.scaled_to(0.1 + 0.85 * dice.float()).tilted_to(360.0 * dice.float()))
     }
 
@@ -156,8 +181,9 @@ test "it finds what's in front, or nearest, in a picture that's painted forward"
     (discs, sight) = (painted(scene, deepest), Sight { ..settled(scene), deepest })
     for _ in 0..30 {
       pointer = anywhere(edit dice)
-      front = discs.reversed()
-        .filter(disc => distance(disc.center, pointer) - disc.radius <= 20.0)
+      near = discs.reversed().filter(disc => distance(disc.center, pointer) - disc.radius <= 20.0)
+      front = near
+        .filter(disc => not disc.is_too_faint())
         .min_by(disc => max(distance(disc.center, pointer) - disc.radius, 0.0).ordered_bits())
 
       // This model doesn't know what's left of a disc that's cut.
@@ -166,10 +192,11 @@ test "it finds what's in front, or nearest, in a picture that's painted forward"
       expect found_at(sight, pointer.x, pointer.y, reach: 20.0) == expected
       compared += 1
       if (front?.generation else 0) > 1 { echoes += 1 }
+      if near.any(disc => disc.is_too_faint()) { passed_over += 1 }
     }
   }
 
-  expect compared > 3000 and echoes > 300
+  expect compared > 3000 and echoes > 300 and (passed_over > 100) == is_faded
 }
 
 // README.md gives this figure. It's written out here, so that the tests don't follow the code's.
