@@ -8,6 +8,9 @@ import ./thicket { Line, Thicket, gap_to_box }
 // An echo has to be 1% of the page across, give or take rounding.
 const smallest_echo = 0.01 - 1e-12
 
+// It also has to keep this much of its ink's strength.
+const faintest_echo = 0.1
+
 // Where cameras overlap, the routes multiply with each generation. So a search takes the
 // generations in turn, and leaves the rest once it has taken this many steps. Trying a box or a
 // line is one step, and so is taking one through a lens.
@@ -38,6 +41,7 @@ type Route {
   // No edge on the way cuts off any ink that's this near the pointer.
   clearance: F64,
   scale: F64 = 1.0,
+  strength: F64 = 1.0,
   levels: List<Size> = [],
   is_stand_in: Bool = false,
 }
@@ -80,12 +84,13 @@ fn search_all(sight: Sight, pointer: Point, reach: F64) -> Search {
 fn Search.branch(edit self, route: Route, edit routes: Deque<Route>) {
   for level in 0..@lenses.size {
     scale = route.scale * @lenses[level].scale()
-    if scale < smallest_echo { continue }
+    strength = route.strength * @lenses[level].strength()
+    if scale < smallest_echo or strength < faintest_echo { continue }
     place = @lenses[level].source_of(route.place)
     if gap_to_sheet(place) * scale > @reach { continue }
     @steps += steps_per_route
     clearance = min(route.clearance, (sheet_reach - place.max_abs_component()) * scale)
-    routes.push_back(Route { place, clearance, scale, levels: route.levels + [level] })
+    routes.push_back(Route { place, clearance, scale, strength, levels: route.levels + [level] })
   }
 }
 
