@@ -6,6 +6,7 @@ import json
 import widgets/dialog
 import widgets/toasts
 
+import ./canvases
 import ./feedback { Feedback }
 import ./presets { Preset }
 import ./recent
@@ -84,10 +85,17 @@ view Thumbnail(scene: Scene) {
 
 fn grow_thumbnail(canvas: HTMLCanvasElement, scene: Scene) {
   var feedback = Feedback(canvas, thumbnail_density)
-  feedback.repaint_marks(scene)
-  for _ in 0..thumbnail_generations {
-    feedback.advance(scene.rig)
-    feedback.show()
-    _ = await Window.next_frame()
+  loop {
+    restorations = canvases.restorations
+    feedback.wipe_echoes()
+    feedback.repaint_marks(scene)
+    for _ in 0..thumbnail_generations {
+      if canvases.restorations != restorations { break }
+      feedback.advance(scene.rig)
+      feedback.show()
+      _ = await Window.next_frame()
+    }
+
+    await until canvases.restorations != restorations
   }
 }

@@ -1,6 +1,7 @@
 // Runs the feedback loop on the page's canvas.
 import browser
 
+import ./canvases
 import ./feedback { Feedback }
 import ./pick { Sight }
 import ./plane { page_size }
@@ -64,6 +65,15 @@ pub fn rebuild() { @player.rebuild(studio.scene, @goal) }
 pub fn rebuild_from(earlier: Scene) {
   @showing.await_echoes(earlier.marks)
   rebuild()
+}
+
+// No echo is left on show, and any stroke that's under way goes on.
+task repaint_restored_canvases {
+  run while canvases.restorations > 0
+  restart on canvases.restorations
+
+  @showing = Showing()
+  @player.rebuild(studio.whole_scene(), @goal)
 }
 
 pub fn run(canvas: HTMLCanvasElement) {

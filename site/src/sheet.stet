@@ -1,6 +1,7 @@
 // A sheet is a canvas that's painted in the page's units, whatever its size in pixels.
 import browser
 
+import ./canvases
 import ./plane { half_page }
 import ./scene { Mark }
 
@@ -24,10 +25,19 @@ fn Sheet.over(canvas: HTMLCanvasElement, density: F64, reach: F64) -> Sheet {
   canvas.width = pixels
   canvas.height = pixels
   pen = canvas.get_context("2d") else panic("a new canvas has a 2D context")
+  prepare(pen, density, pixels)
+  canvas.on_contextrestored(_ => {
+    prepare(pen, density, pixels)
+    canvases.note_restoration()
+  })
+
+  Sheet { pen, reach }
+}
+
+fn prepare(pen: CanvasRenderingContext2D, density: F64, pixels: F64) {
   pen.set_transform(density, 0, 0, density, pixels / 2.0, pixels / 2.0)
   pen.line_cap = :round
   pen.line_join = :round
-  Sheet { pen, reach }
 }
 
 pub fn Sheet.clear(self) {
