@@ -256,6 +256,38 @@ test "an unreadable save is announced, and stays until the first change" {
   expect tab.texts(role(:alert)) == [] and saved_scene(tab).marks.size == 5
 }
 
+// Chromium's storage holds this many characters, counting the keys.
+const whole_storage = 5 * 1024 * 1024
+
+// A saved drawing that has lost its end, and has this many characters left.
+fn cut_drawing(size: Int) -> Text {
+  mark = json.encode(gold_dot(400.0, 0.0)) + ","
+  (`{"rig":{"mounts":[]},"marks":[` + mark.repeat(size / mark.size + 1)).first_bytes(size)
+}
+
+fn is_failure_shown(tab: BrowserTab) -> Bool { tab.screen().contains("couldn't be saved") }
+
+test "the next change replaces an unreadable save of any size, whose copy is kept if it fits" {
+  set_time_limit(3m)
+  (size, is_kept) =
+    each((3_000_000, true), (whole_storage - "scene".size, false), (2_300_000, true))
+  (tab, text) = (open_blank_tab(), cut_drawing(size))
+  tab.store(:local, "scene", text)
+  tab.visit("/")
+  expect tab.texts(role(:alert)) == [unreadable_notice] and tab.value("Size") == "91"
+  drag_along(tab, [(0.0, -450.0)])
+  expect tab.texts(role(:alert)) == [] and not is_failure_shown(tab) and tab.is_enabled("Undo")
+  tab.reload()
+  expect tab.texts(role(:alert)) == [] and tab.browser_messages() == []
+  expect saved_scene(tab).marks.size == 5
+  expect (tab.stored(:local, "scene.unread") == text) == is_kept
+
+  // A save that does fail still says so.
+  tab.set_storage_full(true)
+  drag_along(tab, [(0.0, 450.0)])
+  expect is_failure_shown(tab)
+}
+
 test "a first visit opens on the spiral, with no notice" {
   tab = open_tab("/")
   expect tab.texts(role(:alert)) == [] and tab.value("Size") == "91"
