@@ -288,6 +288,75 @@ test "the next change replaces an unreadable save of any size, whose copy is kep
   expect is_failure_shown(tab)
 }
 
+fn stored_size(tab: BrowserTab, key: Str) -> Int {
+  tab.stored(:local, key).map(text => key.size + text.size) else 0
+}
+
+// Another key fills the rest of storage, but for a note of about 120 characters that Stet keeps.
+const room = 100_000
+
+// What's saved after each of some changes. They need about 200 characters, then 8,000 for a larger
+// drawing, and then 10,000 with that in the row.
+fn saved_over(tab: BrowserTab, text: Str, earlier_copy: Text?) -> List<Text> {
+  tab.store(:local, "recent", none)
+  tab.store(:local, "scene.unread", none)
+  tab.store(:local, "scene", text)
+  tab.store(:local, "scene.unread", earlier_copy)
+  tab.reload()
+  var saves = List<Text>(), has_fitted = true
+  for change in [Change.click("Blank"), :click("Spiral"), :stroke, :click("Tree")] {
+    change.begin(tab)
+    change.end(tab)
+    saves.push(["scene", "recent"].map(key => tab.stored(:local, key) else "").join(" "))
+    needed = stored_size(tab, "scene") + stored_size(tab, "recent")
+    has_fitted = has_fitted and needed + text.size <= room
+    expect (tab.stored(:local, "scene.unread") == text) == has_fitted
+    expect tab.texts(role(:alert)) == []
+  }
+
+  saves
+}
+
+test "unreadable text never costs a change, then or later, and is kept for as long as it fits" {
+  set_time_limit(5m)
+  tab = open_with([])
+  tab.set_frame_rate(1)
+  wanted = saved_over(tab, "?", none)
+  tab.store(:local, "recent", none)
+  tab.store(:local, "filler", "x".repeat(whole_storage - room - 200))
+  for size in [room / 2 - 500, room / 2 + 500, room - 20_000, room - 9000, room - 3000, room] {
+    expect saved_over(tab, cut_drawing(size), none) == wanted
+  }
+
+  // An earlier copy has taken nearly all the room.
+  for size in [1, 2000] {
+    expect saved_over(tab, cut_drawing(size), cut_drawing(room - size)) == wanted
+  }
+}
+
+test "the copy of an unreadable save stays if giving it up wouldn't make room" {
+  tab = open_with([])
+  tab.store(:local, "scene.unread", "?")
+  used = stored_size(tab, "scene") + stored_size(tab, "scene.unread") + "filler".size
+  tab.store(:local, "filler", "x".repeat(whole_storage - used))
+  drag_along(tab, [(0.0, 0.0)])
+  expect is_failure_shown(tab) and tab.stored(:local, "scene.unread") == "?"
+}
+
+test "a tab that failed to replace an unreadable save doesn't replace another tab's drawing" {
+  tab = open_blank_tab()
+  tab.store(:local, "scene", "?")
+  tab.visit("/")
+  tab.set_storage_full(true)
+  drag_along(tab, [(0.0, -450.0)])
+  expect tab.stored(:local, "scene") == "?"
+  tab.set_storage_full(false)
+  theirs = Preset.fern.scene()
+  tab.store(:local, "scene", json.encode(theirs), is_heard: each(true, false))
+  drag_along(tab, [(0.0, 450.0)])
+  expect saved_scene(tab) == theirs
+}
+
 test "a first visit opens on the spiral, with no notice" {
   tab = open_tab("/")
   expect tab.texts(role(:alert)) == [] and tab.value("Size") == "91"
