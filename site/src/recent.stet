@@ -5,6 +5,7 @@ import storage
 
 import ./row { Row, is_worth_keeping }
 import ./scene { Scene }
+import ./unread
 
 const key = "recent"
 
@@ -46,7 +47,7 @@ fn newest() -> Row {
 
 // The slot's own `change` would show a row that it had failed to save, and save it later.
 fn save(row: Row) -> Bool {
-  is_saved = row == @saved.value or Storage.set(:local, key, json.encode(row))
+  is_saved = row == @saved.value or unread.store_ahead(key, json.encode(row))
   @saved.read_again()
   is_saved
 }

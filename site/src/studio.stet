@@ -1,4 +1,5 @@
 // The scene that's being worked on, and the gesture that's changing it.
+import json
 import router
 import storage
 import extra/undo { History }
@@ -17,11 +18,14 @@ import ./scene { Scene }
 import ./stroke { Stroke }
 import ./suggestions { random_rig, spare_camera }
 import ./trail { Report }
+import ./unread
 
 // Picking changes nothing by itself, so whatever finishes it also cancels it.
 type Gesture = idle | drawing(Stroke) | aiming(Grip) | picking
 
-live saved = storage.slot("scene", Preset.spiral.scene(), on.outside_change: follow_other_tab())
+const scene_key = "scene"
+
+live saved = storage.slot(scene_key, Preset.spiral.scene(), on.outside_change: follow_other_tab())
 
 pub var scene: Scene = @saved.value
 var gesture = Gesture.idle
@@ -272,10 +276,30 @@ fn save(make_change: pure fn(edit Scene)) -> Scene {
     newest
   })
 
+  if @saved.has_failed { save_ahead_of_unread() }
   if before != @kept { catch_up() }
   @kept = @saved.value
   @scene = @kept
   before
+}
+
+// Text that couldn't be read may be what's in the way. The slot won't replace it unless there's
+// room for it twice over, and never frees its copy.
+fn save_ahead_of_unread() {
+  // After a failed save the slot may be out of date, so the text is checked again.
+  if @saved.is_unreadable
+      and Storage.get(:local, scene_key) is some(text)
+      and json.try_decode<Scene>(text) is none {
+    drawing = @saved.value
+    if not unread.store_ahead(scene_key, json.encode(drawing)) { return }
+    @saved.set(drawing)
+    unread.keep_if_room(text)
+  } else {
+    _ = unread.give_way_to(() => {
+      @saved.change(_ => {})
+      not @saved.has_failed
+    })
+  }
 }
 
 fn follow_other_tab() {

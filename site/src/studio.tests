@@ -288,6 +288,14 @@ test "the next change replaces an unreadable save of any size, whose copy is kep
   expect is_failure_shown(tab)
 }
 
+test "a large save that became unreadable while the page was open is replaced too" {
+  (tab, text) = (open_with([]), cut_drawing(3_000_000))
+  tab.store(:local, "scene", text, is_heard: each(true, false))
+  drag_along(tab, [(0.0, -450.0)])
+  expect tab.texts(role(:alert)) == [] and tab.stored(:local, "scene.unread") == text
+  expect saved_scene(tab).marks.last()?.ink.name == "pink"
+}
+
 fn stored_size(tab: BrowserTab, key: Str) -> Int {
   tab.stored(:local, key).map(text => key.size + text.size) else 0
 }
