@@ -47,7 +47,9 @@ fn newest() -> Row {
 
 // The slot's own `change` would show a row that it had failed to save, and save it later.
 fn save(row: Row) -> Bool {
-  is_saved = row == @saved.value or unread.store_ahead(key, json.encode(row))
+  is_saved = row == @saved.value or store(row) or unread.retry_without_copies(() => store(row))
   @saved.read_again()
   is_saved
 }
+
+fn store(row: Row) -> Bool { Storage.set(:local, key, json.encode(row)) }

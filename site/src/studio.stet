@@ -283,19 +283,18 @@ fn save(make_change: pure fn(edit Scene)) -> Scene {
   before
 }
 
-// Text that couldn't be read may be what's in the way. The slot won't replace it unless there's
-// room for it twice over, and never frees its copy.
+// Text that couldn't be read, or the copy of one, may be what's in the way.
 fn save_ahead_of_unread() {
-  // After a failed save the slot may be out of date, so the text is checked again.
+  // After a failed save the slot may have missed another tab's, so the text is checked again.
   if @saved.is_unreadable
       and Storage.get(:local, scene_key) is some(text)
       and json.try_decode<Scene>(text) is none {
-    drawing = @saved.value
-    if not unread.store_ahead(scene_key, json.encode(drawing)) { return }
-    @saved.set(drawing)
-    unread.keep_if_room(text)
+    _ = unread.retry_without_text(scene_key, text, () => {
+      @saved.set(@saved.value)
+      not @saved.has_failed
+    })
   } else {
-    _ = unread.give_way_to(() => {
+    _ = unread.retry_without_copies(() => {
       @saved.change(_ => {})
       not @saved.has_failed
     })

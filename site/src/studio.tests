@@ -300,6 +300,10 @@ fn stored_size(tab: BrowserTab, key: Str) -> Int {
   tab.stored(:local, key).map(text => key.size + text.size) else 0
 }
 
+fn copy_keys(tab: BrowserTab) -> List<Text> {
+  tab.stored_keys(:local).filter(key => key.starts_with("scene.unread"))
+}
+
 // Another key fills the rest of storage, but for a note of about 120 characters that Stet keeps.
 const room = 100_000
 
@@ -307,7 +311,7 @@ const room = 100_000
 // drawing, and then 10,000 with that in the row.
 fn saved_over(tab: BrowserTab, text: Str, earlier_copy: Text?) -> List<Text> {
   tab.store(:local, "recent", none)
-  tab.store(:local, "scene.unread", none)
+  for key in copy_keys(tab) { tab.store(:local, key, none) }
   tab.store(:local, "scene", text)
   tab.store(:local, "scene.unread", earlier_copy)
   tab.reload()
@@ -318,7 +322,9 @@ fn saved_over(tab: BrowserTab, text: Str, earlier_copy: Text?) -> List<Text> {
     saves.push(["scene", "recent"].map(key => tab.stored(:local, key) else "").join(" "))
     needed = stored_size(tab, "scene") + stored_size(tab, "recent")
     has_fitted = has_fitted and needed + text.size <= room
-    expect (tab.stored(:local, "scene.unread") == text) == has_fitted
+    copies = copy_keys(tab).filter_map(key => tab.stored(:local, key))
+    expect copies.count(kept => kept == text) == (if has_fitted { 1 } else { 0 })
+    expect copies.all(kept => kept == text or earlier_copy == kept)
     expect tab.texts(role(:alert)) == []
   }
 

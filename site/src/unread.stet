@@ -1,20 +1,53 @@
-// The copy of a saved drawing that couldn't be read. It only gets the room that nothing else needs.
+// A saved drawing that couldn't be read is worth keeping, but only in room that nothing else needs.
 
-// The drawing's slot makes its own copy under this key.
-const key = "scene.unread"
+// Before the drawing's slot saves over such text, it copies it to this key. Later copies get ".2",
+// ".3" and so on after it.
+const first_key = "scene.unread"
 
-pub fn keep_if_room(text: Str) { _ = Storage.set(:local, key, text) }
+// Each of these tries a save that has failed once more, and returns whether that worked.
 
-// Stores a text, and gives up the copy if it's in the way. Returns whether that worked.
-pub fn store_ahead(other_key: Str, text: Str) -> Bool {
-  Storage.set(:local, other_key, text) or give_way_to(() => Storage.set(:local, other_key, text))
+pub fn retry_without_copies(save: fn() -> Bool) -> Bool {
+  copies = take_copies()
+  if copies.is_empty() { return false }
+  is_saved = save()
+  keep_what_fits(copies)
+  is_saved
 }
 
-// Tries a save that has failed once more, without the copy. Returns whether that worked.
-pub fn give_way_to(save: fn() -> Bool) -> Bool {
-  text = Storage.get(:local, key) else return false
-  _ = Storage.set(:local, key, none)
+// The slot won't replace the text under `key` unless there's room for it twice over, so it's given
+// an empty one to replace. With none at all, it would no longer refuse to replace the work of a
+// newer version of the page.
+pub fn retry_without_text(key: Str, text: Str, save: fn() -> Bool) -> Bool {
+  if not Storage.set(:local, key, "") { return false }
+  var copies = take_copies()
   is_saved = save()
-  keep_if_room(text)
+
+  // This is the slot's copy of the empty text.
+  _ = take_copies()
+  if not is_saved {
+    _ = Storage.set(:local, key, text)
+  } else if not copies.has(text) {
+    copies.push(text)
+  }
+
+  keep_what_fits(copies)
   is_saved
+}
+
+// Removes the copies from storage, and returns them with the newest last.
+fn take_copies() -> List<Text> {
+  var copies = List<Text>()
+  for key in Storage.keys(:local).filter(key => key.starts_with(first_key)) {
+    if Storage.get(:local, key) is some(text) { copies.push(text) }
+    _ = Storage.set(:local, key, none)
+  }
+
+  copies
+}
+
+// The newest gets the first chance.
+fn keep_what_fits(copies: [Text]) {
+  for i, text in reverse copies {
+    _ = Storage.set(:local, if i == 0 { Text(first_key) } else { "{first_key}.{i + 1}" }, text)
+  }
 }

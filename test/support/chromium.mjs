@@ -10,7 +10,8 @@ import { setTimeout as sleep } from "node:timers/promises";
 
 const types = { ".html": "text/html", ".js": "text/javascript", ".css": "text/css" };
 
-// Calls `use` with a tab, and then stops the browser and the server.
+// Calls `use` with a tab and a function that opens another, and then stops the browser and the
+// server. It serves the folder that SITE names at the time.
 export async function withTab({ flags = [], pixelRatio = 1 }, use) {
   const server = createServer(async (request, response) => {
     const file = request.url === "/" ? "index.html" : request.url;
@@ -28,15 +29,19 @@ export async function withTab({ flags = [], pixelRatio = 1 }, use) {
   );
   const exited = once(browser, "exit");
   const send = devTools(browser);
-  try {
-    const { targetId } = await send("Target.createTarget", { url: "about:blank" });
+  async function newTab() {
+    const { targetId } = await send("Target.createTarget", { url: "about:blank", newWindow: true });
     const { sessionId } = await send("Target.attachToTarget", { targetId, flatten: true });
     const tab = new Tab(send, sessionId, `http://127.0.0.1:${server.address().port}/`);
     await tab.send("Page.enable");
     await tab.send("Emulation.setDeviceMetricsOverride", {
       width: 1440, height: 900, deviceScaleFactor: pixelRatio, mobile: false,
     });
-    await use(tab);
+    return tab;
+  }
+
+  try {
+    await use(await newTab(), newTab);
   } finally {
     send("Browser.close").catch(() => {});
     await exited;
