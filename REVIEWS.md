@@ -1,5 +1,7 @@
 # Reviews
 
+Each describes the page as it was then. Bugs 1, 4 and 5 and the two questions about faded echoes have since been dealt with. The owner has left the rest as they are, and README.md gives them as limits.
+
 ## 2027-01-08, of 13ef79f
 
 I drove the built page in headless Chromium, and read its pixels and its storage. Places are in the page's units, from its middle, with y down.
