@@ -86,6 +86,9 @@ fn trace_through(lenses: [Lens], index: Size, place: Point, scale: F64, strength
   var found = Trace { original: source, scale, strength }
   if topmost(lenses, source) is some(next) {
     (smaller, fainter) = (scale * lenses[next].scale(), strength * lenses[next].strength())
+
+    // Without this, the proof that it goes no further needs the longest search.
+    prove 0.0 <= fainter <= 1.0
     if smaller >= smallest_echo and fainter >= faintest_echo {
       found = trace_through(lenses, next, source, smaller, fainter)
     }
