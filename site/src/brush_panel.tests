@@ -1,7 +1,7 @@
-import test_tabs { BrowserTab, css, wait }
+import test_tabs { BrowserTab, wait }
 
 import ./camera { Camera }
-import ./helpers { color_at, drag_along, gold, in_pixels, open_with, paper, pink }
+import ./helpers { color_at, drag_along, gold, open_with, paper, pink, rgb_at }
 import ./plane { Point, point }
 import ./scene { Mark }
 import ./suggestions { random_rig }
@@ -31,8 +31,8 @@ test "a mark that's drawn over an echo is its own original" {
 // How much of the way from the paper to pink a place is, or 0 if its ink isn't pink. Pink adds 244
 // to the paper's red, 69 to its green and 147 to its blue.
 fn pinkness(tab: BrowserTab, place: Point) -> F64 {
-  color = tab.color_at(css("#page"), in_pixels(tab, place.x), in_pixels(tab, place.y))
-  (r, g, b) = (F64(color.r - 11), F64(color.g - 10), F64(color.b - 20))
+  (red, green, blue) = rgb_at(tab, place.x, place.y)
+  (r, g, b) = (F64(red - 11), F64(green - 10), F64(blue - 20))
   if g <= 0.4 * r and 0.45 * r <= b <= 0.7 * r { r / 244.0 } else { 0.0 }
 }
 

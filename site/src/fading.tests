@@ -1,11 +1,12 @@
-// Fade, as a person sees it.
+// Fade, as a person sees it. Rounding adds up, so a color may be off by 3 in a first echo, and by
+// 12 in a later one.
 import json
 import test_tabs { BrowserTab, css, open_blank_tab, open_tab, role, wait }
 
 import ./camera { Camera }
 import ./helpers {
-  color_at, dot, drag_along, fingerprint, gold, gold_dot, hint, hold_along, in_pixels, open_settled,
-  open_with, paper, pink, point_at, saved_scene, settle,
+  Rgb, color_at, dot, drag_along, error_at, fingerprint, gold, gold_dot, hint, hold_along,
+  open_settled, open_with, paper, pink, point_at, rgb_at, saved_scene, settle,
 }
 import ./lens { Fade }
 import ./plane { distance, point }
@@ -14,23 +15,10 @@ import ./scene { Mark, Scene }
 
 with test_tabs
 
-type Color = (Int, Int, Int)
+const half_gold: Rgb = (133, 110, 42)
+const quarter_gold: Rgb = (72, 60, 31)
 
-const half_gold: Color = (133, 110, 42)
-const quarter_gold: Color = (72, 60, 31)
-
-// The most that red, green or blue is off by. The ticket allows 3 in a first echo, and then 12.
-fn error_at(tab: BrowserTab, x: F64, y: F64, wanted: Color) -> Int {
-  error_in(tab, css("#page"), x, y, wanted)
-}
-
-fn error_in(tab: BrowserTab, canvas: Str, x: F64, y: F64, wanted: Color) -> Int {
-  unit = tab.bounding_box(canvas).width / 1000.0
-  color = tab.color_at(canvas, (x + 500.0) * unit, (y + 500.0) * unit)
-  max((color.r - wanted.0).abs(), max((color.g - wanted.1).abs(), (color.b - wanted.2).abs()))
-}
-
-fn gold_on_paper(strength: F64) -> Color {
+fn gold_on_paper(strength: F64) -> Rgb {
   (mixed(11.0, 255.0, strength), mixed(10.0, 210.0, strength), mixed(20.0, 63.0, strength))
 }
 
@@ -113,9 +101,7 @@ test "what lies behind a faded echo shows through it" {
 
 // How far red is above the paper's, added up across a line that runs down the page at x.
 fn light_across(tab: BrowserTab, x: F64) -> Int {
-  [x - 1.5, x - 0.5, x + 0.5, x + 1.5].sum(
-    place => tab.color_at(css("#page"), in_pixels(tab, place), in_pixels(tab, 0.0)).r - 11
-  )
+  [x - 1.5, x - 0.5, x + 0.5, x + 1.5].sum(place => rgb_at(tab, place, 0.0).0 - 11)
 }
 
 test "the least fade leaves a line that's thinner than a pixel nearly as bright as it was" {
@@ -191,10 +177,10 @@ test "a recent drawing keeps its fade, in its thumbnail and in every pixel, and 
 
   tab.reload()
   wait(100ms)
-  thumbnail = css(".recent canvas")
-  expect error_in(tab, thumbnail, 400.0, 0.0, gold_on_paper(1.0)) == 0
-  expect error_in(tab, thumbnail, 200.0, 0.0, half_gold) <= 3
-  expect error_in(tab, thumbnail, 100.0, 0.0, quarter_gold) <= 12
+  thumbnail = ".recent canvas"
+  expect error_at(tab, 400.0, 0.0, gold_on_paper(1.0), canvas: thumbnail) == 0
+  expect error_at(tab, 200.0, 0.0, half_gold, canvas: thumbnail) <= 3
+  expect error_at(tab, 100.0, 0.0, quarter_gold, canvas: thumbnail) <= 12
   tab.click("Open recent drawing 1")
   settle(tab)
   expect tab.value("Fade") == "50" and fingerprint(tab) == faded
@@ -339,7 +325,7 @@ test "whatever the fade, a dot comes back to the pointer, however deep in a tunn
 
     // A small dot blurs as well as fading, so it may have well under a quarter of its strength.
     for (nib, x, y) in dots {
-      red = tab.color_at(css("#page"), in_pixels(tab, x), in_pixels(tab, y)).r
+      (red, _, _) = rgb_at(tab, x, y)
       if red < gold_on_paper(0.1).0 { faint.push("{scale}, {fade}, {nib}: {red}") }
     }
   }

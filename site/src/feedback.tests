@@ -1,6 +1,6 @@
 import test_tabs { BrowserTab, css, wait }
 
-import ./helpers { color_at, drag_along, gold, gold_dot, in_pixels, open_with, paper, pink, settle }
+import ./helpers { color_at, drag_along, error_at, gold, gold_dot, open_with, paper, pink, settle }
 
 with test_tabs
 
@@ -13,12 +13,6 @@ fn rewind(tab: BrowserTab) {
 fn step(tab: BrowserTab) {
   tab.click("Step")
   wait(40ms)
-}
-
-// Mixing colors rounds them a little.
-fn has_color(tab: BrowserTab, x: F64, y: F64, r: Int, g: Int, b: Int) -> Bool {
-  color = tab.color_at(css("#page"), in_pixels(tab, x), in_pixels(tab, y))
-  [color.r - r, color.g - g, color.b - b].all(error => error.abs() <= 2)
 }
 
 test "each step shows just the next generation, by every route through the cameras" {
@@ -121,9 +115,9 @@ test "a tint is mixed in once for each generation, and only by its own camera" {
   tab = open_with(cameras, marks: [gold_dot(0.0, 400.0)])
   wait(400ms)
   expect color_at(tab, 0.0, 400.0) == gold and color_at(tab, 250.0, 200.0) == gold
-  expect has_color(tab, -250.0, 200.0, 158, 202, 159)
-    and has_color(tab, 125.0, 100.0, 158, 202, 159)
-  expect has_color(tab, -375.0, 100.0, 110, 198, 207)
+  expect error_at(tab, -250.0, 200.0, (158, 202, 159)) <= 2
+    and error_at(tab, 125.0, 100.0, (158, 202, 159)) <= 2
+  expect error_at(tab, -375.0, 100.0, (110, 198, 207)) <= 2
 }
 
 test "a rainbow turns the hue" {
@@ -132,7 +126,7 @@ test "a rainbow turns the hue" {
 
   // This is gold through the matrices that CSS gives for hue-rotate(90deg) and saturate(2.5), and
   // then three eighths of the way to the gray.
-  expect has_color(tab, 0.0, 200.0, 74, 233, 134)
+  expect error_at(tab, 0.0, 200.0, (74, 233, 134)) <= 2
 }
 
 type NoFilters {}
@@ -146,7 +140,7 @@ test "without canvas filters, a rainbow tints toward violet" with Filters = NoFi
   wait(200ms)
 
   // This is three parts gold to one of violet.
-  expect has_color(tab, 200.0, 0.0, 0xe6, 0xb8, 0x6f)
+  expect error_at(tab, 200.0, 0.0, (0xe6, 0xb8, 0x6f)) <= 2
 }
 
 test "where two echoes cross, the top camera's is in front" {

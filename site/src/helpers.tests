@@ -43,17 +43,33 @@ pub fn scribble(edit scene: Scene, center: Point, radius: F64) {
   scene.add_stroke(stroke.marks, 1)
 }
 
-pub fn in_pixels(tab: BrowserTab, coordinate: F64) -> F64 {
-  (coordinate + 500.0) * tab.bounding_box(css("#page")).width / 1000.0
+// Where a place is, in pixels from the top left corner of the page's canvas or a thumbnail.
+fn in_pixels(tab: BrowserTab, canvas: Str, x: F64, y: F64) -> Point {
+  point(x + 500.0, y + 500.0) * tab.bounding_box(css(canvas)).width / 1000.0
+}
+
+pub type Rgb = (Int, Int, Int)
+
+pub fn rgb_at(tab: BrowserTab, x: F64, y: F64, canvas: Str = "#page") -> Rgb {
+  pixel = in_pixels(tab, canvas, x, y)
+  color = tab.color_at(css(canvas), pixel.x, pixel.y)
+  (color.r, color.g, color.b)
 }
 
 pub fn color_at(tab: BrowserTab, x: F64, y: F64) -> Text {
-  color = tab.color_at(css("#page"), in_pixels(tab, x), in_pixels(tab, y))
-  "#{color.r.hex(2)}{color.g.hex(2)}{color.b.hex(2)}"
+  (r, g, b) = rgb_at(tab, x, y)
+  "#{r.hex(2)}{g.hex(2)}{b.hex(2)}"
+}
+
+// The most that red, green or blue is off by. Each generation rounds a mixed color a little.
+pub fn error_at(tab: BrowserTab, x: F64, y: F64, wanted: Rgb, canvas: Str = "#page") -> Int {
+  (r, g, b) = rgb_at(tab, x, y, canvas: canvas)
+  max((r - wanted.0).abs(), max((g - wanted.1).abs(), (b - wanted.2).abs()))
 }
 
 pub fn point_at(tab: BrowserTab, x: F64, y: F64) {
-  tab.point_at(css(".stage"), in_pixels(tab, x), in_pixels(tab, y))
+  pixel = in_pixels(tab, "#page", x, y)
+  tab.point_at(css(".stage"), pixel.x, pixel.y)
 }
 
 // Presses at the first place and moves through the others, without letting go.

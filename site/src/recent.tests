@@ -4,8 +4,8 @@ import test_tabs { BrowserTab, css, open_blank_tab, open_tab, role, wait }
 
 import ./camera { Camera }
 import ./helpers {
-  color_at, drag_along, fingerprint, gold, gold_dot, hold_along, open_with, paper, saved_scene,
-  settle, status,
+  color_at, drag_along, fingerprint, gold, gold_dot, hold_along, open_with, paper, rgb_at,
+  saved_scene, settle, status,
 }
 import ./presets { Preset }
 import ./rig { Rig }
@@ -42,12 +42,11 @@ fn draw(tab: BrowserTab, drawing: Drawing) { drag_along(tab, [(400.0, drawing.y)
 fn shown(tab: BrowserTab) -> Text {
   var pictures = List<Text>()
   for place in 1..=tab.count(css(".recent li")) {
-    picture = css(".recent li:nth-child({place}) canvas")
-    unit = tab.bounding_box(picture).width / 1000.0
+    thumbnail = ".recent li:nth-child({place}) canvas"
     var dots = ""
     for drawing in Drawing.all {
-      color = tab.color_at(picture, 900.0 * unit, (500.0 + drawing.y) * unit)
-      if color.r > 200 { dots.add(drawing.name) }
+      (red, _, _) = rgb_at(tab, 400.0, drawing.y, canvas: thumbnail)
+      if red > 200 { dots.add(drawing.name) }
     }
 
     pictures.push(dots)
