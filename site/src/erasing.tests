@@ -1,11 +1,12 @@
 // Erase, as a person uses it.
 import json
-import test_tabs { BrowserTab, css, open_blank_tab, open_tab, wait }
+import test_tabs { BrowserTab, css, open_tab, wait }
 
 import ./camera { Camera }
 import ./helpers {
-  color_at, dot, drag_along, fingerprint, gold, gold_dot, hint, hold_along, open_settled, open_with,
-  paper, pink, point_at, saved_scene, settle, status,
+  color_at, dot, drag_along, erase_at, fingerprint, gold, gold_dot, hint, hold_along, inks, old_dot,
+  old_drawing, open_settled, open_stored, open_with, paper, pink, point_at, saved_scene, settle,
+  status,
 }
 import ./presets { Preset }
 import ./scene { Mark, Scene }
@@ -13,13 +14,6 @@ import ./shapes { circle }
 import ./plane { point }
 
 with test_tabs
-
-fn erase_at(tab: BrowserTab, x: F64, y: F64) {
-  tab.click("Erase")
-  drag_along(tab, [(x, y)])
-}
-
-fn inks(tab: BrowserTab) -> Text { saved_scene(tab).marks.map(mark => mark.ink.name).join(" ") }
 
 test "a stroke is erased by its echo, or from near that, as if it had never been drawn" {
   set_time_limit(3m)
@@ -129,19 +123,9 @@ test "a starting scene is one's own with a shape erased, and isn't once an added
   expect tab.stored(:local, "recent") == row
 }
 
-// Three dots, as they were saved before strokes had numbers.
 fn open_old_drawing() -> BrowserTab {
-  tab = open_blank_tab()
-  tab.store(
-    :local,
-    "scene",
-    `{"rig":{"mounts":[{"number":1,"camera":{"x":0,"y":0,"scale":0.5,"tilt":0,`
-      + `"is_mirrored":false,"shift":"unchanged","strength":25}}]},"marks":[`
-      + `{"ink":"gold","width":80,"points":[{"x":400,"y":0}]},`
-      + `{"ink":"pink","width":80,"points":[{"x":0,"y":400}]},`
-      + `{"ink":"blue","width":80,"points":[{"x":-400,"y":0}]}],"has_border":false}`,
-  )
-  tab.visit("/")
+  dots = [old_dot("gold", 400, 0), old_dot("pink", 0, 400), old_dot("blue", -400, 0)]
+  tab = open_stored(old_drawing(dots))
   tab.press("e")
   settle(tab)
   tab

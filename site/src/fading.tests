@@ -1,12 +1,13 @@
 // Fade, as a person sees it. Rounding adds up, so a color may be off by 3 in a first echo, and by
 // 12 in a later one.
 import json
-import test_tabs { BrowserTab, css, open_blank_tab, open_tab, role, wait }
+import test_tabs { BrowserTab, css, open_tab, role, wait }
 
 import ./camera { Camera }
 import ./helpers {
-  Rgb, color_at, dot, drag_along, error_at, fingerprint, gold, gold_dot, hint, hold_along,
-  open_settled, open_with, paper, pink, point_at, rgb_at, saved_scene, settle,
+  Rgb, color_at, dot, drag_along, erase_at, error_at, fingerprint, gold, gold_dot, hint, hold_along,
+  inks, is_as_replayed, old_drawing, open_settled, open_stored, open_with, paper, pink, point_at,
+  rgb_at, saved_scene, settle,
 }
 import ./lens { Fade }
 import ./plane { distance, point }
@@ -204,15 +205,12 @@ test "a camera keeps its fade in another tab, through that tab's changes, and af
   expect tab.value("Fade") == "50" and error_at(tab, -200.0, 0.0, half_gold) <= 3
 }
 
-const earlier_drawing = `{"rig":{"mounts":[{"number":1,"camera":{"x":0,"y":0,"scale":0.5,"tilt":0,`
-  + `"is_mirrored":false,"shift":"unchanged","strength":25}}]},"marks":[`
-  + `{"ink":"gold","width":80,"points":[{"x":400,"y":0}],"stroke":1}],"has_border":false}`
+const earlier_drawing =
+  old_drawing([`{"ink":"gold","width":80,"points":[{"x":400,"y":0}],"stroke":1}`])
 
 test "an earlier drawing has no fade, and one that's set while paused arrives with Play" {
   set_time_limit(2m)
-  tab = open_blank_tab()
-  tab.store(:local, "scene", earlier_drawing)
-  tab.visit("/")
+  tab = open_stored(earlier_drawing)
   tab.type("Pace", "60")
   settle(tab)
   expect tab.texts(role(:alert)) == [] and tab.value("Fade") == "0"
@@ -224,10 +222,7 @@ test "an earlier drawing has no fade, and one that's set while paused arrives wi
   tab.click("Play")
   settle(tab)
   expect error_at(tab, 200.0, 0.0, half_gold) <= 3
-  settled = fingerprint(tab)
-  tab.click("Replay")
-  settle(tab)
-  expect fingerprint(tab) == settled
+  expect is_as_replayed(tab)
 }
 
 test "an earlier row opens, and its cameras have no fade" {
@@ -246,10 +241,7 @@ test "faded cameras that overlap settle as a replay does, after a stroke and a c
   drag_along(tab, [(400.0, 0.0), (300.0, 90.0), (100.0, 60.0)])
   set_fade(tab, 30)
   settle(tab)
-  settled = fingerprint(tab)
-  tab.click("Replay")
-  settle(tab)
-  expect fingerprint(tab) == settled
+  expect is_as_replayed(tab)
 }
 
 test "a mark in a faded echo has a solid stand-in, and fades when its echo arrives" {
@@ -269,8 +261,7 @@ test "a faded echo can be erased, even before a new fade has reached it" {
   tab = open_settled([Camera { fade: 50 }], [gold_dot(400.0, 0.0), dot(:pink, -400.0, 0.0)])
   tab.click("Pause")
   set_fade(tab, 40)
-  tab.click("Erase")
-  drag_along(tab, [(-100.0, 0.0)])
+  erase_at(tab, -100.0, 0.0)
   expect saved_scene(tab).marks == [gold_dot(400.0, 0.0)]
 
   // As after Undo, the other echoes are regrown through the camera as it is now.
@@ -298,8 +289,7 @@ test "a dot in a faded tunnel is traced no further than a quarter of its strengt
   tab.type("Pace", "60")
   settle(tab)
   expect error_at(tab, x, 0.0, color) <= 12
-  tab.click("Erase")
-  drag_along(tab, [(x, 0.0)])
+  erase_at(tab, x, 0.0)
   expect saved_scene(tab).marks == []
 }
 
@@ -338,12 +328,12 @@ test "Erase and Recolor take the pink that shows, and not the gold that has fade
   cameras = [Camera { x: -211.0, y: -322.0 }, Camera { scale: 0.95, tilt: 137.5, fade: 50 }]
   tab = open_settled(cameras, [gold_dot(450.0, 0.0), dot(:pink, 0.0, 400.0)])
   expect error_at(tab, -211.0, -122.0, (255, 79, 167)) <= 12
-  (tool, inks) = each(("Erase", "gold"), ("Recolor", "gold blue"))
+  (tool, left) = each(("Erase", "gold"), ("Recolor", "gold blue"))
   for button in ["Blue ink", tool] { tab.click(button) }
   point_at(tab, -211.0, -122.0)
   expect hint(tab).ends_with("You're on an echo: generation 1.")
   drag_along(tab, [(-211.0, -122.0)])
-  expect saved_scene(tab).marks.map(mark => mark.ink.name).join(" ") == inks
+  expect inks(tab) == left
 }
 
 test "Erase takes an echo that keeps an eighth of its strength, and none that's fainter" {

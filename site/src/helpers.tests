@@ -16,15 +16,49 @@ pub const paper = "#0b0a14"
 pub const gold = "#ffd23f"
 pub const pink = "#ff4fa7"
 
-pub fn open_with(cameras: [Camera], marks: [Mark] = []) -> BrowserTab {
+pub fn open_stored(text: Str) -> BrowserTab {
   tab = open_blank_tab()
-  tab.store(:local, "scene", json.encode(Scene { rig: Rig.of(cameras), marks }))
+  tab.store(:local, "scene", text)
   tab.visit("/")
   tab
 }
 
+pub fn open_with(cameras: [Camera], marks: [Mark] = []) -> BrowserTab {
+  open_stored(json.encode(Scene { rig: Rig.of(cameras), marks }))
+}
+
 pub fn saved_scene(tab: BrowserTab) -> Scene {
   json.try_decode<Scene>(tab.stored(:local, "scene") else "") else panic("no scene is saved")
+}
+
+pub fn inks(tab: BrowserTab) -> Text { saved_scene(tab).marks.map(mark => mark.ink.name).join(" ") }
+
+// A drawing as it was saved before cameras had a fade. It's spelled out, so that it can't follow a
+// change to the types.
+pub fn old_drawing(marks: [Text]) -> Text {
+  `{"rig":{"mounts":[{"number":1,"camera":{"x":0,"y":0,"scale":0.5,"tilt":0,`
+    + `"is_mirrored":false,"shift":"unchanged","strength":25}}]},`
+    + `"marks":[`
+    + marks.join(",")
+    + `],"has_border":false}`
+}
+
+// A dot as it was saved before strokes had numbers.
+pub fn old_dot(ink: Str, x: Int, y: Int) -> Text {
+  json.fill(`{"ink":?,"width":80,"points":[{"x":?,"y":?}]}`, ink, x, y)
+}
+
+// Chromium's storage holds this many characters, counting the keys.
+pub const whole_storage = 5 * 1024 * 1024
+
+pub fn stored_size(tab: BrowserTab, key: Str) -> Int {
+  tab.stored(:local, key).map(text => key.size + text.size) else 0
+}
+
+// Unlike `set_storage_full`, this fills the real storage, where a save that shrinks still works.
+pub fn leave_room(tab: BrowserTab, room: Int) {
+  used = tab.stored_keys(:local).sum(key => stored_size(tab, key)) + "filler".size
+  tab.store(:local, "filler", "x".repeat(whole_storage - used - room))
 }
 
 // It's large, so that its third echo still has a solid middle.
@@ -32,7 +66,8 @@ pub fn gold_dot(x: F64, y: F64) -> Mark { Mark { ink: :gold, width: 80.0, points
 
 pub fn dot(ink: Ink, x: F64, y: F64) -> Mark { Mark { ..gold_dot(x, y), ink } }
 
-// Adds one stroke that loops round a place for a minute, at 120 moves a second.
+// Adds one stroke that loops round a place for a minute, at 120 moves a second. It keeps every
+// move, where a real stroke's Trail keeps about half, so it's about twice as heavy as a real one.
 pub fn scribble(edit scene: Scene, center: Point, radius: F64) {
   var stroke = Stroke(Brush { nib: :fine }, scene.rig)
   for move in 0..7200 {
@@ -87,6 +122,11 @@ pub fn drag_along(tab: BrowserTab, path: [(F64, F64)]) {
   tab.pointer_up()
 }
 
+pub fn erase_at(tab: BrowserTab, x: F64, y: F64) {
+  tab.click("Erase")
+  drag_along(tab, [(x, y)])
+}
+
 pub fn hint(tab: BrowserTab) -> Text { tab.texts(css("#hint")).join("") }
 
 pub fn status(tab: BrowserTab) -> Text { tab.texts(css("#generation")).join("") }
@@ -113,4 +153,11 @@ pub fn fingerprint(tab: BrowserTab) -> Text {
   tab.click("Save a picture")
   if not becomes_true(1s, () => tab.downloads().size > saved) { panic("no picture was saved") }
   codec.hex(sha256.sha256(tab.downloads()[saved].body))
+}
+
+pub fn is_as_replayed(tab: BrowserTab) -> Bool {
+  settled = fingerprint(tab)
+  tab.click("Replay")
+  settle(tab)
+  fingerprint(tab) == settled
 }

@@ -94,7 +94,8 @@ test "a line is in reach by what shows of it, though its nearest part is off the
   expect found_at(sight, 499.0, 15.0) == "nothing"
 }
 
-// The ticket's rule, by painting forward. Each dot is a disc, which an edge may have cut.
+// A plain model of which ink is in front, which paints the echoes forward where `pick` follows the
+// pointer back. Each dot is a disc, which an edge may have cut.
 data Disc {
   mark: Int,
   generation: Int,

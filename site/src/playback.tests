@@ -1,22 +1,15 @@
-import test_tabs { BrowserTab, wait }
+import test_tabs { wait }
 
 import ./camera { Camera }
 import ./helpers {
-  color_at, drag_along, fingerprint, gold, gold_dot, hold_along, open_with, paper, pink, point_at,
-  settle, status,
+  color_at, drag_along, fingerprint, gold, gold_dot, hold_along, is_as_replayed, open_with, paper,
+  pink, point_at, settle, status,
 }
 
 with test_tabs
 
 // Their echoes pile up at the middle, and turn color there for as long as generations pass.
 const overlapping = [Camera {}, Camera { x: 20.0, shift: :rainbow, strength: 60 }]
-
-fn is_as_replayed(tab: BrowserTab) -> Bool {
-  settled = fingerprint(tab)
-  tab.click("Replay")
-  settle(tab)
-  fingerprint(tab) == settled
-}
 
 test "Tree settles as a replay does, after a camera is tilted" {
   set_time_limit(3m)

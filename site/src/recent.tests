@@ -4,8 +4,8 @@ import test_tabs { BrowserTab, css, open_blank_tab, open_tab, role, wait }
 
 import ./camera { Camera }
 import ./helpers {
-  color_at, drag_along, fingerprint, gold, gold_dot, hold_along, open_with, paper, rgb_at,
-  saved_scene, settle, status,
+  color_at, drag_along, fingerprint, gold, gold_dot, hold_along, leave_room, old_dot, old_drawing,
+  open_with, paper, rgb_at, saved_scene, settle, status,
 }
 import ./presets { Preset }
 import ./rig { Rig }
@@ -266,13 +266,6 @@ test "if the browser refuses to throw a drawing away, the page says so" {
   expect shown(tab) == "b a" and tab.has_text(css(".toast"), "wouldn't let the drawing be thrown")
 }
 
-// Unlike `set_storage_full`, this fills Chromium's real 5 MB, where a save that shrinks still
-// works.
-fn leave_room(tab: BrowserTab, room: Int) {
-  used = tab.stored_keys(:local).sum(name => name.size + (tab.stored(:local, name) else "").size)
-  tab.store(:local, "filler", "x".repeat(5 * 1024 * 1024 - used - room))
-}
-
 test "when storage is really full, throwing one drawing away makes room for another" {
   set_time_limit(2m)
   tab = open_with([])
@@ -334,13 +327,7 @@ test "an unreadable row is announced, and the page's drawing still opens" {
   tab.store(:local, "recent", `{"drawings": [3`)
 
   // This is how A was saved before there was a row.
-  tab.store(
-    :local,
-    "scene",
-    `{"rig":{"mounts":[{"number":1,"camera":{"x":0,"y":0,"scale":0.5,"tilt":0,`
-      + `"is_mirrored":false,"shift":"unchanged","strength":25}}]},`
-      + `"marks":[{"ink":"gold","width":80,"points":[{"x":400,"y":0}]}],"has_border":false}`,
-  )
+  tab.store(:local, "scene", old_drawing([old_dot("gold", 400, 0)]))
   tab.visit("/")
   tab.click("Bold")
   draw(tab, :b)
@@ -353,7 +340,8 @@ test "an unreadable row is announced, and the page's drawing still opens" {
 
 type Move = add_dot | mirror | undo | redo | clear | start_tree | choose | throw_away
 
-// The ticket's rule, on a plain list.
+// The row's rule, on a plain list. The chosen drawing goes first, and then the replaced one if it
+// has marks of one's own, which here are pink. There are at most three, and none twice.
 fn expected_row(row: [Scene], replaced: Scene, chosen: [Scene]) -> List<Scene> {
   var wanted = chosen.list(), once = List<Scene>()
   if replaced.marks.any(mark => mark.ink is :pink) { wanted.push(replaced) }

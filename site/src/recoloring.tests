@@ -4,8 +4,8 @@ import test_tabs { css, wait }
 
 import ./camera { Camera }
 import ./helpers {
-  color_at, dot, drag_along, fingerprint, gold, gold_dot, hint, open_settled, open_with, paper,
-  pink, point_at, saved_scene, settle,
+  color_at, dot, drag_along, fingerprint, gold, gold_dot, hint, inks, open_settled, open_with,
+  paper, pink, point_at, saved_scene, settle,
 }
 import ./presets { Preset }
 
@@ -73,7 +73,7 @@ test "a starting scene with a shape recolored is one's own, and only joins the r
   tab.set_frame_rate(2)
   tab.press("c")
   drag_along(tab, [(5.0, 440.0)])
-  expect saved_scene(tab).marks.map(mark => mark.ink.name) == ["pink"]
+  expect inks(tab) == "pink"
   expect tab.count(css(".recent li")) == 0
   tab.click("Blank")
   expect tab.count(css(".recent li")) == 1

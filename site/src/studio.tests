@@ -1,9 +1,10 @@
 import json
-import test_tabs { BrowserTab, css, open_blank_tab, open_tab, role, wait }
+import test_tabs { BrowserTab, css, open_tab, role, wait }
 
 import ./camera { Camera }
 import ./helpers {
-  color_at, drag_along, gold_dot, hold_along, open_with, paper, pink, point_at, saved_scene,
+  color_at, drag_along, gold_dot, hold_along, inks, leave_room, open_stored, open_with, paper, pink,
+  point_at, saved_scene, stored_size, whole_storage,
 }
 
 with test_tabs
@@ -38,7 +39,7 @@ test "a tab that missed another's save doesn't erase it" {
   tab = open_with([])
   add_dot_elsewhere(tab, false)
   drag_along(tab, [(300.0, 0.0)])
-  expect saved_scene(tab).marks.map(mark => mark.ink.name) == ["gold", "pink"]
+  expect inks(tab) == "gold pink"
 }
 
 test "another tab's save doesn't erase a stroke that's under way" {
@@ -46,7 +47,7 @@ test "another tab's save doesn't erase a stroke that's under way" {
   hold_along(tab, [(300.0, 0.0), (400.0, 0.0)])
   add_dot_elsewhere(tab, true)
   tab.pointer_up()
-  expect saved_scene(tab).marks.map(mark => mark.ink.name) == ["gold", "pink"]
+  expect inks(tab) == "gold pink"
 }
 
 type Change = stroke | aim | slide | click(Text) | key(Text)
@@ -109,13 +110,7 @@ test "every change is made to the newest drawing, whenever this tab hears of tha
 test "a saved camera that doesn't shrink is refused" {
   // The page falls back on the spiral, whose camera is at 91%.
   (scale, size) = each((0.7, "70"), (1.0, "91"))
-  tab = open_blank_tab()
-  tab.store(
-    :local,
-    "scene",
-    `{"rig":{"mounts":[{"number":1,"camera":{"scale":` + "{scale}" + `}}]}}`,
-  )
-  tab.visit("/")
+  tab = open_stored(`{"rig":{"mounts":[{"number":1,"camera":{"scale":` + "{scale}" + `}}]}}`)
   expect tab.value("Size") == size
 }
 
@@ -247,17 +242,12 @@ test "Undo takes back the last 100 changes, and no more" {
 const unreadable_notice = "Your saved drawing couldn't be read. Your next change will replace it."
 
 test "an unreadable save is announced, and stays until the first change" {
-  tab = open_blank_tab()
-  tab.store(:local, "scene", `{"rig": 3`)
-  tab.visit("/")
+  tab = open_stored(`{"rig": 3`)
   expect tab.texts(role(:alert)) == [unreadable_notice] and tab.value("Size") == "91"
   expect tab.stored(:local, "scene") == `{"rig": 3`
   drag_along(tab, [(0.0, -450.0)])
   expect tab.texts(role(:alert)) == [] and saved_scene(tab).marks.size == 5
 }
-
-// Chromium's storage holds this many characters, counting the keys.
-const whole_storage = 5 * 1024 * 1024
 
 // A saved drawing that has lost its end, and has this many characters left.
 fn cut_drawing(size: Int) -> Text {
@@ -271,9 +261,8 @@ test "the next change replaces an unreadable save of any size, whose copy is kep
   set_time_limit(3m)
   (size, is_kept) =
     each((3_000_000, true), (whole_storage - "scene".size, false), (2_300_000, true))
-  (tab, text) = (open_blank_tab(), cut_drawing(size))
-  tab.store(:local, "scene", text)
-  tab.visit("/")
+  text = cut_drawing(size)
+  tab = open_stored(text)
   expect tab.texts(role(:alert)) == [unreadable_notice] and tab.value("Size") == "91"
   drag_along(tab, [(0.0, -450.0)])
   expect tab.texts(role(:alert)) == [] and not is_failure_shown(tab) and tab.is_enabled("Undo")
@@ -294,10 +283,6 @@ test "a large save that became unreadable while the page was open is replaced to
   drag_along(tab, [(0.0, -450.0)])
   expect tab.texts(role(:alert)) == [] and tab.stored(:local, "scene.unread") == text
   expect saved_scene(tab).marks.last()?.ink.name == "pink"
-}
-
-fn stored_size(tab: BrowserTab, key: Str) -> Int {
-  tab.stored(:local, key).map(text => key.size + text.size) else 0
 }
 
 fn copy_keys(tab: BrowserTab) -> List<Text> {
@@ -351,16 +336,13 @@ test "unreadable text never costs a change, then or later, and is kept for as lo
 test "the copy of an unreadable save stays if giving it up wouldn't make room" {
   tab = open_with([])
   tab.store(:local, "scene.unread", "?")
-  used = stored_size(tab, "scene") + stored_size(tab, "scene.unread") + "filler".size
-  tab.store(:local, "filler", "x".repeat(whole_storage - used))
+  leave_room(tab, 0)
   drag_along(tab, [(0.0, 0.0)])
   expect is_failure_shown(tab) and tab.stored(:local, "scene.unread") == "?"
 }
 
 test "a tab that failed to replace an unreadable save doesn't replace another tab's drawing" {
-  tab = open_blank_tab()
-  tab.store(:local, "scene", "?")
-  tab.visit("/")
+  tab = open_stored("?")
   tab.set_storage_full(true)
   drag_along(tab, [(0.0, -450.0)])
   expect tab.stored(:local, "scene") == "?"
