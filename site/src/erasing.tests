@@ -4,14 +4,15 @@ import test_tabs { BrowserTab, css, open_tab, wait }
 
 import ./camera { Camera }
 import ./helpers {
-  color_at, dot, drag_along, erase_at, fingerprint, gold, gold_dot, hint, hold_along, inks, old_dot,
-  old_drawing, open_settled, open_stored, open_with, paper, pink, point_at, saved_scene, settle,
-  status,
+  color_at, dot, drag_along, erase_at, error_at, fingerprint, gold, gold_dot, hint, hold_along,
+  inks, old_dot, old_drawing, open_settled, open_stored, open_with, paper, pink, point_at,
+  saved_scene, set_fade, settle, status,
 }
+import ./lens { Fade }
+import ./plane { point }
 import ./presets { Preset }
 import ./scene { Mark, Scene }
 import ./shapes { circle }
-import ./plane { point }
 
 with test_tabs
 
@@ -258,4 +259,44 @@ test "the border can't be erased, and an echo can with Draw inside echoes off" {
   tab.click("Undo")
   tab.click("Undo")
   expect tab.is_disabled("Undo")
+}
+
+test "Erase and Recolor take the pink that shows, and not the gold that has faded away in front" {
+  set_time_limit(3m)
+  cameras = [Camera { x: -211.0, y: -322.0 }, Camera { scale: 0.95, tilt: 137.5, fade: 50 }]
+  tab = open_settled(cameras, [gold_dot(450.0, 0.0), dot(:pink, 0.0, 400.0)])
+  expect error_at(tab, -211.0, -122.0, (255, 79, 167)) <= 12
+  (tool, left) = each(("Erase", "gold"), ("Recolor", "gold blue"))
+  for button in ["Blue ink", tool] { tab.click(button) }
+  point_at(tab, -211.0, -122.0)
+  expect hint(tab).ends_with("You're on an echo: generation 1.")
+  drag_along(tab, [(-211.0, -122.0)])
+  expect inks(tab) == left
+}
+
+test "Erase takes an echo that keeps an eighth of its strength, and none that's fainter" {
+  set_time_limit(2m)
+  tab = open_settled([Camera { scale: 0.8, fade: 50 }], [gold_dot(450.0, 0.0)])
+  tab.click("Erase")
+  for x in [175.0, 60.0] {
+    hold_along(tab, [(x, 0.0)])
+    expect tab.count(css(".outline")) == 0
+    tab.pointer_up()
+    expect saved_scene(tab).marks.size == 1 and tab.is_disabled("Undo")
+  }
+
+  hold_along(tab, [(230.0, 0.0)])
+  expect tab.count(css(".outline")) == 2 and hint(tab).ends_with("generation 3.")
+  tab.pointer_up()
+  expect saved_scene(tab).marks == []
+}
+
+test "on a paused page, Erase goes by the fade as it's set, before that has reached the echoes" {
+  tab = open_settled([Camera {}], [gold_dot(400.0, 0.0)])
+  for button in ["Pause", "Erase"] { tab.click(button) }
+  for (fade, outlines) in [(50, 0), (40, 2)] {
+    set_fade(tab, Fade(fade))
+    point_at(tab, 25.0, 0.0)
+    expect tab.count(css(".outline")) == outlines
+  }
 }

@@ -5,9 +5,9 @@ import test_tabs { BrowserTab, css, open_tab, role, wait }
 
 import ./camera { Camera }
 import ./helpers {
-  Rgb, color_at, dot, drag_along, erase_at, error_at, fingerprint, gold, gold_dot, hint, hold_along,
-  inks, is_as_replayed, old_drawing, open_settled, open_stored, open_with, paper, pink, point_at,
-  rgb_at, saved_scene, settle,
+  Rgb, color_at, dot, drag_along, erase_at, error_at, fingerprint, gold, gold_dot, hint,
+  is_as_replayed, old_drawing, open_settled, open_stored, open_with, paper, pink, rgb_at,
+  saved_scene, set_fade, settle,
 }
 import ./lens { Fade }
 import ./plane { distance, point }
@@ -28,11 +28,6 @@ fn mixed(from: F64, to: F64, share: F64) -> Int {
 }
 
 fn open_faded(fade: Fade) -> BrowserTab { open_settled([Camera { fade }], [gold_dot(400.0, 0.0)]) }
-
-fn set_fade(tab: BrowserTab, fade: Fade) {
-  tab.type("Fade", "{fade}")
-  tab.press("tab")
-}
 
 test "each echo is fainter than its source, and the original is solid" {
   set_time_limit(2m)
@@ -321,44 +316,4 @@ test "whatever the fade, a dot comes back to the pointer, however deep in a tunn
   }
 
   expect faint == []
-}
-
-test "Erase and Recolor take the pink that shows, and not the gold that has faded away in front" {
-  set_time_limit(3m)
-  cameras = [Camera { x: -211.0, y: -322.0 }, Camera { scale: 0.95, tilt: 137.5, fade: 50 }]
-  tab = open_settled(cameras, [gold_dot(450.0, 0.0), dot(:pink, 0.0, 400.0)])
-  expect error_at(tab, -211.0, -122.0, (255, 79, 167)) <= 12
-  (tool, left) = each(("Erase", "gold"), ("Recolor", "gold blue"))
-  for button in ["Blue ink", tool] { tab.click(button) }
-  point_at(tab, -211.0, -122.0)
-  expect hint(tab).ends_with("You're on an echo: generation 1.")
-  drag_along(tab, [(-211.0, -122.0)])
-  expect inks(tab) == left
-}
-
-test "Erase takes an echo that keeps an eighth of its strength, and none that's fainter" {
-  set_time_limit(2m)
-  tab = open_settled([Camera { scale: 0.8, fade: 50 }], [gold_dot(450.0, 0.0)])
-  tab.click("Erase")
-  for x in [175.0, 60.0] {
-    hold_along(tab, [(x, 0.0)])
-    expect tab.count(css(".outline")) == 0
-    tab.pointer_up()
-    expect saved_scene(tab).marks.size == 1 and tab.is_disabled("Undo")
-  }
-
-  hold_along(tab, [(230.0, 0.0)])
-  expect tab.count(css(".outline")) == 2 and hint(tab).ends_with("generation 3.")
-  tab.pointer_up()
-  expect saved_scene(tab).marks == []
-}
-
-test "on a paused page, Erase goes by the fade as it's set, before that has reached the echoes" {
-  tab = open_faded(0)
-  for button in ["Pause", "Erase"] { tab.click(button) }
-  for (fade, outlines) in [(50, 0), (40, 2)] {
-    set_fade(tab, Fade(fade))
-    point_at(tab, 25.0, 0.0)
-    expect tab.count(css(".outline")) == outlines
-  }
 }

@@ -7,6 +7,7 @@ import test_tabs { BrowserTab, becomes_true, css, open_blank_tab, wait }
 import ./brush { Brush }
 import ./camera { Camera }
 import ./colors { Ink }
+import ./lens { Fade }
 import ./plane { Point, point }
 import ./rig { Rig }
 import ./scene { Mark, Scene }
@@ -125,6 +126,11 @@ pub fn drag_along(tab: BrowserTab, path: [(F64, F64)]) {
 pub fn erase_at(tab: BrowserTab, x: F64, y: F64) {
   tab.click("Erase")
   drag_along(tab, [(x, y)])
+}
+
+pub fn set_fade(tab: BrowserTab, fade: Fade) {
+  tab.type("Fade", "{fade}")
+  tab.press("tab")
 }
 
 pub fn hint(tab: BrowserTab) -> Text { tab.texts(css("#hint")).join("") }
