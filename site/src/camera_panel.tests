@@ -1,6 +1,9 @@
 import test_tabs { css, wait }
 
-import ./helpers { color_at, drag_along, gold, gold_dot, open_with, paper, pink, saved_scene }
+import ./helpers {
+  color_at, drag_along, error_at, gold, gold_dot, open_with, paper, pink, saved_scene, set_fade,
+  settle,
+}
 
 with test_tabs
 
@@ -114,4 +117,37 @@ test "each shuffle gives other cameras, keeps the marks, and can be undone" {
   expect saved_scene(tab).rig != first.rig and saved_scene(tab).marks == [gold_dot(400.0, 0.0)]
   tab.click("Undo")
   expect saved_scene(tab) == first
+}
+
+test "Amount and Fade outlast No shift and a reload, and are saved under the keys they always had" {
+  set_time_limit(2m)
+  tab = open_with([Camera {}], marks: [gold_dot(400.0, 0.0)])
+  tab.click("Toward blue")
+  tab.type("Amount", "60")
+  set_fade(tab, 20)
+  tab.click("No shift")
+  tab.reload()
+  tab.click("Toward blue")
+  expect tab.value("Amount") == "60" and tab.value("Fade") == "20"
+  settle(tab)
+  expect error_at(tab, 200.0, 0.0, (113, 162, 147)) <= 3
+  expect error_at(tab, 100.0, 0.0, (63, 129, 151)) <= 3
+  camera = `{"x":0,"y":0,"scale":0.5,"tilt":0,"is_mirrored":false,`
+    + `"shift":{"tint":"blue"},"strength":60,"fade":20}`
+  expect tab.stored(:local, "scene")?.contains(`"camera":` + camera) == true
+}
+
+test "the panel shows the top camera while the selected one is gone, and Add reuses its number" {
+  tab = open_with([0.5, 0.4, 0.3].map(scale => Camera { scale }))
+  tab.set_frame_rate(2)
+  tab.click("Camera 2")
+  for (button, number, size) in [("Remove", 3, "30"), ("Undo", 2, "40"), ("Redo", 3, "30")] {
+    tab.click(button)
+    expect tab.attribute("Camera {number}", "aria-selected") == "true" and tab.value("Size") == size
+  }
+
+  tab.click("Add a camera")
+  expect saved_scene(tab).rig.mounts.map(mount => mount.number) == [1, 3, 2]
+  expect tab.attribute("Camera 2", "aria-selected") == "true" and tab.is_disabled("On top")
+  expect tab.attribute("Aim", "aria-pressed") == "true"
 }

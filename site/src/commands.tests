@@ -1,7 +1,10 @@
 import test_tabs { css, role, wait }
 
 import ./camera { Camera }
-import ./helpers { color_at, drag_along, hold_along, open_with, paper, pink, point_at, saved_scene }
+import ./helpers {
+  color_at, drag_along, fingerprint, gold, gold_dot, hint, hold_along, open_settled, open_with,
+  paper, pink, point_at, saved_scene, status,
+}
 
 with test_tabs
 
@@ -45,4 +48,35 @@ test "a dialog lists the shortcuts" {
   expect ["Erase a stroke", "Recolor a stroke"].all(label => tab.has_text(role(:dialog), label))
   tab.press("escape")
   expect tab.count(role(:dialog)) == 0
+}
+
+test "Escape puts back a camera whose edge is being dragged, and leaves no step to undo" {
+  tab = open_with([Camera {}])
+  tab.click("Aim")
+  point_at(tab, 150.0, 100.0)
+  expect hint(tab) == "Drag to move camera 1."
+  point_at(tab, 250.0, 0.0)
+  expect hint(tab) == "Drag to resize and tilt camera 1."
+  hold_along(tab, [(250.0, 0.0), (0.0, 400.0)])
+  expect tab.texts(css(".rig .reading"))[..2] == ["80%", "90°"]
+  tab.press("escape")
+  tab.pointer_up()
+  expect tab.texts(css(".rig .reading"))[..2] == ["50%", "0°"] and tab.is_disabled("Undo")
+}
+
+test "S does nothing on a settled page, and otherwise pauses after one more generation" {
+  set_time_limit(2m)
+  tab = open_settled([Camera {}], [gold_dot(400.0, 0.0)])
+  settled = fingerprint(tab)
+  tab.click("Draw")
+  tab.press("s")
+  wait(100ms)
+  expect status(tab) == "Settled at generation 11" and tab.is_visible("Pause")
+  expect fingerprint(tab) == settled
+  tab.type("Pace", "1")
+  tab.click("Replay")
+  tab.press("s")
+  wait(3s)
+  expect status(tab) == "Paused at generation 1"
+  expect color_at(tab, 200.0, 0.0) == gold and color_at(tab, 100.0, 0.0) == paper
 }

@@ -9,7 +9,7 @@ import ./helpers {
   saved_scene, set_fade, settle, status,
 }
 import ./lens { Fade }
-import ./plane { point }
+import ./plane { distance, point }
 import ./presets { Preset }
 import ./scene { Mark, Scene }
 import ./shapes { circle }
@@ -299,4 +299,44 @@ test "on a paused page, Erase goes by the fade as it's set, before that has reac
     point_at(tab, 25.0, 0.0)
     expect tab.count(css(".outline")) == outlines
   }
+}
+
+test "a line into a faded tunnel has fewer pieces, and is erased whole all the same" {
+  set_time_limit(2m)
+  (fade, widths, end) = each((50, "8 16 16", 80.0), (0, "8 16 16 16 32", 320.0))
+  tab = open_with([Camera { fade: Fade(fade) }])
+  drag_along(tab, [(400.0, 0.0), (20.0, 0.0)])
+  marks = saved_scene(tab).marks
+  expect marks.map(mark => "{mark.width}").join(" ") == widths
+  expect marks.all(mark => mark.stroke == 1)
+  places = marks.flat_map(mark => mark.points)
+  expect distance(places[places.size - 1], point(end, 0.0)) < 1.0
+  erase_at(tab, 330.0, 0.0)
+  expect saved_scene(tab).marks == []
+}
+
+test "a finger reaches further than a mouse, in the screen's pixels" {
+  set_time_limit(2m)
+  (tab, stage) = (open_with([], marks: [gold_dot(0.0, 0.0)]), css(".stage"))
+  tab.click("Erase")
+  width = tab.bounding_box(stage).width
+  (edge, middle) = (0.54 * width, 0.5 * width)
+  tab.point_at(stage, edge + 15.0, middle)
+  tab.pointer_down()
+  tab.pointer_up()
+  expect inks(tab) == "gold"
+  for (gap, left) in [(20.0, "gold"), (15.0, "")] {
+    tab.finger_down(stage, edge + gap, middle)
+    tab.finger_up()
+    expect inks(tab) == left
+  }
+}
+
+test "the crosshair takes ink that's 10 units away, and not 20" {
+  set_time_limit(2m)
+  tab = open_with([], marks: [gold_dot(0.0, 0.0)])
+  for key in ["tab", "e"] + List.filled(6, "right") + ["space", "space"] { tab.press(key) }
+  expect inks(tab) == "gold"
+  for key in ["left", "space", "space"] { tab.press(key) }
+  expect inks(tab) == ""
 }

@@ -148,3 +148,18 @@ test "on a paused page, a mark stays where it was drawn when its camera's color 
   wait(40ms)
   expect color_at(tab, 200.0, 0.0) == pink
 }
+
+test "on a paused page, a new border has as many echoes as the marks, and Undo takes just those" {
+  set_time_limit(2m)
+  tab = open_with([Camera {}], marks: [gold_dot(400.0, 0.0)])
+  for button in ["Pause", "Replay", "Step", "Step"] { tab.click(button) }
+  wait(100ms)
+  for (button, has_border) in [("Border round the page", true), ("Undo", false)] {
+    tab.click(button)
+    wait(100ms)
+    expect status(tab) == "Paused at generation 2"
+    expect [498.0, 249.0, 124.5, 62.2].map(y => color_at(tab, 0.0, y) != paper)
+      == [has_border, has_border, has_border, false]
+    expect [200.0, 100.0, 50.0].map(x => color_at(tab, x, 0.0)) == [gold, gold, paper]
+  }
+}
