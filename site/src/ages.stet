@@ -63,7 +63,7 @@ pub fn Ages.pieces(self, scene: Scene) -> List<Piece> {
 }
 
 // The scene's dashes that are still on their way to the pointer, with the generations left to go.
-pub fn Ages.wet_ink(self, scene: Scene) -> List<Dash> {
+pub fn Ages.stand_ins(self, scene: Scene) -> List<Dash> {
   (lenses, starts) = (scene.rig.lenses(), scene.stroke_starts())
   @births.drawn.filter_map(drawn => {
     left = drawn.dash.generations - (@oldest - drawn.born)

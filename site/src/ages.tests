@@ -16,9 +16,9 @@ fn draw(edit ages: Ages, edit scene: Scene, xs: [F64]) {
 test "every piece of a stroke that crosses echoes keeps its stand-in until it arrives" {
   var ages = Ages(), scene = Scene { rig: Rig.of([Camera {}]) }
   draw(edit ages, edit scene, [300.0, 200.0, 150.0, 100.0, 80.0])
-  expect ages.wet_ink(scene).map(dash => dash.generations) == [1, 1, 1, 2, 2]
+  expect ages.stand_ins(scene).map(dash => dash.generations) == [1, 1, 1, 2, 2]
   ages.pass_generation()
-  expect ages.wet_ink(scene).map(dash => dash.generations) == [1, 1]
+  expect ages.stand_ins(scene).map(dash => dash.generations) == [1, 1]
   expect ages.pieces(scene).map(piece => piece.age) == [1, 1, 1]
 }
 
@@ -29,7 +29,7 @@ test "an undone stroke isn't mistaken for a later one that starts in the same pl
   scene.marks.clear()
   draw(edit ages, edit scene, [100.0, 80.0])
   expect ages.pieces(scene).map(piece => piece.age) == [0]
-  expect ages.wet_ink(scene).all(dash => dash.echo.points[1].x <= 100.0)
+  expect ages.stand_ins(scene).all(dash => dash.echo.points[1].x <= 100.0)
 }
 
 test "a stroke keeps its age and its stand-in when an earlier one goes, even its twin" {
@@ -42,7 +42,7 @@ test "a stroke keeps its age and its stand-in when an earlier one goes, even its
   (gone, age, left) = each((0, 1, 2), (1, 2, 1))
   _ = scene.marks.remove(gone)
   expect ages.pieces(scene).map(piece => piece.age) == [age]
-  expect ages.wet_ink(scene).map(dash => dash.generations) == [left]
+  expect ages.stand_ins(scene).map(dash => dash.generations) == [left]
 }
 
 test "a stroke keeps its age in a new ink, and its stand-in takes that ink" {
@@ -51,5 +51,5 @@ test "a stroke keeps its age in a new ink, and its stand-in takes that ink" {
   draw(edit ages, edit scene, [100.0])
   scene.marks[0].ink = :green
   expect ages.pieces(scene).map(piece => piece.age) == [0]
-  expect ages.wet_ink(scene).map(dash => dash.echo.ink.name) == ["green"]
+  expect ages.stand_ins(scene).map(dash => dash.echo.ink.name) == ["green"]
 }

@@ -127,10 +127,10 @@ fn Feedback.film_unfaded(self, picture: Picture, rig: Rig) {
   for mount in rig.mounts { lay_first_coat(picture.unfaded, @shot, mount.camera) }
 }
 
-pub fn Feedback.show(self, wet_ink: [Mark] = []) {
+pub fn Feedback.show(self, stand_ins: [Mark] = []) {
   @screen.fill(paper_color)
   @page.lay_on(@screen)
-  for mark in wet_ink { @screen.paint(mark) }
+  for mark in stand_ins { @screen.paint(mark) }
 }
 
 fn Picture.new(density: F64) -> Picture {

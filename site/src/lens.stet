@@ -58,8 +58,12 @@ pub fn Lens.strength(self) -> F64 {
   F64(100 - @fade) / 100.0
 }
 
-// Two of these are equal if the cameras are in the same place, since a change of fade isn't a move.
-pub fn Lens.unfaded(self) -> Lens { Lens { ..self, fade: 0 } }
+// Where a lens shows the page. A camera has moved just when this has changed, whatever its fade.
+pub type Pose { center: Point, axis: Point, is_mirrored: Bool }
+
+pub fn Lens.pose(self) -> Pose {
+  Pose { center: @center, axis: @axis, is_mirrored: @is_mirrored }
+}
 
 // Where the echo of a place appears.
 pub fn Lens.show(self, place: Point) -> Point {

@@ -6,15 +6,15 @@ import ./sheet { overscan }
 import ./thicket { Line, Thicket, gap_to_box }
 
 // An echo has to be 1% of the page across, give or take rounding.
-const smallest_echo = 0.01 - 1e-12
+const smallest_picked_echo = 0.01 - 1e-12
 
 // It also has to keep this much of its ink's strength.
-const faintest_echo = 0.1
+const faintest_picked_echo = 0.1
 
 // Where cameras overlap, the routes multiply with each generation. So a search takes the
 // generations in turn, and leaves the rest once it has taken this many steps. Trying a box or a
 // line is one step, and so is taking one through a lens.
-const most_steps = 100_000
+const most_search_steps = 100_000
 const steps_per_route = 10
 
 const sheet_reach = half_page + overscan
@@ -74,7 +74,7 @@ fn search_all(sight: Sight, pointer: Point, reach: F64) -> Search {
       if route.levels.size < sight.deepest { search.branch(route, edit routes) }
     }
 
-    if search.steps > most_steps { break }
+    if search.steps > most_search_steps { break }
   }
 
   search
@@ -85,7 +85,7 @@ fn Search.branch(edit self, route: Route, edit routes: Deque<Route>) {
   for level in 0..@lenses.size {
     scale = route.scale * @lenses[level].scale()
     strength = route.strength * @lenses[level].strength()
-    if scale < smallest_echo or strength < faintest_echo { continue }
+    if scale < smallest_picked_echo or strength < faintest_picked_echo { continue }
     place = @lenses[level].source_of(route.place)
     if gap_to_sheet(place) * scale > @reach { continue }
     @steps += steps_per_route

@@ -30,20 +30,20 @@ pub live has_stale_echoes = @showing.is_stale(studio.scene.rig, @goal)
 // Each part is a live value of its own, so that the lines aren't sorted again at every frame.
 live births = @player.ages.births
 live echoed = @showing.echoed
-live wet_ink = @player.wet_ink
+live stand_ins = @player.stand_ins
 live originals = original_lines(studio.scene, @births, @echoed)
-live stand_ins = stand_in_lines(studio.scene, @wet_ink)
+live stand_in_pieces = stand_in_lines(studio.scene, @stand_ins)
 
 pub live sight = Sight {
   lenses: studio.scene.rig.lenses(),
   originals: @originals,
-  stand_ins: @stand_ins,
+  stand_ins: @stand_in_pieces,
   now: @player.ages.oldest,
   deepest: if @has_stale_echoes { 0 } else { @showing.generations },
 }
 
 pub fn stand_ins_of(stroke: Int?) -> List<Mark> {
-  @wet_ink.map(dash => dash.echo).filter(mark => mark.stroke == stroke)
+  @stand_ins.map(dash => dash.echo).filter(mark => mark.stroke == stroke)
 }
 
 pub fn toggle_pause() { @player.is_paused = not @player.is_paused }
@@ -106,7 +106,7 @@ fn play_frame(edit feedback: Feedback, elapsed_ms: F64) {
   if work.advances { feedback.advance(studio.scene.rig) }
   if work.draft_step is some(next) { feedback.advance_draft(next) }
   if work.shows {
-    feedback.show(wet_ink: @player.wet_ink.map(dash => dash.echo))
+    feedback.show(stand_ins: @player.stand_ins.map(dash => dash.echo))
   }
 }
 

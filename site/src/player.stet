@@ -19,8 +19,8 @@ pub type Player {
   // How many generations have passed since the marks or the cameras last changed.
   pub readonly generation: Int = 0,
   // A mark that's drawn inside an echo takes some generations to get back to the pointer. Until
-  // then, wet ink stands in for it there. The cameras don't see wet ink.
-  pub readonly wet_ink: List<Dash> = [],
+  // then, a stand-in is shown there, which the cameras don't see.
+  pub readonly stand_ins: List<Dash> = [],
   pub is_paused: Bool = false,
   steps_asked: Int = 0,
   is_hurried: Bool = false,
@@ -56,7 +56,7 @@ pub fn Player.draw(edit self, dashes: [Dash]) {
     @is_hurried = false
     @ages.note(dash)
     @work.new_marks.push(dash.original)
-    if dash.generations > 0 { @wet_ink.push(dash) }
+    if dash.generations > 0 { @stand_ins.push(dash) }
   }
 }
 
@@ -67,7 +67,7 @@ pub fn Player.follow_cameras(edit self, lenses: [Lens]) {
 
   @note_change()
   @is_hurried = true
-  @wet_ink.retain(dash => dash.arrives_through(lenses))
+  @stand_ins.retain(dash => dash.arrives_through(lenses))
 }
 
 fn Player.note_change(edit self) {
@@ -130,7 +130,7 @@ pub fn Player.rebuild(edit self, scene: Scene, goal: Int) {
   self = Player {
     ..self,
     generation: min(@generation, goal),
-    wet_ink: @ages.wet_ink(scene),
+    stand_ins: @ages.stand_ins(scene),
     is_hurried: true,
     has_old_echoes,
     draft: if depth > 0 { draft } else { none },
@@ -192,8 +192,8 @@ pub fn Player.frame(edit self, elapsed_ms: F64, pace: Int, goal: Int) -> Work {
   if work.advances {
     @generation += 1
     @ages.pass_generation()
-    for edit dash in @wet_ink { dash.generations -= 1 }
-    @wet_ink.retain(dash => dash.generations > 0)
+    for edit dash in @stand_ins { dash.generations -= 1 }
+    @stand_ins.retain(dash => dash.generations > 0)
     work.shows = true
   }
 

@@ -25,12 +25,12 @@ test "a long gap between frames is only one generation" {
   expect player.generation == 1
 }
 
-test "wet ink lasts just until its echo arrives" {
+test "a stand-in lasts just until its echo arrives" {
   dot = Mark { ink: :gold, width: 8.0, points: [point(0.0, 0.0)] }
   var player = Player()
   player.draw([0, 2].map(generations => Dash { original: dot, echo: dot, generations }))
-  expect player.frame(100.0, 10, 30).new_marks == [dot, dot] and player.wet_ink.size == 1
-  expect player.frame(100.0, 10, 30).new_marks == [] and player.wet_ink == []
+  expect player.frame(100.0, 10, 30).new_marks == [dot, dot] and player.stand_ins.size == 1
+  expect player.frame(100.0, 10, 30).new_marks == [] and player.stand_ins == []
 }
 
 test "two quick steps are two generations, and a step past the end isn't saved for later" {
@@ -45,12 +45,12 @@ test "two quick steps are two generations, and a step past the end isn't saved f
   expect player.generation == 2
 }
 
-test "wet ink goes when a camera moves, since its echo will arrive somewhere else" {
+test "a stand-in goes when a camera moves, since its echo will arrive somewhere else" {
   dot = Mark { ink: :gold, width: 8.0, points: [point(0.0, 0.0)] }
   var player = Player()
   player.draw([Dash { original: dot, echo: dot, generations: 5, lenses: [Camera {}.lens()] }])
   player.follow_cameras([Camera { x: 1.0 }.lens()])
-  expect player.wet_ink == [] and player.frame(0.0, 10, 30).new_marks == [dot]
+  expect player.stand_ins == [] and player.frame(0.0, 10, 30).new_marks == [dot]
 }
 
 type RigChange = recolor(Shift) | aim(Camera) | add(Camera) | put_on_top | remove
@@ -59,7 +59,7 @@ fn is_in_same_place(a: Camera, b: Camera) -> Bool {
   page_corners.all(corner => distance(a.lens().show(corner), b.lens().show(corner)) < 0.01)
 }
 
-test "wet ink stays through any change that leaves its own cameras in place, and no other" (
+test "a stand-in stays through any change that leaves its own cameras in place, and no other" (
   first: Camera,
   others: List<Camera>,
   number: CameraNumber,
@@ -85,9 +85,9 @@ test "wet ink stays through any change that leaves its own cameras in place, and
 
   route = trace(before.lenses(), first.center()).route.map(index => before.mounts[index])
   if change is not :aim(_) | :remove or route.all(mount => mount.number != number) {
-    expect player.wet_ink.size == 1
+    expect player.stand_ins.size == 1
   } else if route.any(was => not rig.mounts.any(now => is_in_same_place(was.camera, now.camera))) {
-    expect player.wet_ink == []
+    expect player.stand_ins == []
   }
 }
 
@@ -188,7 +188,7 @@ test "whatever is done, each dot has an echo for each generation of its age, and
       if work.advances { now += 1 }
       dots = dots_in(scene.marks)
       expect page.dots == dots
-      expect dots_in(player.wet_ink.map(dash => dash.original))
+      expect dots_in(player.stand_ins.map(dash => dash.original))
         == dots.filter(dot => born.get(dot) is some(time) and now - time < 2)
       if player.is_redrawing() { continue }
 

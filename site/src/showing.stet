@@ -1,7 +1,7 @@
 // Follows the work that's done to the canvas, to know which echoes are on show. The scene can't
 // tell that, since the echoes lag behind it.
 import ./ages { Births }
-import ./lens { Lens }
+import ./lens { Pose }
 import ./player { Work }
 import ./rig { Rig }
 import ./scene { Mark, Scene }
@@ -10,8 +10,8 @@ import ./thicket { Line, Thicket, lines_of }
 
 pub type Showing {
   pub readonly generations: Int = 0,
-  // The latest `steady` generations were all made with these.
-  lenses: List<Lens> = [],
+  // The latest `steady` generations were all made by cameras in these poses.
+  poses: List<Pose> = [],
   steady: Int = 0,
   drafted: Int = 0,
   // The marks that have echoes, if the scene's have changed and a draft has yet to catch up.
@@ -23,15 +23,15 @@ pub fn Showing.new() -> Showing { Showing {} }
 pub fn Showing.follow(edit self, work: Work, rig: Rig) {
   if work.wipes_echoes { self = Showing {} }
   if work.advances {
-    lenses = aim_of(rig)
-    steady = if lenses == @lenses { @steady + 1 } else { 1 }
-    self = Showing { generations: @generations + 1, lenses, steady }
+    poses = poses_of(rig)
+    steady = if poses == @poses { @steady + 1 } else { 1 }
+    self = Showing { generations: @generations + 1, poses, steady }
   }
 
   next = work.draft_step else return
   @drafted = if next.is_first { 1 } else { @drafted + 1 }
   if next.is_last {
-    self = Showing { generations: @drafted, lenses: aim_of(next.scene.rig), steady: @drafted }
+    self = Showing { generations: @drafted, poses: poses_of(next.scene.rig), steady: @drafted }
   }
 }
 
@@ -43,10 +43,10 @@ pub fn Showing.await_echoes(edit self, earlier: [Mark]) {
 // Whether some echoes come from cameras that have since moved. Those that are past `goal` are too
 // small to see.
 pub fn Showing.is_stale(self, rig: Rig, goal: Int) -> Bool {
-  @generations > 0 and (@lenses != aim_of(rig) or @steady < min(@generations, goal))
+  @generations > 0 and (@poses != poses_of(rig) or @steady < min(@generations, goal))
 }
 
-fn aim_of(rig: Rig) -> List<Lens> { rig.lenses().map(lens => lens.unfaded()) }
+fn poses_of(rig: Rig) -> List<Pose> { rig.lenses().map(lens => lens.pose()) }
 
 pub fn original_lines(scene: Scene, births: Births, echoed: List<Mark>?) -> Thicket {
   born_at = births.in_scene(scene)
@@ -63,10 +63,10 @@ pub fn original_lines(scene: Scene, births: Births, echoed: List<Mark>?) -> Thic
   Thicket.of(lines)
 }
 
-pub fn stand_in_lines(scene: Scene, wet_ink: [Dash]) -> List<Line> {
+pub fn stand_in_lines(scene: Scene, stand_ins: [Dash]) -> List<Line> {
   starts = scene.stroke_starts()
   var lines = List<Line>()
-  for dash in wet_ink {
+  for dash in stand_ins {
     if dash.mark_in(scene, starts) is some(index) { lines += lines_of(dash.echo, index) }
   }
 

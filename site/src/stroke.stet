@@ -10,7 +10,7 @@ import ./trail { Report, Trail }
 
 // The pointer's path is traced at steps this long, so a gap between two marks is too small to see.
 const step_length = 0.5
-const most_steps = 20_000
+const most_steps_in_a_line = 20_000
 
 pub type Stroke {
   brush: Brush,
@@ -37,7 +37,7 @@ pub data Dash {
 
 // Whether its echo will still come to where it was drawn, with these lenses on the page.
 pub fn Dash.arrives_through(self, lenses: [Lens]) -> Bool {
-  @lenses.all(lens => lenses.any(other => other.unfaded() == lens.unfaded()))
+  @lenses.all(lens => lenses.any(other => other.pose() == lens.pose()))
 }
 
 // Which of a scene's marks it's a piece of, given the scene's `stroke_starts`. Its ink may have
@@ -110,7 +110,7 @@ fn Stroke.dash_along(self, run: Run) -> Dash {
 
 // Whatever part of the line is off the page is left out.
 fn runs_between(lenses: [Lens], from: Point, to: Point) -> List<Run> {
-  steps = (distance(from, to) / step_length).ceil().to_int_clamped(1, most_steps)
+  steps = (distance(from, to) / step_length).ceil().to_int_clamped(1, most_steps_in_a_line)
   var runs = List<Run>()
   for step in 0..=steps {
     place = if step == steps { to } else { from.mix(to, F64(step) / F64(steps)) }

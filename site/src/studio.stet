@@ -277,7 +277,7 @@ fn save(make_change: pure fn(edit Scene)) -> Scene {
   })
 
   if @saved.has_failed { save_ahead_of_unread() }
-  if before != @kept { catch_up() }
+  if before != @kept { take_in_other_tab() }
   @kept = @saved.value
   @scene = @kept
   before
@@ -303,11 +303,11 @@ fn save_ahead_of_unread() {
 
 fn follow_other_tab() {
   finish()
-  if @saved.value != @kept { catch_up() }
+  if @saved.value != @kept { take_in_other_tab() }
 }
 
 // The history goes too, or Undo would erase the other tab's work.
-fn catch_up() {
+fn take_in_other_tab() {
   known = replace(edit @kept, @saved.value)
   @scene = @kept
   @history.clear()

@@ -4,11 +4,11 @@ import ./plane { Point, distance_squared, is_on_page, is_within, page_corners }
 
 // A tunnel has no end, so tracing stops before an echo that's under a twentieth of the page across.
 // In one that small, a twitch of the hand would be a line across the whole original.
-pub const smallest_echo = 0.05
+const smallest_traced_echo = 0.05
 
 // It also stops before one that keeps less of the ink's strength than this, where a mark would
 // hardly show.
-const faintest_echo = 0.25
+const faintest_traced_echo = 0.25
 
 // A mark at `original` has an echo under the pointer. `route` has the indexes of the lenses that
 // it passes through on its way there, one for each generation. `scale` is how much it shrinks, and
@@ -89,7 +89,7 @@ fn trace_through(lenses: [Lens], index: Size, place: Point, scale: F64, strength
 
     // Without this, the proof that it goes no further needs the longest search.
     prove 0.0 <= fainter <= 1.0
-    if smaller >= smallest_echo and fainter >= faintest_echo {
+    if smaller >= smallest_traced_echo and fainter >= faintest_traced_echo {
       found = trace_through(lenses, next, source, smaller, fainter)
     }
   }
