@@ -1,23 +1,26 @@
 // A camera is a rectangle on the page, in which the whole page is shown again.
 import json { Json }
 
-import ./colors { Shift, Strength }
+import ./colors { Amount, Shift }
 import ./lens { Fade, Lens, Scale, Tilt, least_scale, most_scale }
 import ./plane { Point, half_page, point }
 
 pub type Coordinate = F64 where -half_page <= it <= half_page
 
 // A camera's middle stays on the page, so that it can't be lost.
-pub data Camera is Json {
+pub data Camera {
   x: Coordinate = 0.0,
   y: Coordinate = 0.0,
   scale: Scale = 0.5,
   tilt: Tilt = 0.0,
   is_mirrored: Bool = false,
   shift: Shift = :unchanged,
-  strength: Strength = 25,
+  amount: Amount = 25,
   fade: Fade = 0,
 }
+
+// Drawings have always been saved with this key.
+pub Camera is Json { amount as "strength" }
 
 pub fn Camera.center(self) -> Point { point(@x, @y) }
 

@@ -2,7 +2,7 @@ import icons { Icon }
 import widgets/tabs
 
 import ./camera { Camera }
-import ./colors { Ink, Shift, Strength }
+import ./colors { Amount, Ink, Shift }
 import ./hand
 import ./plane { is_on_page, point }
 import ./rig { CameraNumber }
@@ -131,13 +131,13 @@ view ColorShift(number: CameraNumber, camera: Camera) {
   if camera.shift != :unchanged {
     <Slider
       label="Amount"
-      amount={camera.strength}
+      amount={camera.amount}
       least={1}
       most={100}
       unit={if camera.shift == :rainbow { "°" } else { "%" }}
       on.slide={
-        if Strength.of(value) is some(strength) {
-          studio.adjust_camera(number, Camera { ..camera, strength })
+        if Amount.of(value) is some(amount) {
+          studio.adjust_camera(number, Camera { ..camera, amount })
         }
       }
       on.release={studio.finish()}

@@ -20,4 +20,4 @@ pub type Shift = unchanged | rainbow | tint(Ink)
 pub Shift is Json
 
 // For a tint, the percentage of ink that's mixed in. For a rainbow, the degrees that the hue turns.
-pub type Strength = Int where 1 <= it <= 100
+pub type Amount = Int where 1 <= it <= 100

@@ -70,7 +70,7 @@ test "an echo is faded by just the cameras on its way, and one with no fade does
 }
 
 test "a fade works together with a tint" {
-  camera = Camera { shift: :tint(:blue), strength: 100, fade: 50 }
+  camera = Camera { shift: :tint(:blue), amount: 100, fade: 50 }
   tab = open_settled([camera], [gold_dot(400.0, 0.0)])
   expect color_at(tab, 400.0, 0.0) == gold
   expect error_at(tab, 200.0, 0.0, (36, 102, 138)) <= 3
@@ -78,7 +78,7 @@ test "a fade works together with a tint" {
 }
 
 test "a fade works together with a rainbow" {
-  tab = open_settled([Camera { shift: :rainbow, strength: 90, fade: 50 }], [gold_dot(400.0, 0.0)])
+  tab = open_settled([Camera { shift: :rainbow, amount: 90, fade: 50 }], [gold_dot(400.0, 0.0)])
 
   // With no fade it's (74, 233, 134).
   expect error_at(tab, 200.0, 0.0, (43, 122, 77)) <= 3
@@ -231,7 +231,7 @@ test "an earlier row opens, and its cameras have no fade" {
 
 test "faded cameras that overlap settle as a replay does, after a stroke and a change of fade" {
   set_time_limit(3m)
-  cameras = [Camera { fade: 10 }, Camera { x: 20.0, tilt: 30.0, shift: :rainbow, strength: 60 }]
+  cameras = [Camera { fade: 10 }, Camera { x: 20.0, tilt: 30.0, shift: :rainbow, amount: 60 }]
   tab = open_settled(cameras, [gold_dot(0.0, 0.0)])
   drag_along(tab, [(400.0, 0.0), (300.0, 90.0), (100.0, 60.0)])
   set_fade(tab, 30)

@@ -206,12 +206,12 @@ fn Feedback.shot_for(self, camera: Camera) -> Sheet {
   if camera.shift is :unchanged and camera.fade == 0 { return @shot }
   @shifted.clear()
   if camera.shift is :rainbow {
-    lay_with_hue_turned(@shifted, @shot, F64(camera.strength), @has_filters)
+    lay_with_hue_turned(@shifted, @shot, F64(camera.amount), @has_filters)
   } else {
     @shifted.lay(@shot)
   }
 
-  if camera.shift is :tint(ink) { @shifted.tint(ink.color, F64(camera.strength) / 100.0) }
+  if camera.shift is :tint(ink) { @shifted.tint(ink.color, F64(camera.amount) / 100.0) }
   if camera.fade > 0 { @shifted.fade(F64(camera.fade) / 100.0) }
   @shifted
 }

@@ -72,7 +72,7 @@ test "even the last generation reaches the picture" {
 
   // A huge mark, shown twice over, fills the tunnel's end, whose hue then turns in each generation.
   blot = Mark { ..gold_dot(400.0, 0.0), width: 700.0 }
-  tab = open_with(List.filled(2, Camera { shift: :rainbow, strength: 90 }), marks: [blot])
+  tab = open_with(List.filled(2, Camera { shift: :rainbow, amount: 90 }), marks: [blot])
   rewind(tab)
   for _ in 0..10 { step(tab) }
   before = color_at(tab, 0.5, 0.5)
@@ -111,7 +111,7 @@ test "a mark in a second echo shows at once, but is only echoed in its turn" {
 }
 
 test "a tint is mixed in once for each generation, and only by its own camera" {
-  cameras = [Camera { x: -250.0, shift: :tint(:blue), strength: 50 }, Camera { x: 250.0 }]
+  cameras = [Camera { x: -250.0, shift: :tint(:blue), amount: 50 }, Camera { x: 250.0 }]
   tab = open_with(cameras, marks: [gold_dot(0.0, 400.0)])
   wait(400ms)
   expect color_at(tab, 0.0, 400.0) == gold and color_at(tab, 250.0, 200.0) == gold
@@ -121,7 +121,7 @@ test "a tint is mixed in once for each generation, and only by its own camera" {
 }
 
 test "a rainbow turns the hue" {
-  tab = open_with([Camera { shift: :rainbow, strength: 90 }], marks: [gold_dot(0.0, 400.0)])
+  tab = open_with([Camera { shift: :rainbow, amount: 90 }], marks: [gold_dot(0.0, 400.0)])
   wait(200ms)
 
   // This is gold through the matrices that CSS gives for hue-rotate(90deg) and saturate(2.5), and
@@ -136,7 +136,7 @@ NoFilters is Filters {
 }
 
 test "without canvas filters, a rainbow tints toward violet" with Filters = NoFilters {} {
-  tab = open_with([Camera { shift: :rainbow, strength: 50 }], marks: [gold_dot(400.0, 0.0)])
+  tab = open_with([Camera { shift: :rainbow, amount: 50 }], marks: [gold_dot(400.0, 0.0)])
   wait(200ms)
 
   // This is three parts gold to one of violet.
@@ -145,8 +145,8 @@ test "without canvas filters, a rainbow tints toward violet" with Filters = NoFi
 
 test "where two echoes cross, the top camera's is in front" {
   cameras = [
-    Camera { shift: :tint(:blue), strength: 100 },
-    Camera { shift: :tint(:pink), strength: 100 },
+    Camera { shift: :tint(:blue), amount: 100 },
+    Camera { shift: :tint(:pink), amount: 100 },
   ]
   tab = open_with(cameras, marks: [gold_dot(0.0, 400.0)])
   wait(200ms)
@@ -154,7 +154,7 @@ test "where two echoes cross, the top camera's is in front" {
 }
 
 test "an original mark is in front of an echo" {
-  camera = Camera { shift: :tint(:pink), strength: 100 }
+  camera = Camera { shift: :tint(:pink), amount: 100 }
   tab = open_with([camera], marks: [gold_dot(400.0, 0.0), gold_dot(240.0, 0.0)])
   wait(200ms)
   expect color_at(tab, 190.0, 0.0) == pink and color_at(tab, 210.0, 0.0) == gold

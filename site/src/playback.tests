@@ -9,7 +9,7 @@ import ./helpers {
 with test_tabs
 
 // Their echoes pile up at the middle, and turn color there for as long as generations pass.
-const overlapping = [Camera {}, Camera { x: 20.0, shift: :rainbow, strength: 60 }]
+const overlapping = [Camera {}, Camera { x: 20.0, shift: :rainbow, amount: 60 }]
 
 test "Tree settles as a replay does, after a camera is tilted" {
   set_time_limit(3m)

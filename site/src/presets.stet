@@ -33,7 +33,7 @@ pub fn Preset.scene(self) -> Scene {
 
 fn spiral() -> Scene {
   Scene {
-    rig: Rig.of([Camera { scale: 0.91, tilt: 19.0, shift: :rainbow, strength: 11 }]),
+    rig: Rig.of([Camera { scale: 0.91, tilt: 19.0, shift: :rainbow, amount: 11 }]),
     marks: [
       Mark { ink: :gold, width: 7.0, points: star(toward(0.1) * 500.0, 78.0) },
       Mark { ink: :pink, width: 7.0, points: circle(toward(0.35) * 500.0, 20.0) },
@@ -47,9 +47,7 @@ fn tunnel() -> Scene {
   (left, right) = (point(-470.0, 480.0), point(470.0, 480.0))
   doorway = [left] + arc(point(-470.0, -250.0), point(470.0, -250.0), -0.24) + [right, left]
   Scene {
-    rig: Rig.of([
-      Camera { x: 24.0, y: -4.0, scale: 0.88, tilt: 6.0, shift: :rainbow, strength: 20 },
-    ]),
+    rig: Rig.of([Camera { x: 24.0, y: -4.0, scale: 0.88, tilt: 6.0, shift: :rainbow, amount: 20 }]),
     marks: [Mark { ink: :blue, width: 10.0, points: doorway }],
   }
 }
@@ -57,9 +55,9 @@ fn tunnel() -> Scene {
 fn fern() -> Scene {
   (root, fork) = (point(-80.0, 480.0), point(-84.0, 325.0))
   cameras = [
-    Camera { scale: 0.86, tilt: 4.5, shift: :tint(:gold), strength: 7 },
-    Camera { scale: 0.33, tilt: -72.0, shift: :tint(:green), strength: 35 },
-    Camera { scale: 0.36, tilt: 78.0, is_mirrored: true, shift: :tint(:green), strength: 55 },
+    Camera { scale: 0.86, tilt: 4.5, shift: :tint(:gold), amount: 7 },
+    Camera { scale: 0.33, tilt: -72.0, shift: :tint(:green), amount: 35 },
+    Camera { scale: 0.36, tilt: 78.0, is_mirrored: true, shift: :tint(:green), amount: 55 },
   ]
 
   plant(cameras, root, fork, Mark { ink: :green, width: 10.0, points: arc(root, fork, -0.01) })
@@ -68,8 +66,8 @@ fn fern() -> Scene {
 fn tree() -> Scene {
   (root, fork) = (point(5.0, 440.0), point(5.0, 180.0))
   cameras = [
-    Camera { scale: 0.72, tilt: -22.0, shift: :tint(:pink), strength: 20 },
-    Camera { scale: 0.68, tilt: 32.0, shift: :tint(:gold), strength: 14 },
+    Camera { scale: 0.72, tilt: -22.0, shift: :tint(:pink), amount: 20 },
+    Camera { scale: 0.68, tilt: 32.0, shift: :tint(:gold), amount: 14 },
   ]
 
   plant(cameras, root, fork, Mark { ink: :violet, width: 28.0, points: arc(root, fork, 0.06) })
@@ -85,7 +83,7 @@ fn plant(cameras: [Camera], root: Point, fork: Point, stem: Mark) -> Scene {
 fn bloom() -> Scene {
   (base, tip) = (toward(0.125) * 285.0, toward(0.125) * 512.0)
   Scene {
-    rig: Rig.of([Camera { scale: 0.95, tilt: 137.5, shift: :tint(:gold), strength: 5 }]),
+    rig: Rig.of([Camera { scale: 0.95, tilt: 137.5, shift: :tint(:gold), amount: 5 }]),
     marks: [
       Mark { ink: :pink, width: 9.0, points: leaf(base, tip, 0.38) },
       Mark { ink: :violet, width: 7.0, points: leaf(base, base.mix(tip, 0.65), 0.25) },
@@ -96,8 +94,8 @@ fn bloom() -> Scene {
 fn shells() -> Scene {
   Scene {
     rig: Rig.of([
-      Camera { x: -40.0, y: 20.0, scale: 0.92, tilt: 32.0, shift: :rainbow, strength: 17 },
-      Camera { x: 280.0, y: -340.0, scale: 0.22, tilt: 150.0, shift: :rainbow, strength: 10 },
+      Camera { x: -40.0, y: 20.0, scale: 0.92, tilt: 32.0, shift: :rainbow, amount: 17 },
+      Camera { x: 280.0, y: -340.0, scale: 0.22, tilt: 150.0, shift: :rainbow, amount: 10 },
     ]),
     marks: [Mark { ink: :gold, width: 9.0, points: circle(point(272.0, -332.0), 122.0) }],
   }
@@ -106,9 +104,9 @@ fn shells() -> Scene {
 fn triangle() -> Scene {
   Scene {
     rig: Rig.of([
-      Camera { y: -199.0, shift: :tint(:gold), strength: 55 },
-      Camera { x: -230.0, y: 199.0, shift: :tint(:pink), strength: 55 },
-      Camera { x: 230.0, y: 199.0, shift: :tint(:blue), strength: 55 },
+      Camera { y: -199.0, shift: :tint(:gold), amount: 55 },
+      Camera { x: -230.0, y: 199.0, shift: :tint(:pink), amount: 55 },
+      Camera { x: 230.0, y: 199.0, shift: :tint(:blue), amount: 55 },
     ]),
     marks: [Mark { ink: :white, width: 14.0, points: circle(point(0.0, 133.0), 126.0) }],
   }
@@ -117,10 +115,10 @@ fn triangle() -> Scene {
 fn frost() -> Scene {
   Scene {
     rig: Rig.of([
-      Camera { y: -270.0, scale: 0.44, tilt: 20.0, shift: :tint(:blue), strength: 40 },
-      Camera { x: 270.0, scale: 0.44, tilt: 20.0, shift: :tint(:violet), strength: 40 },
-      Camera { y: 270.0, scale: 0.44, tilt: 20.0, shift: :tint(:blue), strength: 40 },
-      Camera { x: -270.0, scale: 0.44, tilt: 20.0, shift: :tint(:violet), strength: 40 },
+      Camera { y: -270.0, scale: 0.44, tilt: 20.0, shift: :tint(:blue), amount: 40 },
+      Camera { x: 270.0, scale: 0.44, tilt: 20.0, shift: :tint(:violet), amount: 40 },
+      Camera { y: 270.0, scale: 0.44, tilt: 20.0, shift: :tint(:blue), amount: 40 },
+      Camera { x: -270.0, scale: 0.44, tilt: 20.0, shift: :tint(:violet), amount: 40 },
     ]),
     marks: [0.0, 0.25, 0.5, 0.75].map(turn => Mark {
       ink: :white,

@@ -27,7 +27,7 @@ test "however a camera's slider is moved, that's saved when it ends, as one step
   set_time_limit(3m)
 
   // A slider rounds what it shows, so it changes this camera even if it ends where it began.
-  camera = Camera { x: -499.8, y: -499.8, scale: 0.102, tilt: -179.8, shift: :rainbow, strength: 1 }
+  camera = Camera { x: -499.8, y: -499.8, scale: 0.102, tilt: -179.8, shift: :rainbow, amount: 1 }
   tab = open_with([camera])
   tab.set_frame_rate(2)
   start = saved_scene(tab)

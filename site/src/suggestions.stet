@@ -8,9 +8,9 @@ import ./shapes { toward }
 
 const spare_cameras = [
   Camera { scale: 0.8, tilt: 12.0, shift: :rainbow },
-  Camera { x: 230.0, y: -200.0, scale: 0.4, tilt: 30.0, shift: :tint(:blue), strength: 50 },
-  Camera { x: -230.0, y: -200.0, scale: 0.4, tilt: -30.0, shift: :tint(:green), strength: 50 },
-  Camera { y: 260.0, scale: 0.4, tilt: 180.0, shift: :tint(:gold), strength: 50 },
+  Camera { x: 230.0, y: -200.0, scale: 0.4, tilt: 30.0, shift: :tint(:blue), amount: 50 },
+  Camera { x: -230.0, y: -200.0, scale: 0.4, tilt: -30.0, shift: :tint(:green), amount: 50 },
+  Camera { y: 260.0, scale: 0.4, tilt: 180.0, shift: :tint(:gold), amount: 50 },
 ]
 
 // A camera to add, in a place where it won't hide one that's there.
@@ -51,8 +51,8 @@ pub fn random_rig(seed: Int) -> Rig {
 
 // A smaller camera has room to go further from the middle, and has fewer echoes to shift colors in.
 fn random_camera(edit rng: Rng, scale: F64, turn: F64, shift: Shift) -> Camera {
-  strength = ((1.0 - scale) * 90.0).to_int_clamped(low: 10, high: 60)
+  amount = ((1.0 - scale) * 90.0).to_int_clamped(low: 10, high: 60)
   center = toward(turn) * (1.0 - scale) * (350.0 + 130.0 * rng.float())
-  camera = Camera { is_mirrored: scale < 0.7 and rng.chance(0.25), shift, strength }
+  camera = Camera { is_mirrored: scale < 0.7 and rng.chance(0.25), shift, amount }
   camera.scaled_to(scale).tilted_to(F64(rng.between(-100, 100))).moved_to(center)
 }
