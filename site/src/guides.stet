@@ -2,6 +2,7 @@
 import ./hand
 import ./plane { Point, is_on_page, page_corners }
 import ./rig { Mount }
+import ./route { hops, last_hop }
 import ./studio
 import ./trace { Trace }
 
@@ -66,12 +67,13 @@ view Pin(mount: Mount) {
 
 // Outlines the echo that the pointer is in, and shows each hop from there back to the original.
 view WayBack(found: Trace) {
-  live hops = found.hops(hand.lenses, found.original)
+  live places = hops(hand.lenses, found.route, found.original)
+  live corners = page_corners.map(corner => last_hop(hand.lenses, found.route, corner))
 
   <g class="way-back">
-    <polygon points={listed(found.outline(hand.lenses))}/>
-    <polyline points={listed(@hops)}/>
-    for i, hop in @hops key i { <circle cx={hop.x} cy={hop.y} r="3"/> }
+    <polygon points={listed(@corners)}/>
+    <polyline points={listed(@places)}/>
+    for i, hop in @places key i { <circle cx={hop.x} cy={hop.y} r="3"/> }
     <circle class="original" cx={found.original.x} cy={found.original.y} r="15"/>
   </g>
 }

@@ -64,6 +64,6 @@ live stale_notice =
 
 fn where_found(found: Pick) -> Text {
   if found.is_stand_in { return "You're on its stand-in." }
-  if found.lenses.is_empty() { return "You're on its original." }
-  "You're on an echo: generation {found.lenses.size}."
+  if found.route.is_empty() { return "You're on its original." }
+  "You're on an echo: generation {found.route.size}."
 }

@@ -1,9 +1,9 @@
 // The outline round the stroke that Erase or Recolor would change. It lies over the canvas, so no
 // camera sees it, and it's in no saved picture.
 import ./hand
-import ./lens { Lens }
-import ./plane { Point, point }
+import ./plane { point }
 import ./playback
+import ./route { last_hop }
 import ./scene { Mark }
 import ./studio
 
@@ -20,20 +20,21 @@ live stand_ins = shapes_of(playback.stand_ins_of(@marks.first()?.stroke))
 
 pub view Outline() {
   if hand.picked is some(found) {
-    <Ring name="originals" shapes={@originals} lenses={[]}/>
+    <Ring name="originals" shapes={@originals} route={[]}/>
     if found.is_stand_in {
-      <Ring name="echo" shapes={@stand_ins} lenses={[]}/>
-    } else if not found.lenses.is_empty() {
-      <Ring name="echo" shapes={@originals} lenses={found.lenses}/>
+      <Ring name="echo" shapes={@stand_ins} route={[]}/>
+    } else if not found.route.is_empty() {
+      <Ring name="echo" shapes={@originals} route={found.route}/>
     }
   }
 }
 
 // Broad lines are laid over the shapes, and then a mask cuts the ink's own place out of them.
-view Ring(name: Literal, shapes: [Shape], lenses: [Lens]) {
-  live origin = shown(lenses, point(0.0, 0.0))
-  live across = shown(lenses, point(1.0, 0.0)) - @origin
-  live down = shown(lenses, point(0.0, 1.0)) - @origin
+view Ring(name: Literal, shapes: [Shape], route: [Size]) {
+  live lenses = studio.scene.rig.lenses()
+  live origin = last_hop(@lenses, route, point(0.0, 0.0))
+  live across = last_hop(@lenses, route, point(1.0, 0.0)) - @origin
+  live down = last_hop(@lenses, route, point(0.0, 1.0)) - @origin
   live unit = hand.marker_scale / @across.length()
   live matrix =
     [@across, @down, @origin].map(step => "{step.x.round_to(6)} {step.y.round_to(6)}").join(" ")
@@ -72,12 +73,6 @@ view Paths(shapes: [Shape], extra: F64) {
   for i, shape in shapes key i {
     <path d={shape.path} stroke-width={shape.width + extra}/>
   }
-}
-
-fn shown(lenses: [Lens], place: Point) -> Point {
-  var echo = place
-  for lens in lenses { echo = lens.show(echo) }
-  echo
 }
 
 fn shapes_of(marks: [Mark]) -> List<Shape> {

@@ -70,3 +70,15 @@ test "the outline is neither echoed nor in a picture that's saved by keyboard" {
   expect outlined(tab, "echo") == "100 0 100 0"
     and tab.downloads()[1].body == tab.downloads()[0].body
 }
+
+test "an echo's outline goes when its camera does, and is back after Undo" {
+  tab = open_with([Camera { x: -250.0 }], marks: [gold_dot(400.0, 0.0)])
+  tab.press("e")
+  wait(200ms)
+  point_at(tab, -50.0, 0.0)
+  tab.press_in("Remove", "enter")
+  expect outlined(tab, "echo") == "nothing"
+  tab.press("ctrl+z")
+  wait(100ms)
+  expect outlined(tab, "echo") == "-50 0 -50 0"
+}

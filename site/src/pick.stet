@@ -2,6 +2,7 @@
 // since they're transparent, and so follows the pointer back along many routes at once.
 import ./lens { Lens }
 import ./plane { Point, distance, half_page, is_within, point, share_nearest }
+import ./route { Route, is_behind }
 import ./sheet { overscan }
 import ./thicket { Line, Thicket, gap_to_box }
 
@@ -15,7 +16,7 @@ const faintest_picked_echo = 0.1
 // generations in turn, and leaves the rest once it has taken this many steps. Trying a box or a
 // line is one step, and so is taking one through a lens.
 const most_search_steps = 100_000
-const steps_per_route = 10
+const steps_per_probe = 10
 
 const sheet_reach = half_page + overscan
 
@@ -30,48 +31,41 @@ pub data Sight {
   deepest: Int,
 }
 
-// The scene's mark with this index was found in the echo that these lenses make of it, one after
-// another. An original or a stand-in has none.
-pub data Pick { mark: Size, lenses: List<Lens> = [], is_stand_in: Bool = false }
+// The scene's mark with this index was found at the end of this route. A stand-in's is empty.
+pub data Pick { mark: Size, route: Route = [], is_stand_in: Bool = false }
 
-// A way back from the pointer to `place`. For each camera that it enters, `levels` has how far that
-// is from the top of the stack, so of two routes, the one with the lesser list is painted in front.
-type Route {
+// Ink at `place` on the original page has an echo under the pointer, by way of `route`.
+type Probe {
   place: Point,
+  route: Route = [],
   // No edge on the way cuts off any ink that's this near the pointer.
   clearance: F64,
   scale: F64 = 1.0,
   strength: F64 = 1.0,
-  levels: List<Size> = [],
   is_stand_in: Bool = false,
 }
 
 // `gap` is how far the ink is from the pointer.
-type Find { gap: F64, route: Route, mark: Size }
+type Find { gap: F64, probe: Probe, mark: Size }
 
 type Search { lenses: List<Lens>, now: Int, reach: F64, best: Find? = none, steps: Int = 0 }
 
 // With no ink right under the pointer, it's the nearest within reach.
 pub fn pick(sight: Sight, pointer: Point, reach: F64) -> Pick? {
-  search = search_all(sight, pointer, reach)
-  best = try search.best
-  Pick {
-    mark: best.mark,
-    lenses: best.route.levels.reversed().map(level => search.lenses[level]),
-    is_stand_in: best.route.is_stand_in,
-  }
+  best = try search_all(sight, pointer, reach).best
+  Pick { mark: best.mark, route: best.probe.route, is_stand_in: best.probe.is_stand_in }
 }
 
 fn search_all(sight: Sight, pointer: Point, reach: F64) -> Search {
-  var search = Search { lenses: sight.lenses.reversed(), now: sight.now, reach }
-  direct = Route { place: pointer, clearance: half_page - pointer.max_abs_component() }
-  search.try_lines(sight.stand_ins, Route { ..direct, is_stand_in: true })
-  var routes = Deque<Route>()
-  routes.push_back(direct)
-  while routes.pop_front() is some(route) {
-    if search.could_win(gap_to_sheet(route.place) * route.scale, route) {
-      search.try_thicket(sight.originals, route)
-      if route.levels.size < sight.deepest { search.branch(route, edit routes) }
+  var search = Search { lenses: sight.lenses, now: sight.now, reach }
+  direct = Probe { place: pointer, clearance: half_page - pointer.max_abs_component() }
+  search.try_lines(sight.stand_ins, Probe { ..direct, is_stand_in: true })
+  var probes = Deque<Probe>()
+  probes.push_back(direct)
+  while probes.pop_front() is some(probe) {
+    if search.could_win(gap_to_sheet(probe.place) * probe.scale, probe) {
+      search.try_thicket(sight.originals, probe)
+      if probe.route.size < sight.deepest { search.branch(probe, edit probes) }
     }
 
     if search.steps > most_search_steps { break }
@@ -80,92 +74,96 @@ fn search_all(sight: Sight, pointer: Point, reach: F64) -> Search {
   search
 }
 
-// Adds the routes that go one generation further back.
-fn Search.branch(edit self, route: Route, edit routes: Deque<Route>) {
-  for level in 0..@lenses.size {
-    scale = route.scale * @lenses[level].scale()
-    strength = route.strength * @lenses[level].strength()
+// Adds the probes that go one generation further back, from the top camera down.
+fn Search.branch(edit self, probe: Probe, edit probes: Deque<Probe>) {
+  for index in reverse 0..@lenses.size {
+    scale = probe.scale * @lenses[index].scale()
+    strength = probe.strength * @lenses[index].strength()
     if scale < smallest_picked_echo or strength < faintest_picked_echo { continue }
-    place = @lenses[level].source_of(route.place)
+    place = @lenses[index].source_of(probe.place)
     if gap_to_sheet(place) * scale > @reach { continue }
-    @steps += steps_per_route
-    clearance = min(route.clearance, (sheet_reach - place.max_abs_component()) * scale)
-    routes.push_back(Route { place, clearance, scale, strength, levels: route.levels + [level] })
+    @steps += steps_per_probe
+    clearance = min(probe.clearance, (sheet_reach - place.max_abs_component()) * scale)
+    probes.push_back(Probe { place, route: [index] + probe.route, clearance, scale, strength })
   }
 }
 
-// Whether ink that's this far from the pointer, by this route, could beat the best so far.
-fn Search.could_win(self, gap: F64, route: Route) -> Bool {
+// Whether ink that's this far from the pointer, by this probe, could beat the best so far.
+fn Search.could_win(self, gap: F64, probe: Probe) -> Bool {
   best = @best else return gap <= @reach
   if gap != best.gap { return gap < best.gap }
-  if best.route.is_stand_in { route.is_stand_in } else { route.levels <= best.route.levels }
+  if best.probe.is_stand_in {
+    probe.is_stand_in
+  } else {
+    not is_behind(probe.route, best.probe.route)
+  }
 }
 
-fn Search.try_thicket(edit self, thicket: Thicket, route: Route) {
+fn Search.try_thicket(edit self, thicket: Thicket, probe: Probe) {
   @steps += 1
-  gap = thicket.gap_to(route.place) * route.scale
-  if not @could_win(gap, route) or (gap > route.clearance and @is_cut_off(thicket, route)) {
+  gap = thicket.gap_to(probe.place) * probe.scale
+  if not @could_win(gap, probe) or (gap > probe.clearance and @is_cut_off(thicket, probe)) {
     return
   }
 
-  @try_lines(thicket.lines, route)
+  @try_lines(thicket.lines, probe)
   [first, second] = thicket.halves else return
 
   // Whatever is found in the nearer half may rule out the other.
-  if first.gap_to(route.place) <= second.gap_to(route.place) {
-    @try_thicket(first, route)
-    @try_thicket(second, route)
+  if first.gap_to(probe.place) <= second.gap_to(probe.place) {
+    @try_thicket(first, probe)
+    @try_thicket(second, probe)
   } else {
-    @try_thicket(second, route)
-    @try_thicket(first, route)
+    @try_thicket(second, probe)
+    @try_thicket(first, probe)
   }
 }
 
 // Whether a circle round the thicket falls wholly past the edge of some sheet on its way here.
-fn Search.is_cut_off(edit self, thicket: Thicket, route: Route) -> Bool {
-  @steps += route.levels.size
+fn Search.is_cut_off(edit self, thicket: Thicket, probe: Probe) -> Bool {
+  @steps += probe.route.size
   var center = thicket.low.mix(thicket.high, 0.5)
   var radius = distance(center, thicket.high)
-  for level in reverse route.levels {
+  for index in probe.route {
     if not is_within(center, sheet_reach + radius) { return true }
-    center = @lenses[level].show(center)
-    radius *= @lenses[level].scale()
+    center = @lenses[index].show(center)
+    radius *= @lenses[index].scale()
   }
 
   not is_within(center, half_page + radius)
 }
 
-fn Search.try_lines(edit self, lines: [Line], route: Route) {
+fn Search.try_lines(edit self, lines: [Line], probe: Probe) {
   @steps += lines.size
   for line in lines {
-    if route.levels.size > max(@now - line.born, 0) { continue }
-    nearest = line.from.mix(line.to, share_nearest(route.place, line.from, line.to))
-    var gap = max(distance(nearest, route.place) - line.radius, 0.0) * route.scale
-    if not @would_win(gap, route, line.mark) { continue }
-    if gap > route.clearance {
-      gap = @gap_to_shown(line, route) else continue
-      if not @would_win(gap, route, line.mark) { continue }
+    if probe.route.size > max(@now - line.born, 0) { continue }
+    nearest = line.from.mix(line.to, share_nearest(probe.place, line.from, line.to))
+    var gap = max(distance(nearest, probe.place) - line.radius, 0.0) * probe.scale
+    if not @would_win(gap, probe, line.mark) { continue }
+    if gap > probe.clearance {
+      gap = @gap_to_shown(line, probe) else continue
+      if not @would_win(gap, probe, line.mark) { continue }
     }
 
-    @best = Find { gap, route, mark: line.mark }
+    @best = Find { gap, probe, mark: line.mark }
     @reach = gap
   }
 }
 
 // In the same echo, the later mark is in front.
-fn Search.would_win(self, gap: F64, route: Route, mark: Size) -> Bool {
-  if not @could_win(gap, route) { return false }
+fn Search.would_win(self, gap: F64, probe: Probe, mark: Size) -> Bool {
+  if not @could_win(gap, probe) { return false }
   best = @best else return true
-  gap < best.gap or route.levels != best.route.levels or mark > best.mark
+  gap < best.gap or probe.route != best.probe.route or mark > best.mark
 }
 
 // How far the pointer is from what shows of a line's ink. Where an edge cuts off the nearest ink,
 // this can be too much, by up to about half the line's width.
-fn Search.gap_to_shown(edit self, line: Line, route: Route) -> F64? {
-  @steps += 3 * route.levels.size
-  nearest = share_nearest(route.place, line.from, line.to)
+fn Search.gap_to_shown(edit self, line: Line, probe: Probe) -> F64? {
+  @steps += 3 * probe.route.size
+  nearest = share_nearest(probe.place, line.from, line.to)
   var shares: List<F64> = [nearest]
-  if @shown_part(line.from, line.to, route) is some((first, last))
+  if @shown_part(line.from, line.to, probe) is some((first, last))
       and not (first <= nearest <= last) {
     // This is just short of the cut, so that rounding can't put it outside.
     shares.push(
@@ -176,15 +174,15 @@ fn Search.gap_to_shown(edit self, line: Line, route: Route) -> F64? {
   gaps = shares.filter_map(share => {
     // The ink goes from the middle of the line toward the pointer, unless it's cut off on the way.
     middle = line.from.mix(line.to, share)
-    apart = distance(middle, route.place)
+    apart = distance(middle, probe.place)
     edge = if apart <= line.radius {
-      route.place
+      probe.place
     } else {
-      middle.mix(route.place, line.radius / apart)
+      middle.mix(probe.place, line.radius / apart)
     }
 
-    (_, shown) = try @shown_part(middle, edge, route)
-    some((apart - min(apart, line.radius) * shown) * route.scale)
+    (_, shown) = try @shown_part(middle, edge, probe)
+    some((apart - min(apart, line.radius) * shown) * probe.scale)
   })
 
   gaps.min_by(gap => gap.ordered_bits())
@@ -192,12 +190,12 @@ fn Search.gap_to_shown(edit self, line: Line, route: Route) -> F64? {
 
 // Each camera cuts off what's past the edge of its sheet, and so does the page. This is where the
 // part of a line that's left begins and ends, from 0 to 1.
-fn Search.shown_part(self, from: Point, to: Point, route: Route) -> (F64, F64)? {
+fn Search.shown_part(self, from: Point, to: Point, probe: Probe) -> (F64, F64)? {
   var start = from, end = to, part = (0.0, 1.0)
-  for level in reverse route.levels {
+  for index in probe.route {
     part = try part_within(start, end, part, sheet_reach)
-    start = @lenses[level].show(start)
-    end = @lenses[level].show(end)
+    start = @lenses[index].show(start)
+    end = @lenses[index].show(end)
   }
 
   part_within(start, end, part, half_page)

@@ -22,7 +22,7 @@ fn sight_of(cameras: [Camera], marks: [Mark]) -> Sight {
 fn found_at(sight: Sight, x: F64, y: F64, reach: F64 = 12.0) -> Text {
   found = pick(sight, point(x, y), reach) else return "nothing"
   "mark {found.mark}, "
-    + (if found.is_stand_in { "stand-in" } else { "generation {found.lenses.size}" })
+    + (if found.is_stand_in { "stand-in" } else { "generation {found.route.size}" })
 }
 
 test "ink that's under the pointer beats any that's near, and then the nearest in reach wins" {

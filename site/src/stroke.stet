@@ -26,7 +26,7 @@ pub data Dash {
   original: Mark,
   echo: Mark,
   generations: Int,
-  // The lenses that it was traced through.
+  // The lenses that it was traced through. Unlike a route, these outlast a change to the stack.
   lenses: List<Lens> = [],
   // Which of its stroke's marks it's a piece of, and which of that mark's points it starts at.
   mark: Int = 0,

@@ -1,6 +1,7 @@
 // Tracing follows the pointer back through the echoes that it's in, to the original page.
 import ./lens { Lens, always_shrinks }
-import ./plane { Point, distance_squared, is_on_page, is_within, page_corners }
+import ./plane { Point, distance_squared, is_on_page, is_within }
+import ./route { Route }
 
 // A tunnel has no end, so tracing stops before an echo that's under a twentieth of the page across.
 // In one that small, a twitch of the hand would be a line across the whole original.
@@ -10,22 +11,9 @@ const smallest_traced_echo = 0.05
 // hardly show.
 const faintest_traced_echo = 0.25
 
-// A mark at `original` has an echo under the pointer. `route` has the indexes of the lenses that
-// it passes through on its way there, one for each generation. `scale` is how much it shrinks, and
-// `strength` is what their fades leave of it.
-pub data Trace { original: Point, route: List<Size> = [], scale: F64 = 1.0, strength: F64 = 1.0 }
-
-// A place on the original page, and then each of its echoes along the route.
-pub fn Trace.hops(self, lenses: [Lens], place: Point) -> List<Point> {
-  var hops: List<Point> = [place]
-  for index in @route { hops.push(lenses[index].show(hops[hops.size - 1])) }
-  hops
-}
-
-// The corners of the echo that the pointer is in.
-pub fn Trace.outline(self, lenses: [Lens]) -> List<Point> {
-  page_corners.map(corner => @hops(lenses, corner)[@route.size])
-}
+// A mark at `original` has an echo under the pointer, by way of `route`. `scale` is how much it
+// shrinks on the way, and `strength` is what the fades leave of it.
+pub data Trace { original: Point, route: Route = [], scale: F64 = 1.0, strength: F64 = 1.0 }
 
 // Lenses are listed from the bottom of the stack to the top.
 pub fn topmost(lenses: [Lens], place: Point) -> Size? {
