@@ -1,9 +1,9 @@
 // Finds the ink that's in front under the pointer. Unlike tracing, it looks through every camera,
 // since they're transparent, and so follows the pointer back along many routes at once.
+import ./clipping { gap_to_shown, is_cut_off }
 import ./lens { Lens }
-import ./plane { Point, distance, half_page, is_within, point, share_nearest }
-import ./route { Route, is_behind }
-import ./sheet { overscan }
+import ./plane { Point, distance, half_page, half_sheet, point, share_nearest }
+import ./route { Route, is_behind, starting_with }
 import ./thicket { Line, Thicket, gap_to_box }
 
 // An echo has to be 1% of the page across, give or take rounding.
@@ -17,8 +17,6 @@ const faintest_picked_echo = 0.1
 // line is one step, and so is taking one through a lens.
 const most_search_steps = 100_000
 const steps_per_probe = 10
-
-const sheet_reach = half_page + overscan
 
 // What's painted on the page.
 pub data Sight {
@@ -83,8 +81,9 @@ fn Search.branch(edit self, probe: Probe, edit probes: Deque<Probe>) {
     place = @lenses[index].source_of(probe.place)
     if gap_to_sheet(place) * scale > @reach { continue }
     @steps += steps_per_probe
-    clearance = min(probe.clearance, (sheet_reach - place.max_abs_component()) * scale)
-    probes.push_back(Probe { place, route: [index] + probe.route, clearance, scale, strength })
+    clearance = min(probe.clearance, (half_sheet - place.max_abs_component()) * scale)
+    route = starting_with(index, probe.route)
+    probes.push_back(Probe { place, route, clearance, scale, strength })
   }
 }
 
@@ -102,8 +101,10 @@ fn Search.could_win(self, gap: F64, probe: Probe) -> Bool {
 fn Search.try_thicket(edit self, thicket: Thicket, probe: Probe) {
   @steps += 1
   gap = thicket.gap_to(probe.place) * probe.scale
-  if not @could_win(gap, probe) or (gap > probe.clearance and @is_cut_off(thicket, probe)) {
-    return
+  if not @could_win(gap, probe) { return }
+  if gap > probe.clearance {
+    @steps += probe.route.size
+    if is_cut_off(@lenses, probe.route, thicket) { return }
   }
 
   @try_lines(thicket.lines, probe)
@@ -119,20 +120,6 @@ fn Search.try_thicket(edit self, thicket: Thicket, probe: Probe) {
   }
 }
 
-// Whether a circle round the thicket falls wholly past the edge of some sheet on its way here.
-fn Search.is_cut_off(edit self, thicket: Thicket, probe: Probe) -> Bool {
-  @steps += probe.route.size
-  var center = thicket.low.mix(thicket.high, 0.5)
-  var radius = distance(center, thicket.high)
-  for index in probe.route {
-    if not is_within(center, sheet_reach + radius) { return true }
-    center = @lenses[index].show(center)
-    radius *= @lenses[index].scale()
-  }
-
-  not is_within(center, half_page + radius)
-}
-
 fn Search.try_lines(edit self, lines: [Line], probe: Probe) {
   @steps += lines.size
   for line in lines {
@@ -141,7 +128,8 @@ fn Search.try_lines(edit self, lines: [Line], probe: Probe) {
     var gap = max(distance(nearest, probe.place) - line.radius, 0.0) * probe.scale
     if not @would_win(gap, probe, line.mark) { continue }
     if gap > probe.clearance {
-      gap = @gap_to_shown(line, probe) else continue
+      @steps += 3 * probe.route.size
+      gap = (gap_to_shown(@lenses, probe.route, line, probe.place) else continue) * probe.scale
       if not @would_win(gap, probe, line.mark) { continue }
     }
 
@@ -157,62 +145,6 @@ fn Search.would_win(self, gap: F64, probe: Probe, mark: Size) -> Bool {
   gap < best.gap or probe.route != best.probe.route or mark > best.mark
 }
 
-// How far the pointer is from what shows of a line's ink. Where an edge cuts off the nearest ink,
-// this can be too much, by up to about half the line's width.
-fn Search.gap_to_shown(edit self, line: Line, probe: Probe) -> F64? {
-  @steps += 3 * probe.route.size
-  nearest = share_nearest(probe.place, line.from, line.to)
-  var shares: List<F64> = [nearest]
-  if @shown_part(line.from, line.to, probe) is some((first, last))
-      and not (first <= nearest <= last) {
-    // This is just short of the cut, so that rounding can't put it outside.
-    shares.push(
-      if nearest < first { first + (last - first) * 1e-9 } else { last - (last - first) * 1e-9 }
-    )
-  }
-
-  gaps = shares.filter_map(share => {
-    // The ink goes from the middle of the line toward the pointer, unless it's cut off on the way.
-    middle = line.from.mix(line.to, share)
-    apart = distance(middle, probe.place)
-    edge = if apart <= line.radius {
-      probe.place
-    } else {
-      middle.mix(probe.place, line.radius / apart)
-    }
-
-    (_, shown) = try @shown_part(middle, edge, probe)
-    some((apart - min(apart, line.radius) * shown) * probe.scale)
-  })
-
-  gaps.min_by(gap => gap.ordered_bits())
-}
-
-// Each camera cuts off what's past the edge of its sheet, and so does the page. This is where the
-// part of a line that's left begins and ends, from 0 to 1.
-fn Search.shown_part(self, from: Point, to: Point, probe: Probe) -> (F64, F64)? {
-  var start = from, end = to, part = (0.0, 1.0)
-  for index in probe.route {
-    part = try part_within(start, end, part, sheet_reach)
-    start = @lenses[index].show(start)
-    end = @lenses[index].show(end)
-  }
-
-  part_within(start, end, part, half_page)
-}
-
-fn part_within(from: Point, to: Point, part: (F64, F64), reach: F64) -> (F64, F64)? {
-  part_between(from.y, to.y, try part_between(from.x, to.x, part, reach), reach)
-}
-
-fn part_between(from: F64, to: F64, part: (F64, F64), reach: F64) -> (F64, F64)? {
-  if from.abs() <= reach and to.abs() <= reach { return part }
-  if from == to { return none }
-  (low, high) = ((-reach - from) / (to - from), (reach - from) / (to - from))
-  (first, last) = (max(part.0, min(low, high)), min(part.1, max(low, high)))
-  if first <= last { (first, last) } else { none }
-}
-
 fn gap_to_sheet(place: Point) -> F64 {
-  gap_to_box(place, point(-sheet_reach, -sheet_reach), point(sheet_reach, sheet_reach))
+  gap_to_box(place, point(-half_sheet, -half_sheet), point(half_sheet, half_sheet))
 }

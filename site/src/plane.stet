@@ -4,6 +4,11 @@ import vectors { Vec2 }
 pub const page_size = 1000.0
 pub const half_page = 500.0
 
+// Cameras see a little past the page's edge. Otherwise a line that crosses into an echo would be
+// nicked there, where half of its original's width is off the page.
+const overscan = 20.0
+pub const half_sheet = half_page + overscan
+
 pub type Point = Vec2<F64>
 
 pub fn point(x: F64, y: F64) -> Point { Vec2 { x, y } }

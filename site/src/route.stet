@@ -6,6 +6,14 @@ import ./plane { Point }
 // original. An original's own route is empty. Lenses are listed from the bottom of the stack up.
 pub type Route = List<Size>
 
+// This is `[first] + rest`, which is slower in a browser. A search makes thousands of these.
+pub fn starting_with(first: Size, rest: Route) -> Route {
+  var route = rest + [first]
+  for at, index in rest { route[at + 1] = index }
+  route[0] = first
+  route
+}
+
 // A place on the original page, and then each of its echoes along the route.
 pub fn hops(lenses: [Lens], route: [Size], place: Point) -> List<Point> {
   var places: List<Point> = [place]

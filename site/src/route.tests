@@ -1,5 +1,7 @@
 import ./plane { point }
 
+expect starting_with(3, [0, 1, 2]) == [3, 0, 1, 2] and starting_with(3, []) == [3]
+
 test "a place goes through a route's first lens first" {
   lenses = [Lens(point(-200.0, 0.0), 0.5), Lens(point(0.0, 100.0), 0.25)]
   expect hops(lenses, [0, 1], point(80.0, 0.0))

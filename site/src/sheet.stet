@@ -2,12 +2,8 @@
 import browser
 
 import ./canvases
-import ./plane { half_page }
+import ./plane { half_page, half_sheet }
 import ./scene { Mark }
-
-// Cameras see a little past the page's edge. Otherwise a line that crosses into an echo would be
-// nicked there, where half of its original's width is off the page.
-pub const overscan = 20.0
 
 pub type Sheet { pub readonly pen: CanvasRenderingContext2D, reach: F64 }
 
@@ -17,7 +13,7 @@ pub fn Sheet.on_screen(canvas: HTMLCanvasElement, density: F64) -> Sheet {
 }
 
 pub fn Sheet.off_screen(density: F64) -> Sheet {
-  Sheet.over(document.create_element("canvas"), density, half_page + overscan)
+  Sheet.over(document.create_element("canvas"), density, half_sheet)
 }
 
 fn Sheet.over(canvas: HTMLCanvasElement, density: F64, reach: F64) -> Sheet {
