@@ -7,7 +7,7 @@ import ./colors { Ink }
 import ./grip { Grip, grip_at }
 import ./pick { Pick, pick }
 import ./plane { Point, half_page, is_on_page, page_size, point }
-import ./playback
+import ./sight
 import ./studio
 import ./trace { trace }
 import ./trail { Report }
@@ -47,7 +47,7 @@ pub live within_reach: Grip? = if @tool is :aim and @hover is some(place) {
 }
 
 pub live picked: Pick? = if @tool is :erase | :recolor and @hover is some(place) {
-  pick(playback.sight, place, @reach)
+  pick(sight.current, place, @reach)
 } else {
   none
 }

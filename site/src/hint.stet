@@ -4,6 +4,7 @@ import ./grip { Grip }
 import ./hand
 import ./pick { Pick }
 import ./playback
+import ./sight
 import ./studio
 import ./trace { Trace }
 
@@ -50,7 +51,7 @@ fn recoloring_hint(picked: Pick?, ink: Ink) -> Text {
 live trigger = if studio.is_picking { "Let go" } else { "Press and let go" }
 
 fn nothing_picked(purpose: Str) -> Text {
-  if playback.has_stale_echoes { return @stale_notice }
+  if sight.has_stale_echoes { return @stale_notice }
   if studio.is_picking {
     return "There's no stroke here, so letting go changes nothing."
   }

@@ -2,9 +2,9 @@
 // camera sees it, and it's in no saved picture.
 import ./hand
 import ./plane { point }
-import ./playback
 import ./route { last_hop }
 import ./scene { Mark }
+import ./sight
 import ./studio
 
 // A stroke with more points gets a rougher outline, which is quicker to paint.
@@ -16,7 +16,7 @@ data Shape { width: F64, path: Text = "" }
 live marks = if hand.picked is some(found) { studio.scene.stroke_at(found.mark) } else { [] }
 live is_long = @marks.sum(mark => mark.points.size) > most_fine_points
 live originals = shapes_of(@marks)
-live stand_ins = shapes_of(playback.stand_ins_of(@marks.first()?.stroke))
+live stand_ins = shapes_of(sight.stand_ins_of(@marks.first()?.stroke))
 
 pub view Outline() {
   if hand.picked is some(found) {

@@ -3,48 +3,27 @@ import browser
 
 import ./canvases
 import ./feedback { Feedback }
-import ./pick { Sight }
 import ./plane { page_size }
 import ./player { Player }
-import ./scene { Mark, Scene }
 import ./settling { generations_to_settle }
-import ./showing { Showing, original_lines, stand_in_lines }
+import ./showing { Showing }
 import ./stroke { Dash }
 import ./studio
+import ./scene { Scene }
 
-var player = Player()
-var showing = Showing()
+pub var player = Player()
+pub var showing = Showing()
 
 // In generations a second.
 pub var pace = 12
 
 pub live generation = @player.generation
 pub live is_paused = @player.is_paused
-live goal = generations_to_settle(studio.scene.rig)
+pub live goal = generations_to_settle(studio.scene.rig)
 pub live can_step = @generation < @goal
 pub live is_redrawing = @player.is_redrawing()
 pub live is_settled = @player.is_settled(@goal)
 pub live next_stroke = @player.ages.next_stroke
-pub live has_stale_echoes = @showing.is_stale(studio.scene.rig, @goal)
-
-// Each part is a live value of its own, so that the lines aren't sorted again at every frame.
-live births = @player.ages.births
-live echoed = @showing.echoed
-live stand_ins = @player.stand_ins
-live originals = original_lines(studio.scene, @births, @echoed)
-live stand_in_pieces = stand_in_lines(studio.scene, @stand_ins)
-
-pub live sight = Sight {
-  lenses: studio.scene.rig.lenses(),
-  originals: @originals,
-  stand_ins: @stand_in_pieces,
-  now: @player.ages.oldest,
-  deepest: if @has_stale_echoes { 0 } else { @showing.generations },
-}
-
-pub fn stand_ins_of(stroke: Int?) -> List<Mark> {
-  @stand_ins.map(dash => dash.echo).filter(mark => mark.stroke == stroke)
-}
 
 pub fn toggle_pause() { @player.is_paused = not @player.is_paused }
 

@@ -3,6 +3,8 @@ import ./camera { Camera }
 import ./pick { Sight, pick }
 import ./plane { point }
 import ./player { Player }
+import ./scene { Scene }
+import ./sight { original_lines }
 import ./stroke { Stroke }
 
 const goal = 4
