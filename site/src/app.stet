@@ -5,7 +5,7 @@ import widgets/tooltips
 import ./brush_panel { BrushPanel }
 import ./camera_panel { CameraPanel }
 import ./commands { press_key }
-import ./feedback { Feedback }
+import ./feedback { Projector }
 import ./filters { BrowserFilters, Filters }
 import ./gallery { Gallery }
 import ./help { Help }
@@ -20,7 +20,7 @@ import ./transport { Transport }
 with Filters = BrowserFilters {}
 
 // No handler or task can age the echoes without the player counting it.
-claim never uses Feedback.film except [playback.play_frame, gallery.grow_thumbnail]
+claim never uses Projector.film except [playback.play_frame, gallery.grow_thumbnail]
 
 // A drawing is only replaced once the row has had it, or after a yes. It's only thrown away
 // after a yes.

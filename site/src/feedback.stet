@@ -13,33 +13,25 @@ import ./sheet { Sheet }
 const second_coat = 0.55
 const pale_gray = "#c4c4c4"
 
+pub type Feedback { screen: Sheet, page: Picture, draft: Picture, projector: Projector }
+
 type Picture {
   marks: Sheet,
   echoes: Sheet,
   // While the echoes are faded, this shows how much they'd cover with no fade.
-  unfaded: Sheet,
+  cover: Sheet,
   is_faded: Bool = false,
 }
 
-pub type Feedback {
-  screen: Sheet,
-  page: Picture,
-  draft: Picture,
-  shot: Sheet,
-  shifted: Sheet,
-  second_coats: Sheet,
-  has_filters: Bool,
-}
+// The sheets that a generation is made on. Nothing on them is needed after it.
+pub type Projector { shot: Sheet, shifted: Sheet, second_coats: Sheet, has_filters: Bool }
 
 pub fn Feedback.new(canvas: HTMLCanvasElement, density: F64) -> Feedback {
   Feedback {
     screen: Sheet.on_screen(canvas, density),
     page: Picture(density),
     draft: Picture(density),
-    shot: Sheet.off_screen(density),
-    shifted: Sheet.off_screen(density),
-    second_coats: Sheet.off_screen(density),
-    has_filters: Filters.are_supported(),
+    projector: Projector(density),
   }
 }
 
@@ -55,16 +47,15 @@ pub fn Feedback.add_marks(self, marks: [Mark]) {
 }
 
 pub fn Feedback.advance(edit self, rig: Rig) {
-  claim Feedback.film.calls.size == 1
-  claim before Feedback.film(_, _, filming) { identical(filming, rig) }
+  claim Projector.film.calls.size == 1
+  claim before Projector.film(_, _, filming) { identical(filming, rig) }
 
-  @film(@page, rig)
-  @page.is_faded = rig.has_fade()
+  @projector.film(edit @page, rig)
 }
 
 pub fn Feedback.advance_draft(edit self, step: DraftStep) {
-  claim Feedback.film.calls.size == 1
-  claim before Feedback.film(_, _, filming) { identical(filming, step.scene.rig) }
+  claim Projector.film.calls.size == 1
+  claim before Projector.film(_, _, filming) { identical(filming, step.scene.rig) }
 
   if step.is_first {
     @draft.marks.clear()
@@ -72,59 +63,8 @@ pub fn Feedback.advance_draft(edit self, step: DraftStep) {
   }
 
   @draft.paint(step.scene)
-  @film(@draft, step.scene.rig)
-  @draft.is_faded = step.scene.rig.has_fade()
+  @projector.film(edit @draft, step.scene.rig)
   if step.is_last { @page.copy_echoes(@draft) }
-}
-
-// One generation passes. All the cameras show the same shot, which is taken before any of them
-// draws, and nothing else is left of the old echoes. So each echo is exactly one generation older
-// than its source.
-fn Feedback.film(self, picture: Picture, rig: Rig) {
-  claim before Feedback.project(_, _, _, _) { Picture.lay_on.calls.size == 1 }
-
-  // Every camera draws once, from the bottom of the stack to the top.
-  claim Feedback.project.calls.size == rig.mounts.size
-  claim before Feedback.project(_, camera, _, _) {
-    rig.mounts.get(Feedback.project.calls.size) is some(mount) and identical(camera, mount.camera)
-  }
-
-  // The unfaded pass borrows the shot's sheet, so it has to be over before the shot is taken.
-  claim before Feedback.film_unfaded(_, _, _) { Picture.lay_on.calls.size == 0 }
-
-  // With every fade at 0, none of the work of fading is done.
-  claim if rig.mounts.all(mount => mount.camera.fade == 0) {
-    Feedback.film_unfaded never called and Sheet.cut_out never called and Sheet.fade never called
-  }
-
-  has_fade = rig.has_fade()
-  if has_fade {
-    @film_unfaded(picture, rig)
-    @second_coats.clear()
-  }
-
-  @shot.clear()
-  picture.lay_on(@shot)
-  picture.echoes.clear()
-  for mount in rig.mounts {
-    @project(mount.camera, picture.echoes, if has_fade { @second_coats } else { picture.echoes })
-  }
-
-  // Second coats are for thin lines, but would show through faded ink too, and undo the fade. So
-  // they're taken away wherever unfaded ink would have hidden them.
-  if has_fade {
-    @second_coats.cut_out(picture.unfaded)
-    picture.echoes.lay_behind(@second_coats)
-  }
-}
-
-// Only what it covers matters, so its colors aren't shifted.
-fn Feedback.film_unfaded(self, picture: Picture, rig: Rig) {
-  @shot.clear()
-  @shot.lay(if picture.is_faded { picture.unfaded } else { picture.echoes })
-  @shot.lay(picture.marks)
-  picture.unfaded.clear()
-  for mount in rig.mounts { lay_first_coat(picture.unfaded, @shot, mount.camera) }
 }
 
 pub fn Feedback.show(self, stand_ins: [Mark] = []) {
@@ -137,7 +77,7 @@ fn Picture.new(density: F64) -> Picture {
   Picture {
     marks: Sheet.off_screen(density),
     echoes: Sheet.off_screen(density),
-    unfaded: Sheet.off_screen(density),
+    cover: Sheet.off_screen(density),
   }
 }
 
@@ -151,8 +91,8 @@ fn Picture.copy_echoes(edit self, other: Picture) {
   @echoes.lay(other.echoes)
   @is_faded = other.is_faded
   if @is_faded {
-    @unfaded.clear()
-    @unfaded.lay(other.unfaded)
+    @cover.clear()
+    @cover.lay(other.cover)
   }
 }
 
@@ -166,10 +106,92 @@ fn Picture.lay_on(self, sheet: Sheet) {
   sheet.lay(@marks)
 }
 
-fn Feedback.project(self, camera: Camera, echoes: Sheet, second_coats: Sheet) {
+fn Projector.new(density: F64) -> Projector {
+  Projector {
+    shot: Sheet.off_screen(density),
+    shifted: Sheet.off_screen(density),
+    second_coats: Sheet.off_screen(density),
+    has_filters: Filters.are_supported(),
+  }
+}
+
+// One generation passes. All the cameras show the same shot, which is taken before any of them
+// draws, and nothing else is left of the old echoes. So each echo is exactly one generation older
+// than its source.
+fn Projector.film(self, edit picture: Picture, rig: Rig) {
+  claim before Projector.project(_, _, _) { Picture.lay_on.calls.size == 1 }
+
+  // Every camera draws once, from the bottom of the stack to the top, and gives one second coat.
+  claim Projector.project.calls.size == rig.mounts.size
+  claim before Projector.project(_, camera, _) {
+    rig.mounts.get(Projector.project.calls.size) is some(mount) and identical(camera, mount.camera)
+  }
+
+  claim lay_second_coat.calls.size == rig.mounts.size
+  claim before lay_second_coat(_, _, camera) {
+    Projector.project.calls.size == lay_second_coat.calls.size + 1
+      and rig.mounts.get(lay_second_coat.calls.size) is some(mount)
+      and identical(camera, mount.camera)
+  }
+
+  // The cover is filmed on the shot's sheet, so that has to be over before the shot is taken.
+  claim before Projector.film_cover(_, _, _) { Picture.lay_on.calls.size == 0 }
+
+  // With every fade at 0, none of the work of fading is done.
+  claim if rig.mounts.all(mount => mount.camera.fade == 0) {
+    Projector.film_cover never called and Sheet.cut_out never called and Sheet.fade never called
+  }
+
+  has_fade = rig.has_fade()
+  if has_fade { @film_faded(picture, rig) } else { @film_solid(picture, rig) }
+  picture.is_faded = has_fade
+}
+
+fn Projector.film_solid(self, picture: Picture, rig: Rig) {
+  @take_shot(picture)
+  picture.echoes.clear()
+  for mount in rig.mounts {
+    image = @project(mount.camera, picture.echoes)
+    lay_second_coat(picture.echoes, image, mount.camera)
+  }
+}
+
+// Second coats are for thin lines, but would show through faded ink too, and undo the fade. So here
+// they're gathered on a sheet of their own, and taken away wherever solid ink would have hidden
+// them.
+fn Projector.film_faded(self, picture: Picture, rig: Rig) {
+  @film_cover(picture, rig)
+  @take_shot(picture)
+  picture.echoes.clear()
+  @second_coats.clear()
+  for mount in rig.mounts {
+    image = @project(mount.camera, picture.echoes)
+    lay_second_coat(@second_coats, image, mount.camera)
+  }
+
+  @second_coats.cut_out(picture.cover)
+  picture.echoes.lay_behind(@second_coats)
+}
+
+// The same generation with no fades. Only what it covers matters, so its colors aren't shifted.
+fn Projector.film_cover(self, picture: Picture, rig: Rig) {
+  @shot.clear()
+  @shot.lay(if picture.is_faded { picture.cover } else { picture.echoes })
+  @shot.lay(picture.marks)
+  picture.cover.clear()
+  for mount in rig.mounts { lay_first_coat(picture.cover, @shot, mount.camera) }
+}
+
+fn Projector.take_shot(self, picture: Picture) {
+  @shot.clear()
+  picture.lay_on(@shot)
+}
+
+// Draws the shot through one camera. Returns the image that it drew, for the second coat.
+fn Projector.project(self, camera: Camera, echoes: Sheet) -> Sheet {
   image = @shot_for(camera)
   lay_first_coat(echoes, image, camera)
-  lay_second_coat(second_coats, image, camera)
+  image
 }
 
 fn lay_first_coat(sheet: Sheet, image: Sheet, camera: Camera) {
@@ -202,7 +224,7 @@ fn look_through(sheet: Sheet, camera: Camera) {
 }
 
 // The shot, with this camera's color shift and fade.
-fn Feedback.shot_for(self, camera: Camera) -> Sheet {
+fn Projector.shot_for(self, camera: Camera) -> Sheet {
   if camera.shift is :unchanged and camera.fade == 0 { return @shot }
   @shifted.clear()
   if camera.shift is :rainbow {

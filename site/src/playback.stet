@@ -5,11 +5,11 @@ import ./canvases
 import ./feedback { Feedback }
 import ./plane { page_size }
 import ./player { Player }
+import ./scene { Scene }
 import ./settling { generations_to_settle }
 import ./showing { Showing }
 import ./stroke { Dash }
 import ./studio
-import ./scene { Scene }
 
 pub var player = Player()
 pub var showing = Showing()
