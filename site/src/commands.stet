@@ -2,6 +2,7 @@
 import widgets/shortcuts { Command }
 
 import ./hand
+import ./history
 import ./playback
 import ./studio
 
@@ -42,8 +43,8 @@ pub fn press_key(event: KeyEvent) {
     :toggle_pause => playback.toggle_pause()
     :step => if playback.can_step { playback.step() }
     :replay => studio.replay()
-    :undo => studio.undo()
-    :redo => studio.redo()
+    :undo => history.undo()
+    :redo => history.redo()
     :abandon => if not studio.is_idle { studio.abandon() }
   }
 }

@@ -5,6 +5,7 @@ import ./guides { Guides }
 import ./hand
 import ./outline { Outline }
 import ./playback
+import ./saving
 import ./studio
 
 pub view Stage() {
@@ -36,7 +37,7 @@ pub view Stage() {
     ></canvas>
     <Outline/>
     <Guides/>
-    if studio.is_save_unreadable {
+    if saving.is_unreadable {
       <div class="alert warning" role="alert">
         "Your saved drawing couldn't be read. Your next change will replace it."
       </div>

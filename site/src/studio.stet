@@ -1,41 +1,37 @@
 // The scene that's being worked on, and the gesture that's changing it.
-import json
 import router
-import storage
-import extra/undo { History }
 import widgets/dialog
 
 import ./brush { Brush }
 import ./camera { Camera }
 import ./colors { Ink }
 import ./grip { Grip }
+import ./history
 import ./plane { Point }
 import ./playback
 import ./presets { Preset }
 import ./recent
 import ./rig { CameraNumber, Mount }
+import ./saving
 import ./scene { Scene }
 import ./stroke { Stroke }
 import ./suggestions { random_rig, spare_camera }
 import ./trail { Report }
-import ./unread
 
 // Picking changes nothing by itself, so whatever finishes it also cancels it.
 type Gesture = idle | drawing(Stroke) | aiming(Grip) | picking
 
-const scene_key = "scene"
-
-live saved = storage.slot(scene_key, Preset.spiral.scene(), on.outside_change: follow_other_tab())
-
-pub var scene: Scene = @saved.value
 var gesture = Gesture.idle
 
 // The camera that a drag or a slider has changed, until that's saved.
 var adjusted: Mount? = none
 
-// The saved scene as this tab last knew it, without any gesture that's under way.
-var kept: Scene = @saved.value
-var history = History<Scene>.new(max_steps: 100)
+// The scene that's on show. It's the saved one, but for a camera that's still being adjusted.
+pub live scene = if @adjusted is some(mount) {
+  saving.scene.with_camera(mount)
+} else {
+  saving.scene
+}
 
 var selected_number: CameraNumber = 1
 
@@ -44,12 +40,9 @@ pub live selected = @scene.rig.mount(@selected_number) else @scene.rig.mounts.la
 pub live is_idle = @gesture is :idle
 pub live is_picking = @gesture is :picking
 pub live held: Grip? = if @gesture is :aiming(grip) { grip } else { none }
-pub live can_undo = @history.can_undo()
-pub live can_redo = @history.can_redo()
-pub live is_save_unreadable = @saved.is_unreadable
 
 task guard_unsaved_work {
-  run while @saved.has_failed or @gesture is :drawing(_) or @adjusted is not none
+  run while saving.has_failed or @gesture is :drawing(_) or @adjusted is not none
 
   await router.ask_before_leaving("Your latest changes aren't saved. Leave anyway?")
 }
@@ -109,10 +102,12 @@ fn end_line_at_pointer() {
 pub fn finish() {
   end_line_at_pointer()
   if replace(edit @gesture, :idle) is :drawing(stroke) {
-    save_step(it => it.add_stroke(stroke.marks, stroke.number))
+    history.save_step(it => it.add_stroke(stroke.marks, stroke.number))
   }
 
-  if @adjusted.take() is some(mount) { save_step(it => it.rig.set(mount.number, mount.camera)) }
+  if @adjusted.take() is some(mount) {
+    history.save_step(it => it.rig.set(mount.number, mount.camera))
+  }
 }
 
 // Ends any gesture, and takes back what it has done.
@@ -120,7 +115,6 @@ pub fn abandon() {
   if @is_picking { return finish() }
   @gesture = :idle
   @adjusted = none
-  @scene = @kept
   playback.rebuild()
 }
 
@@ -128,16 +122,13 @@ pub fn erase(mark: Size) { change_stroke(it => it.erase(mark)) }
 
 pub fn recolor(mark: Size, ink: Ink) { change_stroke(it => it.recolor(mark, ink)) }
 
-// A mark's index only means that mark in the scene that's on show, so the change is given up if
-// another tab has saved a different one.
+// A mark's index only means that mark in the scene that's on show, so the change is made to that
+// one.
 fn change_stroke(make_change: pure fn(edit Scene)) {
   finish()
-  known = @kept
-  var wanted = copy known
+  var wanted = copy @scene
   make_change(edit wanted)
-  if wanted == known { return }
-  save_step(it => if it == known { it = copy wanted })
-  playback.rebuild_from(known)
+  if wanted != @scene { history.record(saving.go_to(wanted)) }
 }
 
 pub fn select(number: CameraNumber) { @selected_number = number }
@@ -170,7 +161,6 @@ pub fn adjust_camera(number: CameraNumber, camera: Camera) {
   if @gesture is :drawing(_) | :picking { finish() }
   if @adjusted is some(other) and other.number != number { finish() }
   @adjusted = Mount { number, camera }
-  @scene.rig.set(number, camera)
   playback.follow_cameras()
 }
 
@@ -178,7 +168,7 @@ pub action clear_marks() {
   skip if running
 
   if not await make_way(none) { return }
-  cleared = @saved.value
+  cleared = saving.newest()
   replace_with(Scene { ..cleared, marks: [] })
   playback.rebuild_from(cleared)
 }
@@ -210,7 +200,7 @@ fn replace_with(next: Scene) { change(it => it = next) }
 // Puts the newest drawing among the recent ones, or else asks. Returns whether it may be replaced.
 fn make_way(chosen: Scene?) -> Bool {
   loop {
-    replaced = newest_scene()
+    replaced = saving.newest()
     if recent.keep(replaced, chosen) { return true }
     is_agreed = await dialog.confirm(
       "Replace this drawing without keeping it?",
@@ -220,15 +210,8 @@ fn make_way(chosen: Scene?) -> Bool {
     )
 
     // A yes doesn't cover what another tab has drawn while the question was open.
-    if not is_agreed or newest_scene() == replaced { return is_agreed }
+    if not is_agreed or saving.newest() == replaced { return is_agreed }
   }
-}
-
-// Ends any gesture, and takes in any save that this tab hasn't heard.
-fn newest_scene() -> Scene {
-  finish()
-  @saved.read_again()
-  @saved.value
 }
 
 // A replay paints the scene's marks afresh, so a stroke that's under way has to join them first.
@@ -237,79 +220,8 @@ pub fn replay() {
   playback.replay()
 }
 
-pub fn undo() {
-  finish()
-  var wanted = copy @scene
-  if @history.undo(edit wanted) { restore(wanted) }
-}
-
-pub fn redo() {
-  finish()
-  var wanted = copy @scene
-  if @history.redo(edit wanted) { restore(wanted) }
-}
-
-// Goes to a scene from the history, unless that would erase what another tab has done since.
-fn restore(wanted: Scene) {
-  known = @kept
-  _ = save(it => if it == known { it = wanted })
-  playback.rebuild_from(known)
-}
-
 // Makes a change as its own step to undo, after any gesture that's under way.
 fn change(make_change: pure fn(edit Scene)) {
   finish()
-  save_step(make_change)
-}
-
-fn save_step(make_change: pure fn(edit Scene)) {
-  before = save(make_change)
-  if before != @scene { @history.record(before) }
-}
-
-// Changes the newest saved scene, which may be from a tab that this one hasn't heard. Returns that
-// scene as it was.
-fn save(make_change: pure fn(edit Scene)) -> Scene {
-  before = @saved.change(it => {
-    newest = copy it
-    make_change(edit it)
-    newest
-  })
-
-  if @saved.has_failed { save_ahead_of_unread() }
-  if before != @kept { take_in_other_tab() }
-  @kept = @saved.value
-  @scene = @kept
-  before
-}
-
-// Text that couldn't be read, or the copy of one, may be what's in the way.
-fn save_ahead_of_unread() {
-  // After a failed save the slot may have missed another tab's, so the text is checked again.
-  if @saved.is_unreadable
-      and Storage.get(:local, scene_key) is some(text)
-      and json.try_decode<Scene>(text) is none {
-    _ = unread.retry_without_text(scene_key, text, () => {
-      @saved.set(@saved.value)
-      not @saved.has_failed
-    })
-  } else {
-    _ = unread.retry_without_copies(() => {
-      @saved.change(_ => {})
-      not @saved.has_failed
-    })
-  }
-}
-
-fn follow_other_tab() {
-  finish()
-  if @saved.value != @kept { take_in_other_tab() }
-}
-
-// The history goes too, or Undo would erase the other tab's work.
-fn take_in_other_tab() {
-  known = replace(edit @kept, @saved.value)
-  @scene = @kept
-  @history.clear()
-  playback.rebuild_from(known)
+  history.save_step(make_change)
 }

@@ -3,6 +3,7 @@ import icons { Icon }
 import widgets/toasts
 
 import ./hand
+import ./history
 import ./studio
 
 pub view Toolbar() {
@@ -24,16 +25,16 @@ pub view Toolbar() {
     <button
       aria-label="Undo"
       data-tip="Undo"
-      disabled={not studio.can_undo}
-      on.click={studio.undo()}
+      disabled={not history.can_undo}
+      on.click={history.undo()}
     >
       <Icon name={icons.undo_2}/>
     </button>
     <button
       aria-label="Redo"
       data-tip="Redo"
-      disabled={not studio.can_redo}
-      on.click={studio.redo()}
+      disabled={not history.can_redo}
+      on.click={history.redo()}
     >
       <Icon name={icons.redo_2}/>
     </button>

@@ -1,11 +1,30 @@
 // A saved drawing that couldn't be read is worth keeping, but only in room that nothing else needs.
+import json
+import storage
+
+import ./saving
+import ./scene { Scene }
 
 // Before the drawing's slot saves over such text, it copies it to this key. Later copies get ".2",
 // ".3" and so on after it.
-const first_key = "scene.unread"
+const first_key = "{saving.storage_key}.unread"
 
-// Each of these tries a save that has failed once more, and returns whether that worked.
+// Tries the drawing's failed save once more, in case such text or a copy of one was in its way.
+pub fn rescue(slot: storage.slot<Scene>) {
+  // After a failed save the slot may have missed another tab's, so the text is checked again.
+  if slot.is_unreadable
+      and Storage.get(:local, saving.storage_key) is some(text)
+      and json.try_decode<Scene>(text) is none {
+    save_over(slot, text)
+  } else {
+    _ = retry_without_copies(() => {
+      slot.change(_ => {})
+      not slot.has_failed
+    })
+  }
+}
 
+// Tries a save that has failed once more, and returns whether that worked.
 pub fn retry_without_copies(save: fn() -> Bool) -> Bool {
   copies = take_copies()
   if copies.is_empty() { return false }
@@ -14,24 +33,24 @@ pub fn retry_without_copies(save: fn() -> Bool) -> Bool {
   is_saved
 }
 
-// The slot won't replace the text under `key` unless there's room for it twice over, so it's given
+// The slot won't replace the text unless there's room for it twice over, so it's given
 // an empty one to replace. With none at all, it would no longer refuse to replace the work of a
 // newer version of the page.
-pub fn retry_without_text(key: Str, text: Str, save: fn() -> Bool) -> Bool {
-  if not Storage.set(:local, key, "") { return false }
+fn save_over(slot: storage.slot<Scene>, text: Str) {
+  if not Storage.set(:local, saving.storage_key, "") { return }
   var copies = take_copies()
-  is_saved = save()
+  slot.set(slot.value)
+  is_saved = not slot.has_failed
 
   // This is the slot's copy of the empty text.
   _ = take_copies()
   if not is_saved {
-    _ = Storage.set(:local, key, text)
+    _ = Storage.set(:local, saving.storage_key, text)
   } else if not copies.has(text) {
     copies.push(text)
   }
 
   keep_what_fits(copies)
-  is_saved
 }
 
 // Removes the copies from storage, and returns them with the newest last.
