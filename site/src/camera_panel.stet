@@ -3,13 +3,14 @@ import widgets/tabs
 
 import ./camera { Camera }
 import ./colors { Amount, Ink, Shift }
+import ./gesture
 import ./hand
+import ./lens
 import ./plane { is_on_page, point }
 import ./rig { CameraNumber }
 import ./slider { Slider }
 import ./studio
 import ./swatch { Swatch }
-import ./lens
 
 pub view CameraPanel() {
   live numbers = studio.scene.rig.mounts.map(mount => mount.number).sorted()
@@ -62,7 +63,7 @@ pub view CameraPanel() {
 }
 
 view Placement(number: CameraNumber, camera: Camera) {
-  fn adjust(next: Camera) { studio.adjust_camera(number, next) }
+  fn adjust(next: Camera) { gesture.adjust_camera(number, next) }
 
   <Slider
     label="Size"
@@ -71,7 +72,7 @@ view Placement(number: CameraNumber, camera: Camera) {
     most={95}
     unit="%"
     on.slide={adjust(camera.scaled_to(F64(value) / 100.0))}
-    on.release={studio.finish()}
+    on.release={gesture.finish()}
   />
   <Slider
     label="Tilt"
@@ -80,7 +81,7 @@ view Placement(number: CameraNumber, camera: Camera) {
     most={180}
     unit="°"
     on.slide={adjust(camera.tilted_to(F64(value)))}
-    on.release={studio.finish()}
+    on.release={gesture.finish()}
   />
   <Slider
     label="Across"
@@ -88,7 +89,7 @@ view Placement(number: CameraNumber, camera: Camera) {
     least={-500}
     most={500}
     on.slide={adjust(camera.moved_to(point(F64(value), camera.y)))}
-    on.release={studio.finish()}
+    on.release={gesture.finish()}
   />
   <Slider
     label="Down"
@@ -96,7 +97,7 @@ view Placement(number: CameraNumber, camera: Camera) {
     least={-500}
     most={500}
     on.slide={adjust(camera.moved_to(point(camera.x, F64(value))))}
-    on.release={studio.finish()}
+    on.release={gesture.finish()}
   />
 }
 
@@ -137,10 +138,10 @@ view ColorShift(number: CameraNumber, camera: Camera) {
       unit={if camera.shift == :rainbow { "°" } else { "%" }}
       on.slide={
         if Amount.of(value) is some(amount) {
-          studio.adjust_camera(number, Camera { ..camera, amount })
+          gesture.adjust_camera(number, Camera { ..camera, amount })
         }
       }
-      on.release={studio.finish()}
+      on.release={gesture.finish()}
     />
   }
 }
@@ -154,10 +155,10 @@ view Fading(number: CameraNumber, camera: Camera) {
     unit="%"
     on.slide={
       if lens.Fade.of(value) is some(fade) {
-        studio.adjust_camera(number, Camera { ..camera, fade })
+        gesture.adjust_camera(number, Camera { ..camera, fade })
       }
     }
-    on.release={studio.finish()}
+    on.release={gesture.finish()}
   />
 }
 
@@ -190,8 +191,8 @@ fn add_camera() {
 }
 
 fn change(number: CameraNumber, camera: Camera) {
-  studio.adjust_camera(number, camera)
-  studio.finish()
+  gesture.adjust_camera(number, camera)
+  gesture.finish()
 }
 
 fn describe(shift: Shift) -> Text {

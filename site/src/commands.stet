@@ -1,6 +1,7 @@
 // The keyboard's shortcuts.
 import widgets/shortcuts { Command }
 
+import ./gesture
 import ./hand
 import ./history
 import ./playback
@@ -45,6 +46,6 @@ pub fn press_key(event: KeyEvent) {
     :replay => studio.replay()
     :undo => history.undo()
     :redo => history.redo()
-    :abandon => if not studio.is_idle { studio.abandon() }
+    :abandon => if not gesture.is_idle { gesture.abandon() }
   }
 }

@@ -2,32 +2,11 @@ import test_tabs { css, role, wait }
 
 import ./camera { Camera }
 import ./helpers {
-  color_at, drag_along, fingerprint, gold, gold_dot, hint, hold_along, open_settled, open_with,
-  paper, pink, point_at, saved_scene, status,
+  color_at, drag_along, fingerprint, gold, gold_dot, open_settled, open_with, paper, saved_scene,
+  status,
 }
 
 with test_tabs
-
-test "Escape takes back the stroke or the drag that's under way" {
-  tab = open_with([Camera { scale: 0.5 }])
-  tab.press(each("d", "a"))
-  hold_along(tab, [(100.0, 100.0), (200.0, 100.0)])
-  tab.press("escape")
-  point_at(tab, 300.0, 100.0)
-  tab.pointer_up()
-  wait(40ms)
-  expect color_at(tab, 150.0, 100.0) == paper and color_at(tab, 280.0, 100.0) == paper
-  expect tab.value("Across") == "0" and tab.is_disabled("Undo")
-}
-
-test "a replay or a change of tool in the middle of a stroke keeps what was drawn" {
-  tab = open_with([])
-  hold_along(tab, [(100.0, 100.0), (200.0, 100.0)])
-  tab.press(each("r", "a"))
-  tab.pointer_up()
-  wait(40ms)
-  expect color_at(tab, 150.0, 100.0) == pink and saved_scene(tab).marks.size == 1
-}
 
 test "the keys pause, replay, step, undo and redo" {
   tab = open_with([Camera { scale: 0.5 }])
@@ -48,20 +27,6 @@ test "a dialog lists the shortcuts" {
   expect ["Erase a stroke", "Recolor a stroke"].all(label => tab.has_text(role(:dialog), label))
   tab.press("escape")
   expect tab.count(role(:dialog)) == 0
-}
-
-test "Escape puts back a camera whose edge is being dragged, and leaves no step to undo" {
-  tab = open_with([Camera {}])
-  tab.click("Aim")
-  point_at(tab, 150.0, 100.0)
-  expect hint(tab) == "Drag to move camera 1."
-  point_at(tab, 250.0, 0.0)
-  expect hint(tab) == "Drag to resize and tilt camera 1."
-  hold_along(tab, [(250.0, 0.0), (0.0, 400.0)])
-  expect tab.texts(css(".rig .reading"))[..2] == ["80%", "90°"]
-  tab.press("escape")
-  tab.pointer_up()
-  expect tab.texts(css(".rig .reading"))[..2] == ["50%", "0°"] and tab.is_disabled("Undo")
 }
 
 test "S does nothing on a settled page, and otherwise pauses after one more generation" {

@@ -4,6 +4,7 @@ import viewport
 
 import ./brush { Brush }
 import ./colors { Ink }
+import ./gesture
 import ./grip { Grip, grip_at }
 import ./pick { Pick, pick }
 import ./plane { Point, half_page, is_on_page, page_size, point }
@@ -41,7 +42,7 @@ pub live lenses = @brush.lenses(studio.scene.rig)
 pub live traced = if @tool is :draw { @hover.map(place => trace(@lenses, place)) } else { none }
 
 pub live within_reach: Grip? = if @tool is :aim and @hover is some(place) {
-  studio.held else grip_under(place)
+  gesture.held else grip_under(place)
 } else {
   none
 }
@@ -53,7 +54,7 @@ pub live picked: Pick? = if @tool is :erase | :recolor and @hover is some(place)
 }
 
 pub fn take_tool(next: Tool) {
-  studio.finish()
+  gesture.finish()
   @tool = next
 }
 
@@ -72,16 +73,16 @@ pub fn press(event: PointerEvent) {
 }
 
 fn press_at(place: Point) {
-  studio.finish()
+  gesture.finish()
   match @tool {
-    :draw => studio.begin_stroke(@brush, place)
-    :aim => if grip_under(place) is some(grip) { studio.begin_aiming(grip) }
-    :erase | :recolor => studio.begin_picking()
+    :draw => gesture.begin_stroke(@brush, place)
+    :aim => if grip_under(place) is some(grip) { gesture.begin_aiming(grip) }
+    :erase | :recolor => gesture.begin_picking()
   }
 }
 
 pub fn move(event: PointerEvent) {
-  if is_heeded(event) { studio.follow_path(path_of(event, follow(event))) }
+  if is_heeded(event) { gesture.follow_path(path_of(event, follow(event))) }
 }
 
 // All the places that the pointer has been since its last event. This one has put it at `end`.
@@ -115,12 +116,12 @@ pub fn lift(event: PointerEvent) {
 }
 
 pub fn interrupt(event: PointerEvent) {
-  if @holder == :pointer(event.id) { studio.finish() }
+  if @holder == :pointer(event.id) { gesture.finish() }
 }
 
 fn let_go() {
-  if not studio.is_picking { return studio.finish() }
-  mark = @picked?.mark else return studio.finish()
+  if not gesture.is_picking { return gesture.finish() }
+  mark = @picked?.mark else return gesture.finish()
   if @tool is :erase { studio.erase(mark) } else { studio.recolor(mark, @brush.ink) }
 }
 
@@ -128,11 +129,11 @@ fn let_go() {
 task finish_on_blur {
   loop {
     await Window.wait_for(["blur"])
-    studio.finish()
+    gesture.finish()
   }
 }
 
-fn is_heeded(event: PointerEvent) -> Bool { studio.is_idle or @holder == :pointer(event.id) }
+fn is_heeded(event: PointerEvent) -> Bool { gesture.is_idle or @holder == :pointer(event.id) }
 
 // Notes where the pointer is, and returns that in the page's units.
 fn follow(event: PointerEvent) -> Point {
@@ -164,12 +165,12 @@ pub fn show_crosshair() { move_crosshair(0.0, 0.0) }
 
 pub fn hide_crosshair() {
   if @holder is not :keys { return }
-  studio.finish()
+  gesture.finish()
   @hover = none
 }
 
 fn move_crosshair(across: F64, down: F64) {
-  if not studio.is_idle and @holder is not :keys { return }
+  if not gesture.is_idle and @holder is not :keys { return }
   @holder = :keys
   @key_place = point(
     (@key_place.x + across).clamp(-half_page, half_page),
@@ -177,12 +178,12 @@ fn move_crosshair(across: F64, down: F64) {
   )
   @hover = @key_place
   @reach = key_reach
-  studio.drag_to(@key_place)
+  gesture.drag_to(@key_place)
 }
 
 fn press_or_let_go() {
   place = @crosshair else return show_crosshair()
-  if studio.is_idle { press_at(place) } else { let_go() }
+  if gesture.is_idle { press_at(place) } else { let_go() }
 }
 
 fn grip_under(place: Point) -> Grip? {

@@ -1,5 +1,6 @@
 // A line under the page that says what the pointer would do there.
 import ./colors { Ink }
+import ./gesture
 import ./grip { Grip }
 import ./hand
 import ./pick { Pick }
@@ -48,11 +49,11 @@ fn recoloring_hint(picked: Pick?, ink: Ink) -> Text {
   "{@trigger} to make this stroke {ink.name}. {where_found(found)}"
 }
 
-live trigger = if studio.is_picking { "Let go" } else { "Press and let go" }
+live trigger = if gesture.is_picking { "Let go" } else { "Press and let go" }
 
 fn nothing_picked(purpose: Str) -> Text {
   if sight.has_stale_echoes { return @stale_notice }
-  if studio.is_picking {
+  if gesture.is_picking {
     return "There's no stroke here, so letting go changes nothing."
   }
 

@@ -1,9 +1,9 @@
 // Undo and Redo.
 import extra/undo { History }
 
+import ./gesture
 import ./saving
 import ./scene { Scene }
-import ./studio
 
 var steps = History<Scene>.new(max_steps: 100)
 
@@ -21,13 +21,13 @@ pub fn record(before: Scene) {
 pub fn clear() { @steps.clear() }
 
 pub fn undo() {
-  studio.finish()
+  gesture.finish()
   var wanted = copy saving.scene
   if @steps.undo(edit wanted) { _ = saving.go_to(wanted) }
 }
 
 pub fn redo() {
-  studio.finish()
+  gesture.finish()
   var wanted = copy saving.scene
   if @steps.redo(edit wanted) { _ = saving.go_to(wanted) }
 }

@@ -1,11 +1,11 @@
 // The scene as it's saved in the browser, where every tab shares it.
 import storage
 
+import ./gesture
 import ./history
 import ./playback
 import ./presets { Preset }
 import ./scene { Scene }
-import ./studio
 import ./unread
 
 pub const storage_key = "scene"
@@ -21,7 +21,7 @@ pub live is_unreadable = @slot.is_unreadable
 
 // Ends any gesture, and looks for any save that this tab hasn't heard.
 pub fn newest() -> Scene {
-  studio.finish()
+  gesture.finish()
   @slot.read_again()
   @slot.value
 }
@@ -51,7 +51,7 @@ pub fn go_to(wanted: Scene) -> Scene {
 }
 
 fn follow_other_tab() {
-  studio.finish()
+  gesture.finish()
   if @slot.value != @scene { take_in_other_tab() }
 }
 

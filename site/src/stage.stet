@@ -1,6 +1,7 @@
 // The page that's drawn on.
 import browser
 
+import ./gesture
 import ./guides { Guides }
 import ./hand
 import ./outline { Outline }
@@ -44,7 +45,7 @@ pub view Stage() {
     }
     <p id="keys" class.high={hand.crosshair is some(place) and place.y > 250.0}>
       "Arrow keys move, finely with Shift. "
-      if studio.is_idle { "Space presses." } else { "Space lets go." }
+      if gesture.is_idle { "Space presses." } else { "Space lets go." }
     </p>
   </div>
 }
