@@ -12,8 +12,8 @@ import ./help { Help }
 import ./hint { Hint }
 import ./playback
 import ./recent
+import ./replacing
 import ./stage { Stage }
-import ./studio
 import ./toolbar { Toolbar }
 import ./transport { Transport }
 
@@ -24,7 +24,10 @@ claim never uses Projector.film except [playback.play_frame, gallery.grow_thumbn
 
 // A drawing is only replaced once the row has had it, or after a yes. It's only thrown away
 // after a yes.
-claim before studio.replace_with(_) { recent.keep returned true or dialog.confirm returned true }
+claim before replacing.replace_with(_, _) {
+  recent.keep returned true or dialog.confirm returned true
+}
+
 claim before recent.throw_away(_) { dialog.confirm returned true }
 
 view Page() {

@@ -10,8 +10,8 @@ import ./canvases
 import ./feedback { Feedback }
 import ./presets { Preset }
 import ./recent
+import ./replacing
 import ./scene { Scene }
-import ./studio
 
 const thumbnail_density = 0.2
 const thumbnail_generations = 36
@@ -22,7 +22,7 @@ pub view Gallery() {
     <h2>"Start from"</h2>
     <div class="presets">
       for preset in Preset.all {
-        <button class="plain" on.click={studio.start_from(preset)}>
+        <button class="plain" on.click={replacing.start_from(preset)}>
           <Thumbnail scene={preset.scene()}/>
           {preset.label}
         </button>
@@ -46,7 +46,7 @@ view RecentDrawings() {
           <button
             class="plain"
             aria-label="Open recent drawing {i + 1}"
-            on.click={studio.reopen(drawing)}
+            on.click={replacing.reopen(drawing)}
           >
             <Thumbnail scene={drawing}/>
           </button>

@@ -109,5 +109,5 @@ pub fn abandon() {
   if @is_picking { return finish() }
   @current = :idle
   @adjusted = none
-  playback.rebuild()
+  playback.rebuild(saving.scene)
 }

@@ -37,13 +37,11 @@ pub fn draw(dashes: [Dash]) { @player.draw(dashes) }
 
 pub fn follow_cameras() { @player.follow_cameras(studio.scene.rig.lenses()) }
 
-// For when marks have been taken away, since their echoes would otherwise linger.
-pub fn rebuild() { @player.rebuild(studio.scene, @goal) }
-
-// For when the marks have changed. Any that have come have no echoes until the redrawing is done.
-pub fn rebuild_from(earlier: Scene) {
-  @showing.await_echoes(earlier.marks)
-  rebuild()
+// Grows the echoes again, now that the scene is no longer `earlier`. Any marks that have come since
+// have no echoes until that's done.
+pub fn rebuild(earlier: Scene) {
+  if earlier.marks != studio.scene.marks { @showing.await_echoes(earlier.marks) }
+  @player.rebuild(studio.scene, @goal)
 }
 
 // No echo is left on show, and any stroke that's under way goes on.

@@ -46,7 +46,7 @@ pub fn change(make_change: pure fn(edit Scene)) -> Scene {
 pub fn go_to(wanted: Scene) -> Scene {
   known = @scene
   before = change(it => if it == known { it = wanted })
-  playback.rebuild_from(known)
+  playback.rebuild(known)
   before
 }
 
@@ -59,5 +59,5 @@ fn follow_other_tab() {
 fn take_in_other_tab() {
   known = replace(edit @scene, @slot.value)
   history.clear()
-  playback.rebuild_from(known)
+  playback.rebuild(known)
 }

@@ -1,12 +1,8 @@
 // The scene that's being worked on, and the commands that change it.
-import widgets/dialog
-
 import ./colors { Ink }
 import ./gesture
 import ./history
 import ./playback
-import ./presets { Preset }
-import ./recent
 import ./rig { CameraNumber }
 import ./saving
 import ./scene { Scene }
@@ -30,6 +26,47 @@ pub fn whole_scene() -> Scene {
   if marks.is_empty() { @scene } else { Scene { ..@scene, marks: @scene.marks + marks } }
 }
 
+// What becomes of the echoes on show after a change.
+pub type Echoes =
+  // They're grown again. This suits any change, since it leaves no echo of what was taken away.
+  | rebuild
+  // They drain down the new tunnels. This is for cameras that are only added or rearranged.
+  | follow_cameras
+  // They start from nothing, at the chosen pace. This is for a different drawing.
+  | replay
+
+// Makes a change as its own step to undo, after any gesture that's under way.
+pub fn change(make_change: pure fn(edit Scene), echoes: Echoes = :rebuild) {
+  gesture.finish()
+  earlier = saving.scene
+  history.save_step(make_change)
+  match echoes {
+    :rebuild => playback.rebuild(earlier)
+    :follow_cameras => playback.follow_cameras()
+    :replay => playback.replay()
+  }
+}
+
+pub fn select(number: CameraNumber) { @selected_number = number }
+
+pub fn add_camera() {
+  change(it => _ = it.rig.add(spare_camera(it.rig)), echoes: :follow_cameras)
+  if @scene.rig.mounts.last() is some(top) { select(top.number) }
+}
+
+pub fn bring_to_top(number: CameraNumber) {
+  change(it => it.rig.bring_to_top(number), echoes: :follow_cameras)
+}
+
+pub fn remove_camera(number: CameraNumber) { change(it => it.rig.remove(number)) }
+
+pub fn shuffle_cameras() {
+  seed = Random.below(1_000_000_000)
+  change(it => it.rig = random_rig(seed))
+}
+
+pub fn set_border(has_border: Bool) { change(it => it.has_border = has_border) }
+
 pub fn erase(mark: Size) { change_stroke(it => it.erase(mark)) }
 
 pub fn recolor(mark: Size, ink: Ink) { change_stroke(it => it.recolor(mark, ink)) }
@@ -43,88 +80,8 @@ fn change_stroke(make_change: pure fn(edit Scene)) {
   if wanted != @scene { history.record(saving.go_to(wanted)) }
 }
 
-pub fn select(number: CameraNumber) { @selected_number = number }
-
-pub fn add_camera() {
-  change(it => _ = it.rig.add(spare_camera(it.rig)))
-  if @scene.rig.mounts.last() is some(top) { select(top.number) }
-  playback.follow_cameras()
-}
-
-pub fn remove_camera(number: CameraNumber) {
-  change(it => it.rig.remove(number))
-  playback.rebuild()
-}
-
-pub fn bring_to_top(number: CameraNumber) {
-  change(it => it.rig.bring_to_top(number))
-  playback.follow_cameras()
-}
-
-pub fn shuffle_cameras() {
-  seed = Random.below(1_000_000_000)
-  change(it => it.rig = random_rig(seed))
-  playback.rebuild()
-}
-
-pub action clear_marks() {
-  skip if running
-
-  if not await make_way(none) { return }
-  cleared = saving.newest()
-  replace_with(Scene { ..cleared, marks: [] })
-  playback.rebuild_from(cleared)
-}
-
-pub fn set_border(has_border: Bool) {
-  change(it => it.has_border = has_border)
-  playback.rebuild()
-}
-
-pub action start_from(preset: Preset) {
-  skip if running
-
-  if not await make_way(none) { return }
-  replace_with(preset.scene())
-  playback.replay()
-}
-
-pub action reopen(drawing: Scene) {
-  skip if running
-
-  if not await make_way(copy drawing) { return }
-  recent.put_first(drawing)
-  replace_with(drawing)
-  playback.replay()
-}
-
-fn replace_with(next: Scene) { change(it => it = next) }
-
-// Puts the newest drawing among the recent ones, or else asks. Returns whether it may be replaced.
-fn make_way(chosen: Scene?) -> Bool {
-  loop {
-    replaced = saving.newest()
-    if recent.keep(replaced, chosen) { return true }
-    is_agreed = await dialog.confirm(
-      "Replace this drawing without keeping it?",
-      detail: "It couldn't be saved with your recent drawings. The browser's storage may be full.",
-      accept: "Replace it",
-      is_destructive: true,
-    )
-
-    // A yes doesn't cover what another tab has drawn while the question was open.
-    if not is_agreed or saving.newest() == replaced { return is_agreed }
-  }
-}
-
 // A replay paints the scene's marks afresh, so a stroke that's under way has to join them first.
 pub fn replay() {
   gesture.finish()
   playback.replay()
-}
-
-// Makes a change as its own step to undo, after any gesture that's under way.
-fn change(make_change: pure fn(edit Scene)) {
-  gesture.finish()
-  history.save_step(make_change)
 }

@@ -4,6 +4,7 @@ import widgets/toasts
 
 import ./hand
 import ./history
+import ./replacing
 import ./studio
 
 pub view Toolbar() {
@@ -42,7 +43,7 @@ pub view Toolbar() {
       aria-label="Clear the marks"
       data-tip="Clear the marks"
       disabled={studio.scene.marks.is_empty()}
-      on.click={studio.clear_marks()}
+      on.click={replacing.clear_marks()}
     >
       <Icon name={icons.trash_2}/>
     </button>
