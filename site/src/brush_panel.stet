@@ -1,6 +1,7 @@
 import ./brush { Brush, Nib }
 import ./colors { Ink }
 import ./hand
+import ./saving
 import ./studio
 import ./swatch { Swatch }
 
@@ -36,7 +37,7 @@ pub view BrushPanel() {
     <Switch
       label="Border round the page"
       tip="A border echoes too, and shows the shape of the tunnel"
-      is_on={studio.scene.has_border}
+      is_on={saving.scene.has_border}
       on.flip={studio.set_border(value)}
     />
   </section>

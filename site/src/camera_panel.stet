@@ -13,7 +13,7 @@ import ./studio
 import ./swatch { Swatch }
 
 pub view CameraPanel() {
-  live numbers = studio.scene.rig.mounts.map(mount => mount.number).sorted()
+  live numbers = studio.rig.mounts.map(mount => mount.number).sorted()
 
   <section class="panel">
     <h2>"Cameras"</h2>
@@ -32,7 +32,7 @@ pub view CameraPanel() {
       <button
         class="small"
         aria-label="Add a camera"
-        disabled={studio.scene.rig.is_full()}
+        disabled={studio.rig.is_full()}
         on.click={add_camera()}
       >
         <Icon name={icons.plus}/>"Add"
@@ -163,7 +163,7 @@ view Fading(number: CameraNumber, camera: Camera) {
 }
 
 view Buttons(number: CameraNumber, camera: Camera) {
-  live is_on_top = studio.scene.rig.mounts.last()?.number == number
+  live is_on_top = studio.rig.mounts.last()?.number == number
 
   <div class="buttons">
     <button

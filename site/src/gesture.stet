@@ -39,8 +39,8 @@ pub fn unsaved_marks() -> List<Mark> {
 
 pub fn begin_stroke(brush: Brush, place: Point) {
   finish()
-  number = max(studio.scene.next_stroke(), playback.next_stroke)
-  @current = :drawing(Stroke(brush, studio.scene.rig, number: number))
+  number = max(saving.scene.next_stroke(), playback.next_stroke)
+  @current = :drawing(Stroke(brush, studio.rig, number: number))
   drag_to(place)
 }
 

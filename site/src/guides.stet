@@ -16,7 +16,7 @@ pub view Guides() {
     viewBox="-500 -500 1000 1000"
     aria-hidden="true"
   >
-    for mount in studio.scene.rig.mounts { <Frame mount={mount}/> }
+    for mount in studio.rig.mounts { <Frame mount={mount}/> }
     if hand.traced is some(found) and not found.route.is_empty() { <WayBack found={found}/> }
   </svg>
   <svg
@@ -25,7 +25,7 @@ pub view Guides() {
     viewBox="-500 -500 1000 1000"
     aria-hidden="true"
   >
-    for mount in studio.scene.rig.mounts { <Pin mount={mount}/> }
+    for mount in studio.rig.mounts { <Pin mount={mount}/> }
     if hand.crosshair is some(place) {
       <path
         class="crosshair"

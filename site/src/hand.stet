@@ -38,7 +38,7 @@ var reach = 0.0
 pub live marker_scale = if viewport.width <= 560 { 1.7 } else { 1.0 }
 
 pub live crosshair: Point? = if @holder is :keys { @hover } else { none }
-pub live lenses = @brush.lenses(studio.scene.rig)
+pub live lenses = @brush.lenses(studio.rig)
 pub live traced = if @tool is :draw { @hover.map(place => trace(@lenses, place)) } else { none }
 
 pub live within_reach: Grip? = if @tool is :aim and @hover is some(place) {
@@ -187,5 +187,5 @@ fn press_or_let_go() {
 }
 
 fn grip_under(place: Point) -> Grip? {
-  grip_at(studio.scene.rig, studio.selected?.number, place, @reach, pin_scale: @marker_scale)
+  grip_at(studio.rig, studio.selected?.number, place, @reach, pin_scale: @marker_scale)
 }

@@ -5,8 +5,8 @@ import ./grip { Grip }
 import ./hand
 import ./pick { Pick }
 import ./playback
+import ./saving
 import ./sight
-import ./studio
 import ./trace { Trace }
 
 live hint = match hand.tool {
@@ -42,7 +42,7 @@ fn erasing_hint(picked: Pick?) -> Text {
 
 fn recoloring_hint(picked: Pick?, ink: Ink) -> Text {
   found = picked else return nothing_picked("make it {ink.name}")
-  if studio.scene.marks[found.mark].ink == ink {
+  if saving.scene.marks[found.mark].ink == ink {
     return "This stroke is already {ink.name}. {where_found(found)}"
   }
 

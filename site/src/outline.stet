@@ -3,6 +3,7 @@
 import ./hand
 import ./plane { point }
 import ./route { last_hop }
+import ./saving
 import ./scene { Mark }
 import ./sight
 import ./studio
@@ -13,7 +14,7 @@ const most_fine_points = 1000
 // The marks of one width, as an SVG path.
 data Shape { width: F64, path: Text = "" }
 
-live marks = if hand.picked is some(found) { studio.scene.stroke_at(found.mark) } else { [] }
+live marks = if hand.picked is some(found) { saving.scene.stroke_at(found.mark) } else { [] }
 live is_long = @marks.sum(mark => mark.points.size) > most_fine_points
 live originals = shapes_of(@marks)
 live stand_ins = shapes_of(sight.stand_ins_of(@marks.first()?.stroke))
@@ -31,7 +32,7 @@ pub view Outline() {
 
 // Broad lines are laid over the shapes, and then a mask cuts the ink's own place out of them.
 view Ring(name: Literal, shapes: [Shape], route: [Size]) {
-  live lenses = studio.scene.rig.lenses()
+  live lenses = studio.rig.lenses()
   live origin = last_hop(@lenses, route, point(0.0, 0.0))
   live across = last_hop(@lenses, route, point(1.0, 0.0)) - @origin
   live down = last_hop(@lenses, route, point(0.0, 1.0)) - @origin

@@ -5,6 +5,7 @@ import ./canvases
 import ./feedback { Feedback }
 import ./plane { page_size }
 import ./player { Player }
+import ./saving
 import ./scene { Scene }
 import ./settling { generations_to_settle }
 import ./showing { Showing }
@@ -19,7 +20,7 @@ pub var pace = 12
 
 pub live generation = @player.generation
 pub live is_paused = @player.is_paused
-pub live goal = generations_to_settle(studio.scene.rig)
+pub live goal = generations_to_settle(studio.rig)
 pub live can_step = @generation < @goal
 pub live is_redrawing = @player.is_redrawing()
 pub live is_settled = @player.is_settled(@goal)
@@ -35,13 +36,13 @@ pub fn set_pace(new_pace: Int) { @pace = new_pace }
 
 pub fn draw(dashes: [Dash]) { @player.draw(dashes) }
 
-pub fn follow_cameras() { @player.follow_cameras(studio.scene.rig.lenses()) }
+pub fn follow_cameras() { @player.follow_cameras(studio.rig.lenses()) }
 
 // Grows the echoes again, now that the scene is no longer `earlier`. Any marks that have come since
 // have no echoes until that's done.
 pub fn rebuild(earlier: Scene) {
-  if earlier.marks != studio.scene.marks { @showing.await_echoes(earlier.marks) }
-  @player.rebuild(studio.scene, @goal)
+  if earlier.marks != saving.scene.marks { @showing.await_echoes(earlier.marks) }
+  @player.rebuild(saving.scene, @goal)
 }
 
 // No echo is left on show, and any stroke that's under way goes on.
@@ -76,11 +77,11 @@ fn play_frame(edit feedback: Feedback, elapsed_ms: F64) {
 
   if @player.needs_clean_copy(@goal) { @player.begin_clean_copy(studio.whole_scene(), @goal) }
   work = @player.frame(elapsed_ms, @pace, @goal)
-  @showing.follow(work, studio.scene.rig)
+  @showing.follow(work, studio.rig)
   if work.wipes_echoes { feedback.wipe_echoes() }
   if work.repaints_marks { feedback.repaint_marks(studio.whole_scene()) }
   feedback.add_marks(work.new_marks)
-  if work.advances { feedback.advance(studio.scene.rig) }
+  if work.advances { feedback.advance(studio.rig) }
   if work.draft_step is some(next) { feedback.advance_draft(next) }
   if work.shows {
     feedback.show(stand_ins: @player.stand_ins.map(dash => dash.echo))

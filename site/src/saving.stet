@@ -12,8 +12,8 @@ pub const storage_key = "scene"
 
 live slot = storage.slot(storage_key, Preset.spiral.scene(), on.outside_change: follow_other_tab())
 
-// The saved scene as this tab knows it. The slot is only ahead of it while another tab's save has
-// yet to be taken in.
+// The saved scene as this tab knows it, without any gesture that's under way. The slot is only
+// ahead of it while another tab's save has yet to be taken in.
 pub var scene: Scene = @slot.value
 
 pub live has_failed = @slot.has_failed

@@ -3,7 +3,7 @@ import json { Json }
 
 import ./colors { Ink }
 import ./plane { Point }
-import ./rig { Mount, Rig }
+import ./rig { Rig }
 
 // A line through one point or more. The marks of one stroke share a number, which they keep when
 // other strokes are erased. A mark that has none is a stroke by itself.
@@ -11,12 +11,6 @@ pub data Mark is Json { ink: Ink, width: F64, points: List<Point>, stroke: Int? 
 
 // A border round the page echoes as a mark does, and so shows where each echo is.
 pub data Scene is Json { rig: Rig, marks: List<Mark> = [], has_border: Bool = false }
-
-pub fn Scene.with_camera(self, mount: Mount) -> Scene {
-  var rig = copy @rig
-  rig.set(mount.number, mount.camera)
-  Scene { ..self, rig }
-}
 
 pub fn Scene.next_stroke(self) -> Int {
   claim every mark in @marks {

@@ -3,6 +3,7 @@
 import ./ages { Births }
 import ./pick { Sight }
 import ./playback
+import ./saving
 import ./scene { Mark, Scene }
 import ./stroke { Dash }
 import ./studio
@@ -12,17 +13,17 @@ import ./thicket { Line, Thicket, lines_of }
 // none.
 const not_yet_born = Int.max_value()
 
-pub live has_stale_echoes = playback.showing.is_stale(studio.scene.rig, playback.goal)
+pub live has_stale_echoes = playback.showing.is_stale(studio.rig, playback.goal)
 
 // Each part is a live value of its own, so that the lines aren't sorted again at every frame.
 live births = playback.player.ages.births
 live echoed = playback.showing.echoed
 live stand_ins = playback.player.stand_ins
-live lines_of_originals = original_lines(studio.scene, @births, @echoed)
-live lines_of_stand_ins = stand_in_lines(studio.scene, @stand_ins)
+live lines_of_originals = original_lines(saving.scene, @births, @echoed)
+live lines_of_stand_ins = stand_in_lines(saving.scene, @stand_ins)
 
 pub live current = Sight {
-  lenses: studio.scene.rig.lenses(),
+  lenses: studio.rig.lenses(),
   originals: @lines_of_originals,
   stand_ins: @lines_of_stand_ins,
   now: playback.player.ages.oldest,

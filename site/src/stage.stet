@@ -10,7 +10,7 @@ import ./saving
 import ./studio
 
 pub view Stage() {
-  live cameras = studio.scene.rig.mounts.size.with_noun("camera", "cameras")
+  live cameras = studio.rig.mounts.size.with_noun("camera", "cameras")
 
   <div
     class="stage"

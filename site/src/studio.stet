@@ -1,29 +1,29 @@
-// The scene that's being worked on, and the commands that change it.
+// The commands that edit the scene, and the cameras as they're being worked on.
 import ./colors { Ink }
 import ./gesture
 import ./history
 import ./playback
-import ./rig { CameraNumber }
+import ./rig { CameraNumber, Mount, Rig }
 import ./saving
 import ./scene { Scene }
 import ./suggestions { random_rig, spare_camera }
 
-// The scene that's on show. It's the saved one, but for a camera that's still being adjusted.
-pub live scene = if gesture.adjusted is some(mount) {
-  saving.scene.with_camera(mount)
-} else {
-  saving.scene
-}
+// The cameras that are on show. They're the saved scene's, but for one that's still being adjusted.
+pub live rig = with_adjusted(saving.scene.rig, gesture.adjusted)
 
 var selected_number: CameraNumber = 1
 
 // If the camera that was selected has gone, this is the top one.
-pub live selected = @scene.rig.mount(@selected_number) else @scene.rig.mounts.last()
+pub live selected = @rig.mount(@selected_number) else @rig.mounts.last()
 
-// The scene, with any stroke that's under way.
+// The saved scene, with all that a gesture has done to it so far.
 pub fn whole_scene() -> Scene {
-  marks = gesture.unsaved_marks()
-  if marks.is_empty() { @scene } else { Scene { ..@scene, marks: @scene.marks + marks } }
+  Scene { ..saving.scene, rig: @rig, marks: saving.scene.marks + gesture.unsaved_marks() }
+}
+
+fn with_adjusted(take cameras: Rig, adjusted: Mount?) -> Rig {
+  if adjusted is some(mount) { cameras.set(mount.number, mount.camera) }
+  cameras
 }
 
 // What becomes of the echoes on show after a change.
@@ -51,7 +51,7 @@ pub fn select(number: CameraNumber) { @selected_number = number }
 
 pub fn add_camera() {
   change(it => _ = it.rig.add(spare_camera(it.rig)), echoes: :follow_cameras)
-  if @scene.rig.mounts.last() is some(top) { select(top.number) }
+  if @rig.mounts.last() is some(top) { select(top.number) }
 }
 
 pub fn bring_to_top(number: CameraNumber) {
@@ -75,9 +75,9 @@ pub fn recolor(mark: Size, ink: Ink) { change_stroke(it => it.recolor(mark, ink)
 // one.
 fn change_stroke(make_change: pure fn(edit Scene)) {
   gesture.finish()
-  var wanted = copy @scene
+  var wanted = copy saving.scene
   make_change(edit wanted)
-  if wanted != @scene { history.record(saving.go_to(wanted)) }
+  if wanted != saving.scene { history.record(saving.go_to(wanted)) }
 }
 
 // A replay paints the scene's marks afresh, so a stroke that's under way has to join them first.

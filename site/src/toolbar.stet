@@ -5,7 +5,7 @@ import widgets/toasts
 import ./hand
 import ./history
 import ./replacing
-import ./studio
+import ./saving
 
 pub view Toolbar() {
   <div class="segmented" role="group" aria-label="Tool">
@@ -42,7 +42,7 @@ pub view Toolbar() {
     <button
       aria-label="Clear the marks"
       data-tip="Clear the marks"
-      disabled={studio.scene.marks.is_empty()}
+      disabled={saving.scene.marks.is_empty()}
       on.click={replacing.clear_marks()}
     >
       <Icon name={icons.trash_2}/>

@@ -5,7 +5,7 @@ import ./playback
 import ./slider { Slider }
 import ./studio
 
-live status = if studio.scene.rig.mounts.is_empty() {
+live status = if studio.rig.mounts.is_empty() {
   "No cameras, so no echoes"
 } else if playback.is_settled {
   "Settled at generation {playback.generation}"
