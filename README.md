@@ -1,116 +1,172 @@
 # Drawing Inside the Feedback
 
-Point a camera at its own screen, and you get a tunnel. This page has up to four imaginary cameras, each a rectangle that shows the whole page again, so every stroke repeats into tunnels, spirals and ferns.
+Point a camera at its own screen, and you get a tunnel. This web page lets you draw in that tunnel. It has up to four imaginary cameras, each of which shows the whole page again, so every stroke repeats into tunnels, spirals and ferns.
 
-It's written in Stet, whose pages are experimental, and has only been tried in Chromium.
+## Running it
 
-    stet run --watch    # serves it at http://127.0.0.1:8080
-    stet test           # needs Node 22.15 or later, and Chromium
-    stet test --scripts # also drives the built page in real time, and restarts its graphics
-    stet prove
+It's written in Stet, whose pages are experimental, and it has only been tried in Chromium. You need Node 22.15 or later, and the tests need Chromium.
 
-## Using it
+    stet run --watch    # serves the page at http://127.0.0.1:8080
+    stet prove          # proves the claims
+    stet test           # runs the tests, which takes several minutes
+    stet test --scripts # also runs the scripts in test/
 
-- **Draw** anywhere. Inside an echo, the page traces the pointer back to the original and puts the mark there, so it appears in the larger echoes too. A ring shows where. Turn off *Draw inside echoes* to draw over them instead. A line follows the path that the browser reported, however slowly the page is running, though it may show late.
-- **Aim** a camera by dragging its body to move it, its edge to shrink and tilt it, or its pin to choose where its tunnel ends. The panel has sliders for each camera, a mirror and a color shift.
-- **Fade,** from 0 to 50%, makes all that a camera shows that much more transparent than its source. At 50%, solid ink is half as strong in the first echo and a quarter in the second, and what's behind shows through. Each camera has its own, which works with any color shift, and a change reaches the echoes as a change of shift does. Originals never fade. It's 0 for a camera that's added or shuffled, in every starting scene, and in drawings and rows that were saved before there was a Fade. An echo's *strength* is what the fades of all the cameras on its way leave, multiplied together, as they're set now. Draw traces back no further than the last echo that keeps at least a quarter.
-- **Erase** (E) removes a whole stroke with its echoes, and **Recolor** (C) gives it the brush's ink, keeping its shape, width and place in front or behind. Pointing outlines the stroke's originals and the echo under the pointer, and the line under the page says what would happen. Letting go acts on the stroke that's outlined then, as one step to undo, unless it changes nothing. Letting go on nothing or off the page, Escape, leaving the window and another tab's save all cancel the press. The echoes regrow as after Undo. Choosing an ink while in Recolor stays in Recolor.
-- **With only a keyboard,** Tab to the page. The arrow keys move a crosshair by 10 units, or by 1 with Shift. Space or Enter presses there, and again lets go, with any tool. Escape cancels a drag on the page, though not on a slider.
-- **Pause, Step and Replay** show the echoes one generation at a time. While the page is paused, the echoes don't follow a camera that you move. After a camera moves, or an Undo, they catch up at one generation a frame, whatever the pace, until you draw again. An Undo while it's paused leaves the other marks and their echoes in place. The undone mark's echoes go once the rest have been redrawn, which takes a frame for each generation, and uses the cameras as they are then.
-- **Start from** one of nine scenes, or shuffle the cameras. Undo takes back the last 100 changes, until you reload or change the drawing in another tab. A whole drag, or a key that's held on a slider, is one change.
-- **Recent drawings** holds the last three drawings that *Start from*, *Clear* or another recent drawing replaced, newest first, each with its cameras and border. It skips one that has no marks, or just a starting scene's with none erased or recolored, and is hidden while it's empty. One that's already there moves to the front. Choosing one opens it as one step to undo, and puts it first. Drawing, erasing, recoloring, Undo and Redo don't change the row. The bin under each throws it away, after a question.
+The scripts in test/ start Chromium without its sandbox.
 
-A stroke is all that was drawn from pressing to letting go, and stays one wherever it's saved. Each shape of a starting scene is a stroke, and so is each separate piece of a drawing that was saved before these tools. The border isn't.
+## The words that it uses
 
-Erase and Recolor take the stroke whose ink is in front under the pointer: a stand-in, an original, or an echo that has appeared, is at least 1% of the page across, and keeps at least a tenth of its strength. Front means as it's painted, so a stand-in comes before an original, an original before echoes, a higher camera before a lower, and a later stroke before an earlier. With no ink right there, they take the nearest within Aim's reach. While the echoes on show come from cameras that have since moved, they refuse echoes, and say why. A change of color shift or of fade isn't a move.
+- The **page** is the square that you draw on. It's 1,000 units across, whatever its size on your screen.
+- A **camera** is a rectangle on the page, in which the whole page is shown again, smaller.
+- An **original** is a mark on the page itself. The originals and the cameras are what's saved.
+- An **echo** is a camera's picture of an original, or of another echo.
+- A **generation** is one round of filming. An original's echo is of generation 1, and that echo's echo is of generation 2. The page has **settled** when any more would be too small to see.
+- A **pin** marks where a camera's tunnel ends, which is the place that its echoes close in on.
+- A **stand-in** shows your mark under the pointer when you draw inside an echo, until the real echo has had time to get there.
+- A camera's **Fade** makes its echoes more transparent. An echo's **strength** is what the Fades of all the cameras on its way leave of the ink, multiplied together.
+- A **stroke** is all that you draw from pressing to letting go.
 
-The drawing is kept in the browser, and can be saved as a PNG. Tabs share it: each change is made to the newest saved drawing, and another tab's save ends a drag here and keeps it. An erasing or a recoloring is given up instead, since the stroke may no longer be the same. While a change is under way or couldn't be saved, the browser asks before you leave. A failed save waits for the next change, even if room has been made since. If another tab saves after this one has failed to, this one saves no more until it's reloaded.
+## A first drawing
 
-The row outlasts a reload too, and tabs share it. If a drawing can't be saved at its front, the page asks before replacing that drawing, and a no changes nothing. A yes doesn't cover what another tab has drawn since the question.
+1. Under *Start from*, click *Blank*. You get one camera, and a border whose echoes show its tunnel.
+2. Let the tunnel grow for a few seconds. Then click *Bold*, and the *Pause* button under the page.
+3. Point halfway from the middle of the page to its right edge. The hint under the page says "You're inside an echo: generation 4, at 41% size", and a ring near the top right corner marks where the original will go.
+4. Click. Two pink dots appear: the original in the ring, and a stand-in under the pointer.
+5. Press S four times. Each press is one generation, and adds an echo that's nearer to the pointer. The fourth takes the stand-in's place, in a new color, since this camera shifts the color each time.
+6. Press P to play, and the echoes go on down to the pin.
 
-A saved drawing that can't be read gives way to the spiral, under a notice that says so. The stored text is left alone until the next change replaces it, whatever its size. A copy of it then stays in storage, under "scene.unread" or that with a number, for as long as it fits. It's given up without a word when a change or a recent drawing needs its room. A row that can't be read has its own notice, and is replaced by the next drawing that's kept. Neither keeps the other from opening.
+## What it does
 
-If the browser's graphics restart, the drawing and the thumbnails come back by themselves once it gives the canvases back. The echoes regrow as after Undo, a paused page stays paused, and Undo's history and any stroke that's under way are kept.
+### Drawing
 
-## Its rules
+*Draw* (D) works anywhere. Inside an echo, the page traces the pointer back through the topmost camera at each step, and puts the mark on the original page, so it appears in the larger echoes too. Tracing stops at the last echo that's at least 5% of the page across and keeps at least a quarter of its strength. Turn off *Draw inside echoes* to draw over the echoes instead.
 
-The page is a square of 1,000 units. The proofs cover geometry, counting, and which drawing steps are called. Two things are only tested, for every rule: that the controls hand the proved code the right values, and what ends up on the screen. The tests read pixels in Chromium with no GPU, but for one that emulates a GPU and crashes it. The proofs about which steps are called rest on Stet's experimental model of a page.
+A line follows the path that the browser reported, however slowly the page is running, though it may show late. It gets thinner in the smallest echoes, so that its original doesn't blot out the page, but it's never under 2 units wide at the pointer.
 
-| Rule | Proved | Only tested |
-|-|-|-|
-| A mark in an echo lands under the pointer | For any cameras and any place on the page, the traced original is on the page, and its echo is within 0.01 units of the pointer | Turning pointer events into places, joining them into lines, and painting them, at pixel ratios of 1, 2 and 3 |
-| A stroke has the shape that you drew, however slowly the page is running | Only that a straight line to the latest place would pass within 2 units of each place that's waiting to be skipped. For a place on a whole pixel it's a pixel and a quarter, which can be more in a small window. The claim measures that as the code does | That the line does go that way, by a separate measure. That the page gets every move, at ten frames a second and at full speed, playing and paused. That a mouse that reports 1,000 times a second takes at most half as much storage again as one that reports 125 times |
-| A mark can be seen under the pointer, with any fade, unless other ink lies in front | Its strength and its width. By the cameras' fades, the echo that's drawn in keeps at least a quarter of its strength. It's from 5% to 100% of the page across. At any such size, the brush makes the mark at least 2 units wide, no wider than the nib, and its original at most 40 wide, give or take 0.001 | That strokes use that width. That fine pink dots keep their hue and over a quarter of their brightness, with five sets of cameras that have no fade. That dots of each width keep over a tenth of theirs, in six tunnels with fades from 2% to 50%. That a line a quarter of a pixel wide still shows |
-| Where cameras overlap, the topmost is used | Tracing enters a camera if there's one under the pointer, and each step back takes the last listed camera that covers that place. It stops only outside every camera, or where its size would go under 5% or its strength under a quarter. With every fade at 0, its strength never stops it. A camera covers just its echo of the page, to 0.001 units. Cameras are drawn in the order that tracing lists them in, and one that's added or put on top goes last | That the one that's drawn last shows in front |
-| Each echo is exactly one generation older than its source | A frame advances the picture once if it counts a generation, and otherwise not at all. Only frames and thumbnails run the cameras. In each generation, one shot of the picture is taken, and then each camera draws once. A paused picture advances at most once for each Step, and a change to the drawing neither unpauses it nor asks for a Step | That every camera draws that shot, so that a Step adds just the next generation's echoes. That a redrawing stays out of sight until it's done. How many generations a paused page has after one, as after an Undo |
-| Cameras always shrink the picture | Any two places on the page are at most 96% as far apart in an echo, give or take 0.001 units | That an echo has just the size and tilt that were chosen |
-| The echoes settle | By the last generation, even the largest camera has shrunk the page to under one unit across, and no frame goes further. A playing page doesn't stop before it has settled. On a model of the canvas that only counts generations, "Settled at generation 11" means that the echoes have grown from nothing for just 11, all since the last change | That the page does come to settle, and that every change starts the count again. That the settled picture has the right marks and cameras, and equals its Replay in every pixel |
-| Undo on a paused page leaves the other marks alone | Nothing | That each piece of a stroke keeps its stand-in, and its echoes to the age that they had, if no camera has moved. That's tested in pixels, and against a plain model |
-| The stroke that's outlined is the one that changes, all of it, and nothing else does | A new stroke's pieces all belong together, and to no earlier stroke. Given any piece, the outline is of just that stroke, erasing removes just that stroke, and recoloring changes just its ink. The other strokes keep their order, and the cameras and the border stay as they were | That the outline and the change are given the same piece, even if another tab saves. What the outline shows, and what cancels a press. That the settled picture is in every pixel as if the stroke had never been drawn, or drawn in its new ink. That on a paused page the other strokes keep their stand-ins and ages |
-| Erase and Recolor take the ink in front, and pointing never freezes the page | Nothing | Which stroke is found, against dots that are painted forward through random cameras, with and without fades. That it's never by an echo of under a tenth's strength. That an echo can be taken just while it's on show, against a model of the canvas. That a search stops at 100,000 steps, and that no starting scene with a minute's scribbling reaches it. The times below were measured by hand |
-| A camera's fade makes its echo that much more transparent | Nothing about how faintly an echo is painted. Only that dragging a camera on the page keeps its fade, and that with every fade at 0, none of the fading steps run | How strong each echo is, down a tunnel, by every route through two cameras, with a shift, over another echo and in a thumbnail. That a line thinner than a pixel survives the least fade. That the slider is one step to undo, and reaches the echoes as a shift does. That the fade is kept by a reload, another tab and the row, and is 0 in new cameras and earlier saves. That a saved picture changes with it. That with no fade, eight starting scenes are in every pixel as they were before, which was compared once, by hand |
-| A pin marks where each tunnel ends | The pin is its own echo, to a millionth of a unit each way | That echoes close in on it, and that it's drawn and dragged there |
-| There are up to four cameras | There are never more than four, no two share a number, and one can be added whenever there are fewer | The button that adds one |
-| A replaced drawing with marks of your own comes back, until three others push it out or you agree to lose it. Changes to a starting scene's cameras alone aren't kept | The row never has more than three drawings, or one twice. One that's put in goes first, and the others keep their order. Only the third is ever pushed out, and only by one that wasn't there. Taking one out leaves the rest. The step that replaces a drawing waits for the row's go-ahead or your yes, and the step that throws one away waits for your yes | That the drawing is really saved: each button that replaces it takes that step, the row is offered its newest version, and the go-ahead only comes once that's saved or rightly skipped. That a drawing comes back in every pixel after a reload, and unchanged in another tab. What the row shows |
+The cameras can't see a stand-in. It's solid, and has the original's color, so the mark takes on the cameras' color shifts and Fades when its echo arrives. It goes early if a camera on its way is moved or removed.
 
-Colors, the rest of Undo, saving, replacing an unreadable save, coming back after the graphics restart, the notices and the controls are only tested. A saved scene's cameras, and a saved row's limits, are checked at run time, as they're read.
+Cameras are transparent, which lets a fern's fronds overlap. From front to back, the page shows stand-ins, originals and then echoes. A higher camera's echoes are in front of a lower one's, and a later stroke is in front of an earlier one.
 
-The owner has settled these rules and limits:
+With only a keyboard, Tab to the page. The arrow keys move a crosshair by 10 units, or by 1 with Shift. With any tool, Space or Enter presses there, and a second press lets go. Escape cancels a drag on the page, though not on a slider.
 
-- In a starting scene there's room for ten to twenty minutes of drawing, which the page and the recent drawings share. A minute's brisk scribbling takes 270 to 520 KB of the browser's 5 MB: about 300 on Spiral, and the most on Fern. A line keeps about 60 places a second and its corners, so a faster mouse adds less than a tenth to that. A drawing is saved in the row before it leaves the page, so it needs room twice over, and one of more than 2.5 MB always gets the question. A browser that's killed may lose its last minute.
-- Large cameras that overlap fill storage much sooner, since a stroke begins a new piece in each echo that it crosses. With one of 95% and one of 90%, a minute can take 1,750 KB, which fills it in three.
-- A camera sees 20 units past each edge of the page, so that lines aren't nicked where they cross into it. Ink that's just off the page has an echo just outside the camera's frame, with no source in sight.
-- Undo regrows the other echoes. While playing, it wipes them and they grow back. While paused, it regrows them through the cameras as they are now, so they jump if one has moved.
-- Cameras are transparent, which lets a fern's fronds overlap.
-- A mark that's drawn in an echo over an original, or other ink that's in front, can vanish behind that ink once its stand-in goes.
-- Work on a starting scene's cameras alone doesn't join the row, so once another scene replaces it, only Undo brings it back.
-- A tab that has stopped saving, because another saved after it had failed to, only says that its changes couldn't be saved, and not why or what to do.
-- A paused page gets slower the longer you draw in its echoes, so lines show later, though they keep their shape.
-- If a paused page's only camera is removed and another added, then after a Step, regrowing the echoes for an Erase, a Recolor, an Undo or a graphics restart gives the other strokes more than they had.
-- A camera's middle has to stay on the page, so a dragged pin can stop 300 units short of the pointer, and nothing says why.
-- On a phone, a swipe that starts on a slider and scrolls the panel can also change the camera, which Undo takes back.
+### Aiming the cameras
+
+With *Aim* (A), drag a camera's body to move it, its edge to resize and tilt it, or its pin to steer its tunnel. A camera is from 10% to 95% of the page across. You can grip an edge or a pin from a little way off. That **reach** is 12 screen pixels for a mouse, 18 for a finger, and 15 units for the crosshair.
+
+The panel adds, removes and shuffles the cameras, and gives each one sliders, a mirror, a color shift and a Fade of 0 to 50%. At 50%, solid ink is half as strong in the first echo and a quarter in the second, and what's behind shows through. A Fade works with any color shift, and originals never fade. It's 0 in every starting scene, in a camera that's added or shuffled, and in any drawing that was saved without one.
+
+### Erasing and recoloring
+
+*Erase* (E) removes a whole stroke with its echoes. *Recolor* (C) gives a stroke the brush's ink, and keeps its shape, its width and its place in front or behind. Choosing an ink while in Recolor stays in Recolor. A stroke stays one stroke wherever it's saved. Each shape of a starting scene is a stroke, and so is each separate piece of a drawing that was saved before these tools existed. The border isn't one.
+
+Both tools take the stroke whose ink is in front under the pointer, or else the nearest within reach. That ink may be a stand-in, an original, or an echo that has appeared, is at least 1% of the page across and keeps at least a tenth of its strength. While the echoes on show come from cameras that have since moved, the tools refuse echoes, and say why. A change of color shift or Fade isn't a move.
+
+Pointing outlines the stroke's originals and the echo under the pointer, and the hint says what would happen. Letting go acts on the stroke that's outlined then, and the other echoes regrow as they do after Undo. The press is canceled if you let go on nothing or off the page, press Escape or leave the window.
+
+### Pausing and undoing
+
+*Pause* (P), *Step* (S) and *Replay* (R) show the echoes one generation at a time, and *Pace* sets how fast they play. A change to a camera's place, color shift or Fade only reaches the echoes as generations pass, so on a paused page they wait. After such a change or an Undo, they catch up at one generation a frame, whatever the pace, until you draw again.
+
+"Settled at generation 11" means the picture with just those generations, and no older ones. That matters where cameras overlap, since echoes that are too small to see add up there, and could go on changing for ever. So after a stroke or a camera's move, the page grows that picture out of sight, at a generation a frame, and then shows it. The overlap may change shade at that moment.
+
+*Undo* takes back the last 100 changes, until you reload or change the drawing in another tab. A whole drag is one change, and so is a key that's held on a slider, or an Erase or Recolor that changes something. While the page plays, Undo wipes the echoes, and they grow back. While it's paused, the other marks keep their stand-ins and echoes, and the undone mark's echoes go once the rest have been redrawn.
+
+### Saving
+
+The drawing is kept in the browser, and *Save a picture* downloads it as a PNG. While a change is under way or couldn't be saved, the browser asks before you leave.
+
+Tabs share the drawing, and each change is made to the newest saved one. Another tab's save ends a drag in this tab, and keeps what it has done. It cancels an Erase or a Recolor instead, since the stroke may no longer be the same.
+
+*Start from* offers nine starting scenes. *Recent drawings* is a row of the last three drawings that a starting scene, *Clear* or another recent drawing replaced, newest first, each with its cameras and border. It outlasts a reload, tabs share it, and it's hidden while it's empty.
+
+- The row skips a drawing that has no marks, or has just a starting scene's with none erased or recolored. One that's already there moves to the front.
+- Choosing a recent drawing opens it as one step to undo, and puts it first. The bin under it throws it away, after a question. Drawing, erasing, recoloring, Undo and Redo don't change the row.
+- If a drawing can't be saved in the row, the page asks before replacing it. A no changes nothing, and a yes doesn't cover what another tab has drawn since the question.
+
+### When something goes wrong
+
+If the saved drawing can't be read, the page opens on Spiral, under a notice that says so. The stored text is left alone until the next change replaces it, whatever its size. A copy then stays in storage, under "scene.unread" or that with a number, for as long as it fits. It's given up without a word when a change or a recent drawing needs its room.
+
+A row that can't be read has its own notice, and is replaced by the next drawing that's kept. Neither an unreadable row nor an unreadable drawing keeps the other from opening.
+
+If the browser's graphics restart, the drawing and the thumbnails come back by themselves once the browser gives the canvases back. The echoes regrow as they do after Undo. A paused page stays paused, and Undo's history and any stroke that's under way are kept.
+
+## Limits
+
+The times here were measured by hand, in Chromium with no GPU.
+
+### While you draw
+
+- A mark that's drawn in an echo, over an original or other ink that's in front, can vanish behind that ink once its stand-in goes.
+- Each generation blurs a mark a little, so a Fine dot deep in a 95% camera is only about a third as bright as its ink. A Fade dims it further, and with a Fade of 5, one showed at 9% of its ink.
+- A camera sees 20 units past each edge of the page, so that lines aren't nicked where they cross into it. Ink that's just off the page therefore has an echo just outside the camera's frame, with no source in sight.
+- A browser that doesn't report the moves between frames gets one straight line for each frame. Chromium only reports them to a page that's served over HTTPS or from the same machine.
 - In a high-contrast theme, every color button but the chosen ones is a blank circle, which only its tip names.
 
-Erase and Recolor have these limits:
+### While you set up cameras
 
-- Where cameras overlap heavily, the deepest echoes are passed over. A search takes the generations in turn, and stops after 100,000 steps, where an echo near the pointer costs ten, and each line or group of lines that's tried in it costs about one. Four centered 95% cameras are searched through five generations, or fewer with much ink close by. Originals and stand-ins are always searched.
-- So Erase and Recolor can miss a solid echo, from the thirteenth under just two centered 95% cameras, and the hint doesn't say that it's too deep.
+- A camera's middle has to stay on the page, so a dragged pin can stop 300 units short of the pointer, and nothing says why.
+- On a phone, a swipe that starts on a slider and scrolls the panel can also change the camera. Undo takes that back.
+- The rainbow shift needs canvas filters. In a browser without them, it tints toward violet.
+- Colors are rounded in each generation. At a Fade of 1, the fortieth echo's red, green or blue can be off by about 11 in 255.
+- While any camera has a Fade, a generation takes 1.3 to 2 times as long, and the finest detail in every camera is about a tenth dimmer than its Fade alone would make it. That's because the second coat that keeps thin lines bright has to be kept out of faded ink.
+
+### While you erase or recolor
+
+- Where cameras overlap heavily, the tools can miss a solid echo, and the hint doesn't say that it's too deep. Under two centered 95% cameras, that starts at generation 13. Four are searched through five generations, or fewer with much ink close by. The search takes the generations in turn and stops after 100,000 steps, where an echo near the pointer costs ten, and each line or group of lines in it costs about one. Originals and stand-ins are always searched.
+- Faded echoes that overlap can add up to solid ink. The tools judge each echo by itself, and pass over such ink if each keeps under a tenth of its strength.
 - On a touch screen, lifting a second finger during a press makes letting go change nothing, unless the first has moved since.
-- In Chromium with no GPU, pointing takes about 10 ms a move in each starting scene with a minute's drawing, and under 20 ms with those four cameras. The first move after a change sorts the lines, which takes about 30 ms, or 0.2 s with storage full.
-- A stroke of over 1,000 points has a rougher outline, which is quicker to paint. One that covers the page can still take 0.1 to 0.2 s to outline at first.
 - An echo's outline goes round the whole stroke, even any part that an edge cuts off or that hasn't appeared yet. Where an edge cuts off the nearest ink, the reach to what's left can fall short by about half the line's width.
-- A starting scene with every shape erased has no marks, so the row skips it.
+- Pointing takes about 10 ms a move in a starting scene with a minute's drawing, and under 20 ms with four centered 95% cameras. The first move after a change takes about 30 ms, or 0.2 s with storage full.
+- A stroke of over 1,000 points has a rougher outline, which is quicker to paint. One that covers the page can still take 0.1 to 0.2 s to outline at first.
 
-Fade has these limits:
+### While the page is paused
 
-- A mark that's drawn deep in a faded tunnel has a solid stand-in, and then fades to as little as a quarter when its echo arrives. A fine dot there also blurs, to about an eighth of its ink's brightness.
-- Draw, Erase and Recolor go by the fades as they're set, even on a paused page whose echoes don't show them yet.
-- Faded echoes that overlap add up, so cameras that overlap heavily can still fill an area with solid ink. Erase and Recolor judge each echo by itself, and pass over such ink if each keeps under a tenth.
-- Colors are rounded in each generation. At a Fade of 1%, the fortieth echo's red, green or blue can be off by about 11 in 255.
-- Thin lines get a second coat to keep them bright, which would undo a fade. So while any camera has one, the page also works out what unfaded ink would cover, and keeps that coat out of there. In Chromium with no GPU, a generation then takes 1.3 to 2 times as long, and the finest detail in every camera is about a tenth dimmer than its fade alone would make it.
-- A tab that's still open from before Fade refuses to save over a drawing that this page has saved since, and says that its changes couldn't be saved. Only if that old page is loaded again afterward, as after a rollback, does its save set every fade to 0.
+- The page gets slower the longer you draw in its echoes, so lines show later, though they keep their shape.
+- Draw, Erase and Recolor go by the Fades as they're set, even if the echoes don't show them yet.
+- Regrowing the echoes takes a frame for each generation, and uses the cameras as they are now. So the echoes jump if a camera has moved.
+- If you remove the only camera, add another and Step, then the next regrowing gives strokes more echoes than they had. An Erase, a Recolor, an Undo or a graphics restart sets that off.
 
-A browser that doesn't tell a page of the moves between its frames still gets a straight line for each frame. Chromium only tells one that's served over HTTPS or from the same machine.
+### While you save
 
-These were left open by the brief:
+- In a starting scene there's room for ten to twenty minutes of drawing, which the page and the recent drawings share. A minute's brisk scribbling takes 270 to 520 KB of the browser's 5 MB: about 300 on Spiral, and the most on Fern. A line keeps about 60 places a second and its corners, so a faster mouse adds less than a tenth to that.
+- Large cameras that overlap fill storage much sooner, since a stroke begins a new piece in each echo that it crosses. With one of 95% and one of 90%, a minute can take 1,750 KB, which fills it in three.
+- A drawing is saved in the row before it leaves the page, so it needs room twice over. One of more than 2.5 MB always gets the question.
+- The row skips a starting scene if you've changed only its cameras, or erased every shape. Once that's replaced, only Undo brings it back.
+- A failed save waits for the next change, even if room has been made since. A browser that's killed may lose its last minute.
+- If another tab saves after this one has failed to, this one saves no more changes until it's reloaded. It only says that they couldn't be saved, and not why or what to do. *Start from* still puts its drawing in the row, but nothing suggests that.
+- A tab that's still open on a version from before Fade refuses to save over a drawing that this version has saved since, and says that its changes couldn't be saved. If that old version is loaded afterward, as after a rollback, its save sets every Fade to 0. Stet then keeps the earlier text under "scene.replaced", and nothing frees that copy.
 
-- Original marks lie in front of echoes.
-- A camera is from 10% to 95% of the page across.
-- A tunnel never ends, so tracing stops at the last echo that's at least 5% of the page across. Lines get thinner in the smallest echoes, so that their originals don't blot out the page, but are never under 2 units wide at the pointer. Each generation blurs a mark a little, so a fine dot deep in a 95% camera is only about a third as bright as its ink.
-- A mark that's drawn in the fifth echo takes five generations to come back to the pointer. Until then, a stand-in that the cameras can't see is shown there, unless a camera on its way is moved or removed. The ink is the original's color, so the mark under the pointer takes on the cameras' color shifts and fades when it arrives.
-- Where cameras overlap, echoes too small to see add up to visible ink, which could go on thickening and changing color for ever. So "Settled" means the picture with just the generations that it names, and no older ones. After a stroke or a camera's move, the page grows that picture out of sight, at a generation a frame, and then shows it. The overlap may change shade at that moment.
-- The rainbow shift needs canvas filters. In a browser without them it tints toward violet. The tint is tested by telling the page that there are none. No test reaches the line that finds them missing, in `filters`, since Chromium has them.
+## What's proved, and what's only tested
+
+The proofs cover geometry, counting, and which steps are called. Those about steps rest on Stet's experimental model of a page. **For every rule, it's only tested that the controls hand the proved code the right values, and that the right pixels end up on the screen.** Within that, these are proved:
+
+- **A mark lands under the pointer.** Its original is on the page, and its echo is within 0.01 units. Tracing takes the topmost camera, and stops only outside every camera or at its limits of size and strength. The brush works out a width that's from 2 units to the chosen one in that echo, and at most 40 in the original, give or take 0.001. That the mark then shows is only tested.
+- **A straight line to the pointer would pass close by each place that it skips.** That's within 2 units, or a pixel and a quarter for a place on a whole pixel, as the code measures it. That the saved line does go that way is only tested.
+- **There are up to four cameras, and each shrinks the picture** to at most 96%, give or take 0.001 units. No two share a number, one can be added whenever there are fewer, and one that's added or put on top is drawn last. A pin is its own echo, to a millionth of a unit each way.
+- **The picture advances once for each generation that's counted.** A generation takes one shot, and then each camera draws once, though it's only tested that they draw that shot. Only frames and thumbnails run the cameras. A paused page advances at most once for each Step, and a change neither unpauses it nor asks for a Step.
+- **The echoes settle.** By the last generation, even the largest camera has shrunk the page to under one unit. No frame goes further, and a playing page doesn't stop sooner. On a model of the canvas that only counts, a settled page has just the generations that it says, all grown since the last change. It's only tested that the page does settle, and that every change starts the count again.
+- **Given any piece of a stroke, just that stroke is outlined, erased or recolored.** A new stroke's pieces belong together, and to no earlier stroke. Finding the piece under the pointer is only tested, and so is giving the same one to the outline and the change.
+- **Dragging a camera keeps its Fade.** With every Fade at 0, no fading step runs, and strength never stops tracing. How faint an echo looks is only tested.
+- **The row has at most three drawings, and none twice.** One that's put in goes first, the others keep their order, only a new one pushes out the third, and taking one out leaves the rest. The step that replaces a drawing waits for the row's go-ahead or your yes, and the step that throws one away waits for your yes. It's only tested that each button takes that step, and that the drawing is really saved by then.
+
+All the rest is only tested, including colors, Undo, saving, unreadable saves, graphics restarts and the notices. A saved drawing's cameras and a saved row's limits are checked at run time, as they're read. The tests read pixels in Chromium with no GPU, but for one script that emulates a GPU and crashes it. No test reaches the line that finds canvas filters missing, since Chromium has them, so the violet tint is tested by telling the page that there are none.
 
 ## The code
 
-It's all in site/src. The scripts in test/ drive the built page, for what a page test's browser can't do.
+It's all in site/src, and most modules have their tests beside them. `erasing`, `recoloring` and `fading` are tests of a whole feature, and `helpers` has what the tests share. The scripts in test/ drive the built page in real time, for what a page test's browser can't do.
 
-| | |
+| Part | Modules |
 |-|-|
-| Rules, with no vars or views | `plane`, `lens`, `camera`, `rig`, `scene`, `trace`, `trail`, `stroke`, `grip`, `pick`, `thicket`, `settling`, `player`, `draft`, `ages`, `showing`, `row` |
-| Plain data | `brush`, `colors`, `presets`, `shapes`, `suggestions` |
-| The canvas | `sheet`, `filters`, `canvases` (when they're given back), and `feedback`, which is the loop itself |
-| State | `studio` (the scene and its history), `recent` (the saved row), `unread` (unreadable saves), `hand` (the pointer), `playback` (time), `commands` (keys) |
-| Views | `app` and the rest |
+| The drawing's rules | `scene` has the marks, `rig` the stack of cameras, and `row` the recent drawings. `camera`, `lens` and `plane` are the geometry, and `route` is the way from an original to an echo. |
+| The tools' rules | Draw uses `trail`, `trace` and `stroke`, and Aim uses `grip`. Erase and Recolor use `pick`, which searches a `thicket` of lines and leaves the edges to `clipping`. |
+| The rules of time | `player` decides what each frame does, and `settling` when to stop. `draft` regrows echoes out of sight, `ages` knows how long each mark has echoed, and `showing` which echoes are on show. |
+| Plain data | These are `brush`, `colors`, `presets`, `shapes` and `suggestions`. |
+| The canvas | `feedback` is the loop itself, which paints on a `sheet`. `filters` and `canvases` say what the browser lacks or has given back. |
+| Input | `hand` turns the pointer into a `gesture`, and `commands` has the keys. `sight` puts together what Erase and Recolor can see. |
+| Changes | `studio` has the editing commands, and `replacing` those that replace a drawing. `history` is Undo, and `playback` runs the frames. |
+| Storage | `saving` has the scene and follows other tabs, `recent` has the row, and `unread` deals with unreadable saves. |
+| Views | These are `app` and the rest. |
 
-It uses Stet's look, icons, tabs, dialog, tooltips, toasts, shortcuts and extra/undo. It leaves out extra/gestures and extra/zoomable, which pan and zoom but can't tilt, and would take the drag that draws. It leaves out extra/panes because the page is a square that's already as large as fits.
+The first four parts have no vars or views.
+
+The page uses Stet's look, icons, tabs, dialog, tooltips, toasts, shortcuts and extra/undo. It leaves out extra/gestures and extra/zoomable, which pan and zoom but can't tilt, and would take the drag that draws. It leaves out extra/panes because the page is a square that's already as large as fits.

@@ -2,7 +2,9 @@ import json
 import test_tabs { BrowserTab, becomes_true, css, open_tab, role, wait }
 
 import ./camera { Camera }
-import ./helpers { color_at, drag_along, gold, gold_dot, open_with, paper, pink, saved_scene }
+import ./helpers {
+  color_at, drag_along, gold, gold_dot, hint, open_with, paper, pink, point_at, saved_scene, settle,
+}
 import ./scene { Scene }
 
 with test_tabs
@@ -129,4 +131,31 @@ test "whichever button takes a drawing's marks away, another tab can get that dr
   }
 
   expect lost == [] and replaced >= 10
+}
+
+test "README.md's first drawing goes as it says" {
+  set_time_limit(3m)
+  tab = open_tab("/")
+  tab.click("Blank")
+  wait(2s)
+  for button in ["Bold", "Pause"] { tab.click(button) }
+  point_at(tab, 250.0, 0.0)
+  expect hint(tab).starts_with("You're inside an echo: generation 4, at 41% size")
+  drag_along(tab, [(250.0, 0.0)])
+
+  // These are the original and its first three echoes.
+  places = [(468.0, -392.0), (423.0, -244.0), (367.0, -134.0), (308.0, -54.0)]
+  for steps in 0..4 {
+    for generation, (x, y) in places {
+      expect (color_at(tab, x, y) != paper) == (generation <= steps)
+    }
+
+    expect color_at(tab, 250.0, 0.0) == pink
+    tab.press("s")
+    wait(40ms)
+  }
+
+  expect not [pink, paper].has(color_at(tab, 250.0, 0.0))
+  tab.press("p")
+  settle(tab)
 }
