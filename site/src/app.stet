@@ -21,6 +21,7 @@ with Filters = BrowserFilters {}
 
 // No handler or task can age the echoes without the player counting it.
 claim never uses Projector.film except [playback.play_frame, gallery.grow_thumbnail]
+claim never uses Projector.take_shot except [Projector.film]
 
 // A drawing is only replaced once the row has had it, or after a yes. It's only thrown away
 // after a yes.

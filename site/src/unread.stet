@@ -33,9 +33,9 @@ pub fn retry_without_copies(save: fn() -> Bool) -> Bool {
   is_saved
 }
 
-// The slot won't replace the text unless there's room for it twice over, so it's given
-// an empty one to replace. With none at all, it would no longer refuse to replace the work of a
-// newer version of the page.
+// The slot won't replace the text unless there's room for it twice over, so it's given an empty one
+// to replace. With none at all, it would no longer refuse to replace the work of a newer version of
+// the page.
 fn save_over(slot: storage.slot<Scene>, text: Str) {
   if not Storage.set(:local, saving.storage_key, "") { return }
   var copies = take_copies()
